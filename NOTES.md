@@ -1,0 +1,38 @@
+# Notes
+
+## Open questions
+The brief is silent on these. Each has the answer that the app gives today.
+- **What does a counter pay?** Half of the fee, plus the other half in proportion to the rights that are granted, rounded down to a dollar. A right is one region, for one use, for one year.
+- **What if a counter misses a client's needs?** The client says no, and not why. Each hears one to three counters, as the mentor chooses, and walks away after saying no to the last. So a trainee learns a little about the needs from each yes or no.
+- **Are the needs revealed when a career ends?** No, since classmates may still be playing. The mentor can write a lesson for each offer, which is shown then.
+- **Who may play?** Anyone may join, and play any open series. So someone with two email addresses could look ahead with a second account, unless joining is turned off.
+
+## Rules that always hold
+1. An exclusive license never overlaps another of the same trainee's in picture, region, use and year all at once, whichever was signed first.
+2. A refusal names the exact overlap: each earlier contract, and the picture, regions, uses and years that it shares with the deal.
+3. A trainee meets the offers in order, and can't see one before they've settled all those before it.
+4. A trainee never sees a client's hidden needs.
+5. Nobody can undo or change a signed deal, or any other answer. That includes the mentor and the admins.
+6. A counter asks for nothing that the client didn't, and never pays more than the client offered.
+7. Only a trainee makes the moves in their own career.
+8. Only its mentor changes a series, and its pictures and offers are fixed once anyone has begun it.
+
+## Who may see and do what
+- **A visitor** can join, sign in and reset a password, and sees nothing else.
+- **A trainee** sees the open series, and has one career in each. They see their own income, rights, contracts and blocked offers, and their mentor's note to them. Once they've finished, they see the lessons, and the name, income and share of rights kept of the others who have finished.
+- **A mentor** writes series, and sees every career in their own. In another mentor's series they're a trainee like any other. They can rehearse their own, which saves nothing, but can't have a career in it. They can invite trainees and disable them.
+- **An admin** is a mentor who also gives out the roles. That shows them nothing more of anyone's series or career.
+
+## Other rules
+- There are six regions, six uses and ten years. A license runs for consecutive years.
+- Licenses that aren't exclusive may overlap each other.
+- A counter leaves out at least one region, use or year, and keeps at least one of each. It can't change the picture or the exclusivity.
+- A client's needs are regions and uses that they must have, a least number of years, and a latest year to start. The offer as it's written always meets them.
+- A counter that meets the needs is signed at once.
+- A blocked offer can't be accepted, but it can be declined, or countered with terms that avoid the overlap. A counter that's refused for an overlap doesn't reach the client, and doesn't count as one that they've heard.
+- A trainee still holds a right unless they've licensed it exclusively.
+- A series has up to 8 pictures and 30 offers. A fee is from $1 to $1,000,000, in whole dollars.
+- A series is a draft, open or closed. Only its mentor sees a draft, and only a draft can be edited or deleted. It needs an offer to open, and can go back to being a draft until someone begins it. After that, its mentor can edit a copy.
+- Closing a series stops new careers. Those who have begun can finish.
+- A picture can't be removed while an offer asks for it.
+- A mentor who is made a trainee can no longer see inside their series or change them. Those that are open stay open.
