@@ -1,0 +1,28 @@
+// Terms in words, which the server's refusals and the page both use.
+import ./rights { Period, Region, Scope, Use }
+
+pub fn dollars(amount: Int) -> Text { "${amount.with_commas()}" }
+
+// Joins words as in "a, b and c".
+pub fn listed(words: [Text]) -> Text {
+  last = words.last() else return ""
+  if words.size == 1 { last } else { "{words[..words.size - 1].join(", ")} and {last}" }
+}
+
+pub fn regions(chosen: [Region]) -> Text {
+  labels = Region.all.filter(region => chosen.has(region)).map(region => Text(region.label))
+  if labels.size == Region.all.size { "every region" } else { listed(labels) }
+}
+
+pub fn uses(chosen: [Use]) -> Text {
+  labels = Use.all.filter(use => chosen.has(use)).map(use => use.label.lower_ascii())
+  if labels.size == Use.all.size { "every use" } else { listed(labels) }
+}
+
+pub fn years(period: Period) -> Text {
+  if period.length() == 1 { "year {period.first}" } else { "years {period.first}–{period.last}" }
+}
+
+pub fn scope(terms: Scope) -> Text {
+  "{uses(terms.uses)} in {regions(terms.regions)}, {years(terms.period)}"
+}
