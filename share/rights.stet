@@ -47,8 +47,19 @@ pub fn Scope.has(self, region: Region, use: Use, year: Int) -> Bool {
 pub fn Scope.right_count(self) -> Int {
   claim 1 <= result <= rights_per_picture
 
-  Region.all.count(region => @regions.has(region)) * Use.all.count(use => @uses.has(use))
-    * @period.length()
+  @region_count() * @use_count() * @period.length()
+}
+
+fn Scope.region_count(self) -> Int { Region.all.count(region => @regions.has(region)) }
+fn Scope.use_count(self) -> Int { Use.all.count(use => @uses.has(use)) }
+
+pub proof fn part_has_no_more_rights(part: Scope, whole: Scope) {
+  require part.is_within(whole)
+  claim part.right_count() <= whole.right_count()
+
+  prove part.region_count() <= whole.region_count()
+  prove part.use_count() <= whole.use_count()
+  prove part.region_count() * part.use_count() <= whole.region_count() * whole.use_count()
 }
 
 pub fn Scope.is_within(self, other: Scope) -> Bool {

@@ -1,0 +1,137 @@
+// The game: one trainee's way through a series, and what each move does to it.
+import ./offers { Contract, Needs, Offer }
+import ./rights { clash, License, Scope }
+
+pub type Move = accept | decline | counter(Scope)
+pub type Outcome = signed(Contract) | declined | walked_away
+
+// How one offer was settled, with the counters that its client turned down on the way.
+pub data Turn { turned_down: List<Scope>, outcome: Outcome }
+
+pub fn Turn.contract(self) -> Contract? {
+  if @outcome is :signed(contract) { contract } else { none }
+}
+
+// There's a turn for each offer that has been settled, in order. `turned_down` has the counters so
+// far to the offer that's on the table.
+pub data Career { turns: List<Turn> = [], turned_down: List<Scope> = [] }
+
+// An earlier contract that stands in a license's way, by its turn, and the rights that they share.
+pub data Blocker { key turn: Size, overlap: Scope }
+
+pub type Refusal = blocked(List<Blocker>) | not_narrower
+
+pub spec fn Turn.clashes_with(self, license: License) -> Bool {
+  @outcome is :signed(contract) and clash(contract.license, license)
+}
+
+// The contracts in these turns that keep `license` from being signed.
+pub fn blockers(turns: [Turn], license: License) -> List<Blocker> {
+  claim result.is_empty() == (every turn in turns { not turn.clashes_with(license) })
+  claim every i in 0..turns.size {
+    not turns[i].clashes_with(license) or any blocker in result { blocker.turn == i }
+  }
+
+  claim every blocker in result {
+    blocker.turn < turns.size
+      and turns[blocker.turn].outcome is :signed(contract)
+      and contract.license.overlap(license) == blocker.overlap
+  }
+
+  var found = List<Blocker>()
+  for i, turn in turns {
+    if turn.outcome is :signed(contract) and contract.license.overlap(license) is some(overlap) {
+      found.push(Blocker { turn: i, overlap })
+    }
+  }
+
+  found
+}
+
+// Whether no exclusive license in this career overlaps another.
+pub fn Career.is_sound(self) -> Bool {
+  claim result == every i in 0..@turns.size {
+    every j in 0..i {
+      not (@turns[i].outcome is :signed(contract) and @turns[j].clashes_with(contract.license))
+    }
+  }
+
+  for i, turn in @turns {
+    if turn.outcome is :signed(contract)
+        and not blockers(@turns[..i], contract.license).is_empty() {
+      return false
+    }
+  }
+
+  true
+}
+
+// Whether this has all that `earlier` had settled, unchanged.
+pub fn Career.continues(self, earlier: Career) -> Bool {
+  @turns.size >= earlier.turns.size and @turns[..earlier.turns.size] == earlier.turns
+}
+
+pub fn Career.income(self) -> Int { @turns.sum(turn => turn.contract()?.fee else 0) }
+
+// Returns the career as it is after this answer to the offer that's on the table.
+pub fn Career.after(self, move: Move, offer: Offer, needs: Needs) -> Career fails Refusal {
+  spec terms = if move is :counter(scope) { scope } else { offer.license.scope }
+  spec license = License { ..offer.license, scope: terms }
+  spec is_free = every turn in @turns { not turn.clashes_with(license) }
+
+  // The rules would hold if every move were refused, so this says exactly which are allowed.
+  claim succeeds == match move {
+    :accept => is_free
+    :decline => true
+    :counter(_) => is_free and offer.is_narrowed_by(terms)
+  }
+
+  // A deal is signed just when both sides have agreed to it, and on the terms that they agreed.
+  claim if succeeds {
+    (result.turns.get(@turns.size)?.outcome is some(:signed(_)))
+      == (move is :accept or (move is :counter(_) and needs.are_met_by(terms)))
+  }
+
+  claim if succeeds and result.turns.get(@turns.size)?.outcome is some(:signed(contract)) {
+    contract.license == license
+      and offer.fee / 2 <= contract.fee <= offer.fee
+      and (move is not :accept or contract.fee == offer.fee)
+  }
+
+  // Nobody skips an offer, loses a deal that they've signed, or sells one right to two clients when
+  // either has it exclusively.
+  claim if succeeds {
+    result.turns.size <= @turns.size + 1 and result.continues(self)
+  }
+
+  claim if succeeds and @is_sound() { result.is_sound() }
+
+  match move {
+    :accept => {
+      @check_free(offer.license)
+      @settled(:signed(Contract { license: offer.license, fee: offer.fee }))
+    }
+    :decline => @settled(:declined)
+    :counter(scope) => @countered(scope, offer, needs)
+  }
+}
+
+// The needs are looked at last, so that a refusal says nothing about them.
+fn Career.countered(self, scope: Scope, offer: Offer, needs: Needs) -> Career {
+  if not offer.is_narrowed_by(scope) { fail Refusal.not_narrower }
+  contract = offer.contract_for(scope)
+  @check_free(contract.license)
+  if needs.are_met_by(scope) { return @settled(:signed(contract)) }
+
+  rebuffed = Career { ..self, turned_down: @turned_down + [scope] }
+  if rebuffed.turned_down.size < offer.patience { rebuffed } else { rebuffed.settled(:walked_away) }
+}
+
+fn Career.check_free(self, license: License) {
+  found = blockers(@turns, license)
+  if not found.is_empty() { fail Refusal.blocked(found) }
+}
+
+fn Career.settled(self, take outcome: Outcome) -> Career {
+  Career { turns: @turns + [Turn { turned_down: @turned_down, outcome }] }
+}

@@ -1,0 +1,62 @@
+// What a client offers, what they secretly need, and what a counter pays.
+import ./rights { final_year, License, Region, Scope, Use, Year }
+
+pub type ClientName = Text
+  where not it.is_blank() and it.char_count() <= 60, "Name the client in up to 60 characters."
+
+pub type Paragraph = Text where it.char_count() <= 600, "Keep this to 600 characters."
+pub type Fee = Int where 1 <= it <= 1_000_000, "Enter a fee from $1 to $1,000,000."
+
+// How many counters a client will hear. They walk away if they turn down the last.
+pub type Patience = Int where 1 <= it <= 3, "Choose from 1 to 3 counters."
+
+// All that a trainee is told when they meet a client.
+pub data Offer {
+  client: ClientName,
+  pitch: Paragraph,
+  license: License,
+  fee: Fee,
+  patience: Patience,
+}
+
+// The least that a client will settle for.
+pub data Needs {
+  regions: List<Region> = [],
+  uses: List<Use> = [],
+  min_years: Year = 1,
+  latest_start: Year = final_year,
+} where regions.size <= Region.all.size and uses.size <= Use.all.size
+
+pub fn Needs.are_met_by(self, scope: Scope) -> Bool {
+  @regions.all(region => scope.regions.has(region))
+    and @uses.all(use => scope.uses.has(use))
+    and scope.period.length() >= @min_years
+    and scope.period.first <= @latest_start
+}
+
+// An offer as its mentor sees it. A trainee is shown the lesson once their career is over.
+pub data ScriptedOffer { offer: Offer, needs: Needs, lesson: Paragraph }
+
+// Whether these terms leave something out of the offer's, and add nothing.
+pub fn Offer.is_narrowed_by(self, scope: Scope) -> Bool {
+  scope.is_within(@license.scope) and not @license.scope.is_within(scope)
+}
+
+// Half of the fee is for the picture itself, and the other half follows the number of rights.
+pub fn Offer.fee_for(self, scope: Scope) -> Int {
+  require scope.is_within(@license.scope)
+  claim @fee / 2 <= result <= @fee
+  claim if scope == @license.scope { result == @fee }
+
+  proof rights.part_has_no_more_rights(scope, @license.scope)
+  asked = @license.scope.right_count()
+  @fee * (asked + scope.right_count()) / (2 * asked)
+}
+
+pub data Contract { license: License, fee: Int }
+
+pub fn Offer.contract_for(self, scope: Scope) -> Contract {
+  require scope.is_within(@license.scope)
+
+  Contract { license: License { ..@license, scope }, fee: @fee_for(scope) }
+}
