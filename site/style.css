@@ -20,3 +20,18 @@ h3 { font-size: 1.15rem }
 .sign-in-again > .row { order: -1 }
 .sign-in-again::backdrop { background: var(--background) }
 fieldset[name=code] { display: contents }
+
+.account-link { display: flex; align-items: center; gap: 0.5rem; color: inherit; text-decoration: none }
+.back { display: inline-flex; align-items: center; gap: 0.3rem; color: var(--muted-foreground); text-decoration: none }
+.back:hover { color: var(--foreground) }
+h1, h2, h3, p, dd { overflow-wrap: anywhere }
+
+/* A grid of series, each on a card whose footer lines up with its neighbors'. */
+.tiles { display: grid; grid-template-columns: repeat(auto-fill, minmax(min(22rem, 100%), 1fr)); gap: 1.25rem }
+.tile { display: flex; flex-direction: column; gap: 0.75rem; margin: 0 }
+.tile > * { margin: 0 }
+.tile > footer { margin-top: auto; padding-top: 0.5rem }
+.tile h2 a { color: inherit; text-decoration: none }
+.tile:has(h2 a) { position: relative }
+.tile:has(h2 a:hover) { border-color: var(--primary) }
+.tile h2 a::after { content: ""; position: absolute; inset: 0 }

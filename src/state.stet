@@ -16,19 +16,21 @@ pub type Blurb = Text where it.char_count() <= 400, "Keep the introduction to 40
 
 pub data Heading { title: Title, blurb: Blurb }
 
-pub table Status | label: Str {
-  draft          | "Draft"
-  open           | "Open"
-  closed         | "Closed"
-}
+pub type Status = draft | open | closed
 
 // The part of a series that everyone may see once it's open.
 pub data Series { mentor_id: Text, heading: Heading, status: Status = :draft }
 
+pub data SeriesIndexes { mentor: store.Index<Text> }
+
+pub SeriesIndexes is store.Indexes<Text, Series> {
+  fn add_keys(edit self, _id: Text, series: Series) { @mentor.add(series.mentor_id) }
+}
+
 pub type State {
   // By user id. Show these to others, and not email addresses.
   pub names: store.Table<Text, UserName> = store.Table(),
-  pub series: store.Table<Text, Series> = store.Table(),  // by id
+  pub series: store.Table<Text, Series, store.InMemory, SeriesIndexes> = store.Table(),  // by id
 }
 
 pub State is store.Tables

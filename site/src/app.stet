@@ -7,6 +7,8 @@ import ./account_screen
 import ./catalog_screen
 import ./people_screen
 import ./reset_screens
+import ./studio/series_screen
+import ./studio/studio_screen
 import ./welcome { Welcome }
 
 // The page's settings, which an ordinary app leaves as they are.

@@ -39,6 +39,9 @@ pub view Shell(children: view()) in Layout {
           <Icon name={icons.signature}/>"Careers"
         </a>
         if @is_mentor {
+          <a href="/studio" aria-current={if @section == "studio" { "page" }}>
+            <Icon name={icons.notebook_pen}/>"Studio"
+          </a>
           <a href="/people" aria-current={if @section == "people" { "page" }}>
             <Icon name={icons.users}/>"People"
           </a>
@@ -59,3 +62,7 @@ pub view Shell(children: view()) in Layout {
 // An input and its label. If what's typed is refused, Stet puts the reason after the label, inside
 // the div.
 pub view Field(label: Str, ...input) {<div><label>{label} <input .../></label></div>}
+
+pub view BackLink(children: view(), ...a) {
+  <a class="back" ...><Icon name={icons.arrow_left}/>children()</a>
+}

@@ -1,0 +1,67 @@
+// One series, as its mentor sees it.
+import calls
+import icons { Icon }
+import router
+import widgets/dialog
+import widgets/menus { Menu, MenuItem }
+import /src/state { Status }
+import /src/studio { Script }
+import ../layout { BackLink, Shell }
+import ./heading_forms { RenameDialog }
+
+view SeriesScreen(id: Text) at "/studio/{id}" in Shell {
+  live script = await Server.studio.script(id)
+
+  <title>{@script.heading.title}</title>
+  <main class="flow">
+    <header>
+      <hgroup>
+        <p><BackLink href="/studio">"All your series"</BackLink></p>
+        <h1>{@script.heading.title}</h1>
+        <p>{@script.heading.blurb}</p>
+      </hgroup>
+      <SeriesActions script={@script}/>
+    </header>
+  </main>
+}
+
+view SeriesActions(script: Script) {
+  live decision = calls.deciding_on(script)
+  var is_renaming = false
+
+  action delete() {
+    skip if running
+
+    detail = "Its pictures and offers go with it."
+    if await dialog.confirm(
+      "Delete “{script.heading.title}”?",
+      detail,
+      accept: "Delete it",
+      is_destructive: true,
+    ) {
+      await Server.studio.delete(@decision.seen)
+      router.replace("/studio")
+    }
+  }
+
+  <div class="row">
+    <Menu aria-label="More actions" class="icon">
+      view label() { <Icon name={icons.ellipsis}/> }
+      if script.status is :draft {
+        <MenuItem on.click={@is_renaming = true}>"Edit the title"</MenuItem>
+        <MenuItem on.click={delete()}>"Delete the series"</MenuItem>
+      }
+    </Menu>
+  </div>
+  if @is_renaming {
+    <RenameDialog script={script} on.close={@is_renaming = false}/>
+  }
+}
+
+pub view StatusBadge(status: Status) {
+  match status {
+    :draft => <span class="badge warning">"Draft"</span>
+    :open => <span class="badge success">"Open"</span>
+    :closed => <span class="badge">"Closed"</span>
+  }
+}

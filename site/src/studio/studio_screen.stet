@@ -1,0 +1,39 @@
+// A mentor's list of their own series.
+import icons { Icon }
+import /src/studio { Summary }
+import ../layout { Shell }
+import ./heading_forms { NewSeriesDialog }
+import ./series_screen { StatusBadge }
+
+view StudioScreen() at "/studio" in Shell {
+  live summaries = await Server.studio.list()
+  var is_adding = false
+
+  <title>"Studio"</title>
+  <main class="flow">
+    <header>
+      <hgroup>
+        <h1>"Studio"</h1>
+        <p>"Write a series of offers, open it to trainees, and see what they sign."</p>
+      </hgroup>
+      <button class="primary" on.click={@is_adding = true}>
+        <Icon name={icons.plus}/>"New series"
+      </button>
+    </header>
+    if @summaries.is_empty() { <p class="empty">"You haven't written a series yet."</p> }
+    <div class="tiles">
+      for summary in @summaries { <SummaryCard summary={summary}/> }
+    </div>
+    if @is_adding { <NewSeriesDialog on.close={@is_adding = false}/> }
+  </main>
+}
+
+view SummaryCard(summary: Summary) {
+  <article class="card tile">
+    <h2><a href="/studio/{summary.id}">{summary.heading.title}</a></h2>
+    <p class="muted">{summary.heading.blurb}</p>
+    <footer class="row">
+      <StatusBadge status={summary.status}/>
+    </footer>
+  </article>
+}
