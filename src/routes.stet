@@ -5,6 +5,7 @@ import ./account
 import ./account_mail
 import ./catalog
 import ./people
+import ./portfolio
 import ./reset
 import ./state { database }
 import ./studio
@@ -21,6 +22,7 @@ pub fn add(edit router: backend.Router) {
   account.add_routes(edit router)
   catalog.add_routes(edit router)
   people.add_routes(edit router)
+  portfolio.add_routes(edit router)
   reset.add_routes(edit router)
   studio.add_routes(edit router)
   backend.add_sign_out(edit router, database)

@@ -3,6 +3,7 @@
 import server/members
 import server/saved_state
 import server/store
+import ../share/pictures { max_pictures, Picture }
 import ./roles { Role }
 
 // A form shows the message that follows each `where`.
@@ -19,7 +20,12 @@ pub data Heading { title: Title, blurb: Blurb }
 pub type Status = draft | open | closed
 
 // The part of a series that everyone may see once it's open.
-pub data Series { mentor_id: Text, heading: Heading, status: Status = :draft }
+pub data Series {
+  mentor_id: Text,
+  heading: Heading,
+  status: Status = :draft,
+  pictures: List<Picture> = [],
+} where pictures.size <= max_pictures
 
 pub data SeriesIndexes { mentor: store.Index<Text> }
 

@@ -8,6 +8,7 @@ import /src/state { Status }
 import /src/studio { Script }
 import ../layout { BackLink, Shell }
 import ./heading_forms { RenameDialog }
+import ./portfolio_section { Portfolio }
 
 view SeriesScreen(id: Text) at "/studio/{id}" in Shell {
   live script = await Server.studio.script(id)
@@ -22,6 +23,7 @@ view SeriesScreen(id: Text) at "/studio/{id}" in Shell {
       </hgroup>
       <SeriesActions script={@script}/>
     </header>
+    <Portfolio script={@script}/>
   </main>
 }
 

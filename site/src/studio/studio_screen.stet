@@ -1,6 +1,7 @@
 // A mentor's list of their own series.
 import icons { Icon }
 import /src/studio { Summary }
+import ../art { Cover }
 import ../layout { Shell }
 import ./heading_forms { NewSeriesDialog }
 import ./series_screen { StatusBadge }
@@ -30,6 +31,7 @@ view StudioScreen() at "/studio" in Shell {
 
 view SummaryCard(summary: Summary) {
   <article class="card tile">
+    <Cover pictures={summary.pictures}/>
     <h2><a href="/studio/{summary.id}">{summary.heading.title}</a></h2>
     <p class="muted">{summary.heading.blurb}</p>
     <footer class="row">

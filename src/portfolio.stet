@@ -1,0 +1,64 @@
+// The pictures in a mentor's draft.
+import calls { Edit, Seen }
+import unicode
+import server/backend { Staff, Tx }
+import ../share/pictures { Artwork, max_pictures, Picture }
+import ./access
+import ./state { Series, State }
+
+export mutation add(
+  mentor: Staff,
+  edit db: State,
+  edit tx: Tx,
+  series_id: Text,
+  art: Artwork,
+) -> Text {
+  series = access.own_draft(db, mentor, series_id)
+  if series.pictures.size >= max_pictures {
+    fail calls.invalid("A series can't have more than {max_pictures} pictures.")
+  }
+
+  picture = Picture { id: tx.new_id(), art }
+  check_title(series, picture)
+  db.series.put(series_id, Series { ..series, pictures: series.pictures + [picture] })
+  picture.id
+}
+
+export mutation update(
+  mentor: Staff,
+  edit db: State,
+  series_id: Text,
+  id: Text,
+  change: Edit<Artwork>,
+) -> Artwork {
+  var series = access.own_draft(db, mentor, series_id)
+  at = position_of(series, id)
+  picture = Picture { id, art: change.over(series.pictures[at].art) }
+  check_title(series, picture)
+  series.pictures[at] = picture
+  db.series.put(series_id, series)
+  picture.art
+}
+
+export mutation remove(mentor: Staff, edit db: State, series_id: Text, seen: Seen<Picture>) {
+  var series = access.own_draft(db, mentor, series_id)
+  at = position_of(series, seen.value.id)
+  seen.check_unchanged(series.pictures[at])
+  _ = series.pictures.remove(at)
+  db.series.put(series_id, series)
+}
+
+fn position_of(series: Series, id: Str) -> Size {
+  series.pictures.find_where(picture => picture.id == id)
+    else fail calls.not_found("That picture has been removed.")
+}
+
+// A refusal names a picture by its title, so no two may share one.
+fn check_title(series: Series, picture: Picture) {
+  title = unicode.name_key(picture.art.title)
+  if series.pictures.any(
+    other => other.id != picture.id and unicode.name_key(other.art.title) == title
+  ) {
+    fail calls.invalid("Another picture in this series has that title.")
+  }
+}
