@@ -1,6 +1,8 @@
 // What a client offers, what they secretly need, and what a counter pays.
 import ./rights { final_year, License, Region, Scope, Use, Year }
 
+pub const max_offers = 30
+
 pub type ClientName = Text
   where not it.is_blank() and it.char_count() <= 60, "Name the client in up to 60 characters."
 
@@ -36,6 +38,8 @@ pub fn Needs.are_met_by(self, scope: Scope) -> Bool {
 
 // An offer as its mentor sees it. A trainee is shown the lesson once their career is over.
 pub data ScriptedOffer { offer: Offer, needs: Needs, lesson: Paragraph }
+  where needs.are_met_by(offer.license.scope),
+    "The public terms have to meet the client's hidden needs. Check the years in both."
 
 // Whether these terms leave something out of the offer's, and add nothing.
 pub fn Offer.is_narrowed_by(self, scope: Scope) -> Bool {

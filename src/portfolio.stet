@@ -1,19 +1,19 @@
 // The pictures in a mentor's draft.
 import calls { Edit, Seen }
 import unicode
-import server/backend { Staff, Tx }
+import server/backend { Tx, User }
 import ../share/pictures { Artwork, max_pictures, Picture }
 import ./access
 import ./state { Series, State }
 
 export mutation add(
-  mentor: Staff,
+  user: User,
   edit db: State,
   edit tx: Tx,
   series_id: Text,
   art: Artwork,
 ) -> Text {
-  series = access.own_draft(db, mentor, series_id)
+  series = access.own_draft(db, user, series_id)
   if series.pictures.size >= max_pictures {
     fail calls.invalid("A series can't have more than {max_pictures} pictures.")
   }
@@ -25,13 +25,13 @@ export mutation add(
 }
 
 export mutation update(
-  mentor: Staff,
+  user: User,
   edit db: State,
   series_id: Text,
   id: Text,
   change: Edit<Artwork>,
 ) -> Artwork {
-  var series = access.own_draft(db, mentor, series_id)
+  var series = access.own_draft(db, user, series_id)
   at = position_of(series, id)
   picture = Picture { id, art: change.over(series.pictures[at].art) }
   check_title(series, picture)
@@ -40,10 +40,19 @@ export mutation update(
   picture.art
 }
 
-export mutation remove(mentor: Staff, edit db: State, series_id: Text, seen: Seen<Picture>) {
-  var series = access.own_draft(db, mentor, series_id)
+export mutation remove(user: User, edit db: State, series_id: Text, seen: Seen<Picture>) {
+  var series = access.own_draft(db, user, series_id)
   at = position_of(series, seen.value.id)
   seen.check_unchanged(series.pictures[at])
+  for offer_id in series.offer_ids {
+    offer = access.own_offer(db, user, series_id, offer_id).offer
+    if offer.license.picture_id == seen.value.id {
+      fail calls.invalid(
+        "{offer.client} asks for this picture. Change or remove their offer first."
+      )
+    }
+  }
+
   _ = series.pictures.remove(at)
   db.series.put(series_id, series)
 }

@@ -7,6 +7,7 @@ import ./catalog
 import ./people
 import ./portfolio
 import ./reset
+import ./scripting
 import ./state { database }
 import ./studio
 
@@ -24,6 +25,7 @@ pub fn add(edit router: backend.Router) {
   people.add_routes(edit router)
   portfolio.add_routes(edit router)
   reset.add_routes(edit router)
+  scripting.add_routes(edit router)
   studio.add_routes(edit router)
   backend.add_sign_out(edit router, database)
   router.background(() => account_mail.send_codes(database))

@@ -1,8 +1,10 @@
 // What the server saves, and the rules that it follows. Rows are held in memory, and each change is
 // synced to a log on disk before the reply is sent.
 import server/members
+import server/private_rows { Private }
 import server/saved_state
 import server/store
+import ../share/offers { max_offers, ScriptedOffer }
 import ../share/pictures { max_pictures, Picture }
 import ./roles { Role }
 
@@ -25,7 +27,8 @@ pub data Series {
   heading: Heading,
   status: Status = :draft,
   pictures: List<Picture> = [],
-} where pictures.size <= max_pictures
+  offer_ids: List<Text> = [],  // in the order that trainees meet them
+} where pictures.size <= max_pictures and offer_ids.size <= max_offers
 
 pub data SeriesIndexes { mentor: store.Index<Text> }
 
@@ -33,10 +36,15 @@ pub SeriesIndexes is store.Indexes<Text, Series> {
   fn add_keys(edit self, _id: Text, series: Series) { @mentor.add(series.mentor_id) }
 }
 
+pub data SavedOffer { scripted: ScriptedOffer }
+
 pub type State {
   // By user id. Show these to others, and not email addresses.
   pub names: store.Table<Text, UserName> = store.Table(),
   pub series: store.Table<Text, Series, store.InMemory, SeriesIndexes> = store.Table(),  // by id
+
+  // By series id and offer id. Each is owned by its series' mentor.
+  pub offers: store.Table<(Text, Text), Private<SavedOffer>> = store.Table(),
 }
 
 pub State is store.Tables
@@ -63,7 +71,7 @@ pub State is saved_state.Stored {
   // nothing is saved. Each `proved require` shows that no mutation can break its rule.
   fn rules(before: State, after: State, edit tx: saved_state.Tx) {
     // A new table won't compile until it's listed here. Give it a rule, or write `name: _`.
-    State { names, series } = after
+    State { names, series, offers } = after
 
     only_own_name = names.all_changes(before.names, (member_id, _, _) => member_id == tx.user_id)
     tx.guard_rule(
@@ -75,5 +83,19 @@ pub State is saved_state.Stored {
       and series.all_new_values(before.series, row => row.mentor_id, id => id == tx.user_id)
     kept_own_series = tx.keeps_rule("only its mentor changes a series", only_own_series)
     proved require kept_own_series
+
+    only_own_offers = offers.all_changes(before.offers, (key, _, _) => {
+      before.is_draft_of(key.0, tx.user_id)
+        or (not before.series.has(key.0) and after.is_draft_of(key.0, tx.user_id))
+    })
+
+    kept_own_offers = tx.keeps_rule("offers only change in their mentor's draft", only_own_offers)
+    proved require kept_own_offers
   }
+}
+
+fn State.is_draft_of(self, series_id: Str, mentor_id: Str) -> Bool {
+  @series.get(series_id) is some(series)
+    and series.mentor_id == mentor_id
+    and series.status is :draft
 }
