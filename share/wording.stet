@@ -1,5 +1,6 @@
 // Terms in words, which the server's refusals and the page both use.
-import ./rights { Period, Region, Scope, Use }
+import ./offers { Needs }
+import ./rights { final_year, Period, Region, Scope, Use }
 
 pub fn dollars(amount: Int) -> Text { "${amount.with_commas()}" }
 
@@ -25,4 +26,13 @@ pub fn years(period: Period) -> Text {
 
 pub fn scope(terms: Scope) -> Text {
   "{uses(terms.uses)} in {regions(terms.regions)}, {years(terms.period)}"
+}
+
+pub fn needs(least: Needs) -> Text {
+  var parts = List<Text>()
+  if not least.uses.is_empty() { parts.push(uses(least.uses)) }
+  if not least.regions.is_empty() { parts.push(regions(least.regions)) }
+  if least.min_years > 1 { parts.push("at least {least.min_years} years") }
+  if least.latest_start < final_year { parts.push("a start by year {least.latest_start}") }
+  if parts.is_empty() { "nothing in particular" } else { parts.join(" · ") }
 }

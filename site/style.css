@@ -9,6 +9,7 @@
   --background: light-dark(#fdfbf6, #171614);
 }
 
+h2, h3 { font-family: var(--font-heading) }
 h1 { font-size: 2rem }
 h2 { font-size: 1.4rem }
 h3 { font-size: 1.15rem }
@@ -35,3 +36,11 @@ h1, h2, h3, p, dd { overflow-wrap: anywhere }
 .tile:has(h2 a) { position: relative }
 .tile:has(h2 a:hover) { border-color: var(--primary) }
 .tile h2 a::after { content: ""; position: absolute; inset: 0 }
+
+.badge.exclusive { background: var(--primary); color: var(--primary-foreground) }
+.fee { font-family: var(--font-heading); font-size: 1.25rem; font-weight: 700; white-space: nowrap }
+
+.toggles { display: flex; flex-wrap: wrap; gap: 0.4rem }
+.toggle { display: inline-flex; align-items: center; gap: 0.4rem; padding: 0.3rem 0.65rem; border: 1px solid var(--border); border-radius: 2rem; font-size: 0.9rem; cursor: pointer }
+.toggle input { margin: 0 }
+.toggle:has(:checked) { border-color: var(--primary); background: var(--selected) }

@@ -1,3 +1,4 @@
+import test_tabs { css }
 import server/scenarios { TestClient }
 import ../share/offers { Needs, offer_of }
 import ../share/rights { exclusive, scope }
@@ -67,5 +68,78 @@ test "a series can have thirty of the longest offers, and no more" {
     expect mia.send(Server.scripting.add(id, longest)) fails e
       and e.message == "A series can't have more than 30 offers."
     mia.send(Server.studio.delete(seen_script(mia, id)))
+  })
+}
+
+// ## Through the page
+
+test "a mentor writes an offer, and is told of each mistake on the way" with test_tabs {
+  play(() => {
+    mia = new_mentor()
+    (id, fox) = draft_with_picture(mia)
+    tab = mia.open_tab("/studio/{id}")
+    tab.click("Write an offer")
+    tab.type("Client", "Acorn Books")
+    tab.type("Fee in dollars", "0")
+    tab.click("Save the offer")
+    expect tab.is_visible("Enter a fee from $1 to $1,000,000.")
+    expect tab.screen().contains("Choose at least one region.")
+
+    tab.type("Fee in dollars", "1600")
+    for box in [
+      "Europe", "Asia", "Books", "Packaging", "Exclusive", "Must have Europe", "Must have Books",
+    ] {
+      tab.click(box)
+    }
+
+    tab.type("Lesson", "A publisher has no use for packaging.")
+    tab.type("Last year", "4")
+    tab.type("Fewest years", "5")
+    tab.click("Save the offer")
+    expect tab.screen().contains("The public terms have to meet the client's hidden needs.")
+
+    tab.type("Fewest years", "2")
+    tab.click("Save the offer")
+    expect seen_script(mia, id).value.entries[0].scripted == book_deal(fox)
+    expect tab.texts(css(".asks"))
+      == ["“Fox” for books and packaging in Europe and Asia, years 1–4"]
+    expect tab.texts(css(".needs")) == ["Needs books · Europe · at least 2 years"]
+  })
+}
+
+test "a region that's taken out of an offer stops being one of its needs" with test_tabs {
+  play(() => {
+    mia = new_mentor()
+    (id, fox) = draft_with_picture(mia)
+    _ = mia.send(Server.scripting.add(id, book_deal(fox)))
+    tab = mia.open_tab("/studio/{id}")
+    tab.click("Edit Acorn Books")
+    expect tab.is_checked("Europe") and tab.is_checked("Must have Europe")
+    tab.click("Europe")
+    tab.click("Save the offer")
+    expect tab.texts(css(".needs")) == ["Needs books · at least 2 years"]
+  })
+}
+
+test "the list says which later offers each can block, in the order that they're put in"
+    with test_tabs {
+  play(() => {
+    mia = new_mentor()
+    (id, fox) = draft_with_picture(mia)
+    whale = add_picture(mia, id, "Whale")
+    for deal in [book_deal(fox, "Ash"), book_deal(whale, "Birch"), book_deal(fox, "Cedar")] {
+      _ = mia.send(Server.scripting.add(id, deal))
+    }
+
+    tab = mia.open_tab("/studio/{id}")
+    expect tab.texts(css(".rivals")) == ["Signed in full, it blocks Cedar"]
+    tab.press_in("Move Ash", "space")
+    for key in ["arrowdown", "arrowdown", "space"] { tab.press(key) }
+    expect tab.texts(css("h3")) == ["1. Birch", "2. Cedar", "3. Ash"]
+    expect tab.texts(css(".rivals")) == ["Signed in full, it blocks Ash"]
+
+    tab.click("Remove Cedar")
+    tab.click("Remove it")
+    expect clients(mia, id) == ["Birch", "Ash"] and tab.count(css(".rivals")) == 0
   })
 }

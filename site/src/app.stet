@@ -7,6 +7,7 @@ import ./account_screen
 import ./catalog_screen
 import ./people_screen
 import ./reset_screens
+import ./studio/offer_screen
 import ./studio/series_screen
 import ./studio/studio_screen
 import ./welcome { Welcome }

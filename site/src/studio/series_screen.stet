@@ -8,6 +8,7 @@ import /src/state { Status }
 import /src/studio { Script }
 import ../layout { BackLink, Shell }
 import ./heading_forms { RenameDialog }
+import ./offers_section { OfferList }
 import ./portfolio_section { Portfolio }
 
 view SeriesScreen(id: Text) at "/studio/{id}" in Shell {
@@ -24,6 +25,7 @@ view SeriesScreen(id: Text) at "/studio/{id}" in Shell {
       <SeriesActions script={@script}/>
     </header>
     <Portfolio script={@script}/>
+    <OfferList script={@script}/>
   </main>
 }
 

@@ -1,0 +1,193 @@
+// The form in which a mentor writes an offer, or edits one.
+import editing { Draft }
+import icons { Icon }
+import router
+import /share/offers { Needs, Offer, ScriptedOffer }
+import /share/pictures { Picture }
+import /share/rights { final_year, Region, Scope, Use, Year }
+import /src/scripting
+import /src/studio { Entry, Script }
+import ../layout { BackLink, Field, Shell }
+
+view OfferScreen(series_id: Text, id: Text) at "/studio/{series_id}/offers/{id}" in Shell {
+  live script = await Server.studio.script(series_id)
+  live entry = @script.entries.first_where(it => it.id == id)
+  live title = if id == "new" { "Write an offer" } else { "Edit an offer" }
+
+  <title>{@title}</title>
+  <main class="flow">
+    <hgroup>
+      <p><BackLink href="/studio/{series_id}">{@script.heading.title}</BackLink></p>
+      <h1>{@title}</h1>
+    </hgroup>
+    if @script.status is not :draft {
+      <p class="alert">"This series has been opened, so its offers can't be changed."</p>
+    } else if id != "new" and @entry is none {
+      <p class="alert">"That offer has been removed."</p>
+    } else {
+      <OfferForm script={@script} entry={@entry}/>
+    }
+  </main>
+}
+
+view OfferForm(script: Script, entry: Entry?) {
+  var draft = Draft.of(entry?.scripted).preset((edit new) => if entry is none {
+    new.offer.license.picture_id.set(script.pictures.first()?.id else "")
+    new.offer.license.scope.period.set(rights.Period { first: 1, last: 3 })
+    new.offer.patience.set(2)
+  })
+
+  <form
+    edits={edit @draft}
+    key={entry?.id else "new"}
+    on.submit={
+      if entry is some(saved) {
+        await Server.scripting.update(script.id, saved.id, form)
+      } else {
+        _ = await Server.scripting.add(script.id, form)
+      }
+      router.push("/studio/{script.id}")
+    }
+  >
+    <div class="halves">
+      <div
+        class="card stack"
+        on.change={drop_unasked_needs(edit @draft.needs, @draft.offer.license.scope)}
+      >
+        <h2>"What trainees see"</h2>
+        <PublicFields offer={edit @draft.offer} pictures={script.pictures}/>
+      </div>
+      <div class="card stack secret">
+        <h2><Icon name={icons.eye_off}/>"The client's hidden needs"</h2>
+        <p class="muted">"A counter that leaves out any of these is turned down."</p>
+        <NeedsFields needs={edit @draft.needs} asked={@draft.offer.license.scope}/>
+        <div>
+          <label>
+            "Lesson"
+            <textarea rows="3" value={edit @draft.lesson}></textarea>
+          </label>
+          <small class="muted">"Trainees read the lesson once their career is over."</small>
+        </div>
+      </div>
+    </div>
+    <footer>
+      <button type="button" on.click={router.push("/studio/{script.id}")}>"Cancel"</button>
+      <button class="primary">"Save the offer"</button>
+    </footer>
+  </form>
+}
+
+// A need has no box once the offer stops asking for it, so it couldn't be taken off by hand.
+fn drop_unasked_needs(edit needs: Draft<Needs>, asked: Draft<Scope>) {
+  needs.regions.retain(needed => asked.regions.any(region => region.value() == needed.value()))
+  needs.uses.retain(needed => asked.uses.any(use => use.value() == needed.value()))
+}
+
+view PublicFields(edit offer: Draft<Offer>, pictures: [Picture]) {
+  <div class="pair">
+    <Field label="Client" value={edit @offer.client} required autofocus/>
+    <Field label="Fee in dollars" inputmode="numeric" value={edit @offer.fee} required/>
+  </div>
+  <div><label>"Their pitch" <textarea rows="3" value={edit @offer.pitch}></textarea></label></div>
+  <div class="pair">
+    <label>
+      "Picture"
+      <select value={edit @offer.license.picture_id}>
+        for picture in pictures { <option value={picture.id}>{picture.art.title}</option> }
+      </select>
+    </label>
+    <label>
+      "Counters they'll hear"
+      <select value={edit @offer.patience}>
+        for count in 1..=3 { <option value="{count}">"{count}"</option> }
+      </select>
+    </label>
+  </div>
+  <ScopeFields scope={edit @offer.license.scope}/>
+  <label>
+    <input type="checkbox" role="switch" checked={edit @offer.license.is_exclusive}/>"Exclusive"
+  </label>
+}
+
+view ScopeFields(edit scope: Draft<Scope>) {
+  <fieldset>
+    <legend>"Regions"</legend>
+    <div class="toggles">
+      for region in Region.all {
+        <label class="toggle">
+          <input type="checkbox" value={region.name} checked={edit @scope.regions}/>{region.label}
+        </label>
+      }
+    </div>
+  </fieldset>
+  <fieldset>
+    <legend>"Uses"</legend>
+    <div class="toggles">
+      for use in Use.all {
+        <label class="toggle">
+          <input type="checkbox" value={use.name} checked={edit @scope.uses}/>{use.label}
+        </label>
+      }
+    </div>
+  </fieldset>
+  <div class="pair">
+    <YearSelect label="First year" year={edit @scope.period.first}/>
+    <YearSelect label="Last year" year={edit @scope.period.last}/>
+  </div>
+}
+
+view NeedsFields(edit needs: Draft<Needs>, asked: Draft<Scope>) {
+  <fieldset>
+    <legend>"Regions they must have"</legend>
+    <div class="toggles">
+      if asked.regions.is_empty() {
+        <small class="muted">"Choose the offer's regions first."</small>
+      }
+      for region in Region.all if asked.regions.any(it => it.value() == region) {
+        <label class="toggle">
+          <input
+            type="checkbox"
+            aria-label="Must have {region.label}"
+            value={region.name}
+            checked={edit @needs.regions}
+          />
+          {region.label}
+        </label>
+      }
+    </div>
+  </fieldset>
+  <fieldset>
+    <legend>"Uses they must have"</legend>
+    <div class="toggles">
+      if asked.uses.is_empty() {
+        <small class="muted">"Choose the offer's uses first."</small>
+      }
+      for use in Use.all if asked.uses.any(it => it.value() == use) {
+        <label class="toggle">
+          <input
+            type="checkbox"
+            aria-label="Must have {use.label}"
+            value={use.name}
+            checked={edit @needs.uses}
+          />
+          {use.label}
+        </label>
+      }
+    </div>
+  </fieldset>
+  <div class="pair">
+    <YearSelect label="Fewest years" year={edit @needs.min_years}/>
+    <YearSelect label="Must start by year" year={edit @needs.latest_start}/>
+  </div>
+}
+
+view YearSelect(label: Str, edit year: Draft<Year>) {
+  <div>
+    <label>
+      {label}
+      <select value={edit @year}>
+        for number in 1..=final_year { <option value="{number}">"{number}"</option> }
+      </select>
+    </label>
+  </div>
+}
