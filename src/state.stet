@@ -28,7 +28,10 @@ pub data Series {
   status: Status = :draft,
   pictures: List<Picture> = [],
   offer_ids: List<Text> = [],  // in the order that trainees meet them
-} where pictures.size <= max_pictures and offer_ids.size <= max_offers
+}
+  where pictures.size <= max_pictures
+    and offer_ids.size <= max_offers
+    and (status is :draft or offer_ids.size > 0)
 
 pub data SeriesIndexes { mentor: store.Index<Text> }
 

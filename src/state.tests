@@ -11,7 +11,12 @@ fn series_by(mentor_id: Str) -> Series {
 fn is_allowed(user_id: Str, role: Int = 0, make_edit: fn(edit State)) -> Bool {
   var before = State {}
   before.series.insert("draft", series_by("mia"))
-  before.series.insert("open", Series { ..series_by("mia"), status: :open })
+  before.series.insert("open", Series {
+    ..series_by("mia"),
+    status: :open,
+    offer_ids: ["1", "2", "3"],
+  })
+
   var after = copy before, tx = saved_state.fake_tx(user_id, Moment.epoch(), role)
   make_edit(edit after)
   saved_state.run_rules(before, after, edit tx)

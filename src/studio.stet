@@ -1,10 +1,12 @@
 // Where a mentor writes their series.
 import calls { Edit, Seen }
 import server/backend { Tx, User }
+import server/private_rows { Private }
 import ../share/offers { ScriptedOffer }
 import ../share/pictures { Picture }
 import ./access
-import ./state { Heading, Series, State, Status }
+import ./sample
+import ./state { Heading, SavedOffer, Series, State, Status }
 
 pub data Summary {
   key id: Text,
@@ -43,9 +45,45 @@ export query script(user: User, db: State, id: Text) -> Script {
 }
 
 export mutation create(user: User, edit db: State, edit tx: Tx, heading: Heading) -> Text {
+  add_draft(user, edit db, edit tx, heading, [], [])
+}
+
+export mutation add_sample(user: User, edit db: State, edit tx: Tx) -> Text {
+  add_draft(user, edit db, edit tx, sample.heading, sample.portfolio, sample.script)
+}
+
+export mutation duplicate(user: User, edit db: State, edit tx: Tx, id: Text) -> Text {
+  Script { heading, pictures, entries, .. } = script(user, db, id)
+  title = state.Title.of("{heading.title} (copy)") else heading.title
+  add_draft(
+    user,
+    edit db,
+    edit tx,
+    Heading { ..heading, title },
+    pictures,
+    entries.map(entry => entry.scripted),
+  )
+}
+
+// Returns the new series' id.
+fn add_draft(
+  user: User,
+  edit db: State,
+  edit tx: Tx,
+  heading: Heading,
+  pictures: [Picture],
+  offers: [ScriptedOffer],
+) -> Text {
   access.check_mentor(user)
   id = tx.new_id()
-  db.series.insert(id, Series { mentor_id: user.id, heading })
+  var offer_ids = List<Text>()
+  for scripted in offers {
+    offer_id = tx.new_id()
+    db.offers.insert((id, offer_id), Private(user.id, SavedOffer { scripted }))
+    offer_ids.push(offer_id)
+  }
+
+  db.series.insert(id, Series { mentor_id: user.id, heading, pictures, offer_ids })
   id
 }
 
@@ -54,6 +92,17 @@ export mutation rename(user: User, edit db: State, id: Text, change: Edit<Headin
   heading = change.over(series.heading)
   db.series.put(id, Series { ..series, heading })
   heading
+}
+
+export mutation set_status(user: User, edit db: State, seen: Seen<Script>, status: Status) {
+  id = seen.value.id
+  series = access.own_series(db, user, id)
+  seen.check_unchanged(script(user, db, id))
+  if status is not :draft and series.offer_ids.is_empty() {
+    fail calls.invalid("Write at least one offer first.")
+  }
+
+  db.series.put(id, Series { ..series, status })
 }
 
 export mutation delete(user: User, edit db: State, seen: Seen<Script>) {

@@ -3,6 +3,9 @@ import server/scenarios { TestClient }
 import ./account { joined, signed_in }
 import ./main { play }
 import ./people { invited }
+import ./portfolio
+import ./scripting
+import ./catalog
 
 with scenarios
 
@@ -14,6 +17,16 @@ pub fn empty_draft(mentor: TestClient, title: state.Title = "First year") -> Tex
 
 pub fn seen_script(mentor: TestClient, id: Str) -> Seen<Script> {
   Seen.of(mentor.send(Server.studio.script(id)))
+}
+
+pub fn change_status(mentor: TestClient, id: Str, status: Status) {
+  mentor.send(Server.studio.set_status(seen_script(mentor, id), status))
+}
+
+pub fn open_sample(mentor: TestClient) -> Text {
+  id = mentor.send(Server.studio.add_sample())
+  change_status(mentor, id, :open)
+  id
 }
 
 test "a mentor creates, renames and deletes a series" with test_tabs {
@@ -43,6 +56,7 @@ test "a trainee has no studio" with test_tabs {
   play(() => {
     ann = joined("ann")
     expect not ann.open_tab("/").is_visible("Studio")
+    expect ann.send(Server.studio.add_sample()) fails e and e.kind is :forbidden
     expect empty_draft(ann) fails e and e.kind is :forbidden
   })
 }
@@ -57,7 +71,57 @@ test "another mentor, or an admin, can't see or change a series" {
       expect other.send(Server.studio.script(id)) fails e and e.kind is :not_found
       expect other.send(Server.studio.rename(id, Edit.of(heading, heading))) fails e
         and e.kind is :not_found
+      expect other.send(Server.studio.duplicate(id)) fails e and e.kind is :not_found
+      expect other.send(Server.studio.set_status(seen, :open)) fails e and e.kind is :not_found
       expect other.send(Server.studio.delete(seen)) fails e and e.kind is :not_found
     }
+  })
+}
+
+test "trainees see a series only while it's open" with test_tabs {
+  play(() => {
+    (tab, ann) = (new_mentor().open_tab("/studio"), joined("ann"))
+    tab.click("Start from the sample")
+    expect ann.send(Server.catalog.list()).is_empty()
+    tab.click("Open to trainees")
+    expect ann.send(Server.catalog.list()).size == 1
+    expect not tab.is_visible("Write an offer") and not tab.is_visible("Add a picture")
+    tab.click("Close to new trainees")
+    expect ann.send(Server.catalog.list()).is_empty()
+  })
+}
+
+test "a series needs an offer to open" {
+  play(() => {
+    mia = new_mentor()
+    expect change_status(mia, empty_draft(mia), :open) fails e
+      and e.message == "Write at least one offer first."
+  })
+}
+
+test "nothing in an open series can be changed, but its copy can" {
+  play(() => {
+    mia = new_mentor()
+    seen = seen_script(mia, open_sample(mia))
+    Script { id, heading, pictures, entries, .. } = seen.value
+    (picture, entry) = (pictures[0], entries[0])
+    replies = [
+      mia.post_call(Server.studio.rename(id, Edit.of(heading, heading))),
+      mia.post_call(Server.studio.delete(seen)),
+      mia.post_call(Server.portfolio.add(id, picture.art)),
+      mia.post_call(Server.portfolio.update(id, picture.id, Edit.of(picture.art, picture.art))),
+      mia.post_call(Server.portfolio.remove(id, Seen.of(picture))),
+      mia.post_call(Server.scripting.add(id, entry.scripted)),
+      mia.post_call(Server.scripting.update(id, entry.id, Edit.of(entry.scripted, entry.scripted))),
+      mia.post_call(Server.scripting.move(id, entry.id, none)),
+      mia.post_call(Server.scripting.remove(id, Seen.of(entry))),
+    ]
+    expect replies.all(reply => reply.contains("only a draft can be changed"))
+
+    copied = seen_script(mia, mia.send(Server.studio.duplicate(id))).value
+    expect copied.heading.title == "Your first ten years (copy)"
+    expect copied.entries.map(it => it.scripted) == entries.map(it => it.scripted)
+    mia.send(Server.scripting.remove(copied.id, Seen.of(copied.entries[0])))
+    expect seen_script(mia, id).value == seen.value
   })
 }

@@ -33,6 +33,19 @@ view SeriesActions(script: Script) {
   live decision = calls.deciding_on(script)
   var is_renaming = false
 
+  action set_status(status: Status) {
+    skip if running
+
+    await Server.studio.set_status(@decision.seen, status)
+  }
+
+  action duplicate() {
+    skip if running
+
+    id = await Server.studio.duplicate(script.id)
+    router.push("/studio/{id}")
+  }
+
   action delete() {
     skip if running
 
@@ -49,11 +62,20 @@ view SeriesActions(script: Script) {
   }
 
   <div class="row">
+    <StatusBadge status={script.status}/>
+    if script.status is :open {
+      <button on.click={set_status(:closed)}>"Close to new trainees"</button>
+    } else {
+      <button class="primary" on.click={set_status(:open)}>"Open to trainees"</button>
+    }
     <Menu aria-label="More actions" class="icon">
       view label() { <Icon name={icons.ellipsis}/> }
+      <MenuItem on.click={duplicate()}>"Edit a copy"</MenuItem>
       if script.status is :draft {
         <MenuItem on.click={@is_renaming = true}>"Edit the title"</MenuItem>
         <MenuItem on.click={delete()}>"Delete the series"</MenuItem>
+      } else {
+        <MenuItem on.click={set_status(:draft)}>"Make it a draft again"</MenuItem>
       }
     </Menu>
   </div>

@@ -1,5 +1,6 @@
 // A mentor's list of their own series.
 import icons { Icon }
+import router
 import /src/studio { Summary }
 import ../art { Cover }
 import ../layout { Shell }
@@ -17,11 +18,23 @@ view StudioScreen() at "/studio" in Shell {
         <h1>"Studio"</h1>
         <p>"Write a series of offers, open it to trainees, and see what they sign."</p>
       </hgroup>
+      <button
+        on.click={
+          id = await Server.studio.add_sample()
+          router.push("/studio/{id}")
+        }
+      >
+        "Start from the sample"
+      </button>
       <button class="primary" on.click={@is_adding = true}>
         <Icon name={icons.plus}/>"New series"
       </button>
     </header>
-    if @summaries.is_empty() { <p class="empty">"You haven't written a series yet."</p> }
+    if @summaries.is_empty() {
+      <p class="empty">
+        "You haven't written a series yet. The sample has ten offers that are ready to play."
+      </p>
+    }
     <div class="tiles">
       for summary in @summaries { <SummaryCard summary={summary}/> }
     </div>
@@ -36,6 +49,7 @@ view SummaryCard(summary: Summary) {
     <p class="muted">{summary.heading.blurb}</p>
     <footer class="row">
       <StatusBadge status={summary.status}/>
+      <small class="muted">{summary.offer_count.with_noun("offer", "offers")}</small>
     </footer>
   </article>
 }
