@@ -16,6 +16,11 @@ pub fn Turn.contract(self) -> Contract? {
 // far to the offer that's on the table.
 pub data Career { turns: List<Turn> = [], turned_down: List<Scope> = [] }
 
+// How far a career has got. Every move changes this, so it shows whether a screen is out of date.
+pub data Place { settled: Int, counters: Int }
+
+pub fn Career.place(self) -> Place { Place { settled: @turns.size, counters: @turned_down.size } }
+
 // An earlier contract that stands in a license's way, by its turn, and the rights that they share.
 pub data Blocker { key turn: Size, overlap: Scope }
 

@@ -3,16 +3,30 @@
 import calls
 import server/backend { User }
 import server/private_rows
+import ../share/career { Career, Move }
 import ../share/offers { ScriptedOffer }
+import ../share/story { Story }
 import ./roles { Role }
-import ./state { Series, State }
-
-// The series that anyone who is signed in may see, by id, with the newest first.
-pub fn listed_series(db: State) -> List<(Text, Series)> {
-  db.series.all().reversed().to_list().filter(((_, series)) => series.status is :open)
-}
+import ./state { SavedCareer, Series, State }
 
 const no_such_series = "That series doesn't exist, or isn't one that you can see."
+const no_such_career = "That career hasn't been begun, or isn't one that you can see."
+
+// ## Series
+
+// Everyone sees an open series, and those who have begun one still see it once it's closed.
+pub fn listed_series_ids(db: State, user: User) -> List<Text> {
+  db.series.all().reversed().keys().filter(id => is_listed(db, user, id))
+}
+
+pub fn listed_series(db: State, user: User, id: Str) -> Series {
+  if db.series.get(id) is some(series) and is_listed(db, user, id) { return series }
+  fail calls.not_found(no_such_series)
+}
+
+fn is_listed(db: State, user: User, id: Str) -> Bool {
+  db.series.get(id)?.status == :open or db.careers.has((id, user.id))
+}
 
 // ## A mentor's own series
 
@@ -49,4 +63,64 @@ pub fn own_offer(db: State, user: User, series_id: Str, id: Str) -> ScriptedOffe
   gone = calls.not_found("That offer has been removed.")
   stored = db.offers.get((series_id, id)) else fail gone
   stored.read(private_rows.read_as(user.id))?.scripted else fail gone
+}
+
+// ## Careers
+
+pub fn check_may_begin(db: State, user: User, series_id: Str) {
+  series = db.series.get(series_id) else fail calls.not_found(no_such_series)
+  if series.mentor_id == user.id {
+    fail calls.forbidden("You know this series' secrets, so you can only rehearse it.")
+  }
+
+  match series.status {
+    :draft => fail calls.not_found(no_such_series)
+    :closed => fail calls.forbidden("This series has been closed to new trainees.")
+    :open => {}
+  }
+}
+
+fn may_follow(db: State, user: User, series_id: Str, trainee_id: Str) -> Bool {
+  user.id == trainee_id
+    or (user.role >= Role.mentor.rank() and db.series.get(series_id)?.mentor_id == user.id)
+}
+
+// Returns none if there's no such career, or the user may not see it.
+pub fn saved_career(db: State, user: User, series_id: Str, trainee_id: Str) -> SavedCareer? {
+  claim if result is not none {
+    user.id == trainee_id or db.series.get(series_id)?.mentor_id == user.id
+  }
+
+  if not may_follow(db, user, series_id, trainee_id) { return none }
+  stored = try db.careers.get((series_id, trainee_id))
+  stored.read(private_rows.read_as(trainee_id))
+}
+
+// This is the only way for a trainee to see an offer.
+pub fn story_of(db: State, user: User, series_id: Str, trainee_id: Str) -> Story {
+  claim if succeeds {
+    saved_career(db, user, series_id, trainee_id) is some(saved)
+      and result.offers.size <= saved.career.turns.size + 1
+  }
+
+  played =
+    saved_career(db, user, series_id, trainee_id)?.career else fail calls.not_found(no_such_career)
+  series = db.series.get(series_id) else panic("a series stays once anyone has begun it")
+  Story(series.pictures, series.offer_ids.map(id => hidden_offer(db, series_id, id)), played)
+}
+
+// Plays the client's side, so that their needs don't leave this module. It saves nothing.
+pub fn after_move(db: State, user: User, series_id: Str, move: Move) -> Career {
+  played =
+    saved_career(db, user, series_id, user.id)?.career else fail calls.not_found(no_such_career)
+  series = db.series.get(series_id) else panic("a series stays once anyone has begun it")
+  id = series.offer_ids.get(played.turns.size)
+    else fail calls.invalid("This career is over. There are no more offers.")
+  ScriptedOffer { offer, needs, .. } = hidden_offer(db, series_id, id)
+  played.after(move, offer, needs)
+}
+
+fn hidden_offer(db: State, series_id: Str, id: Str) -> ScriptedOffer {
+  stored = db.offers.get((series_id, id)) else panic("a series lists only offers that it has")
+  stored.read(private_rows.read_as(stored.owner))?.scripted else never
 }

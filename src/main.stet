@@ -18,7 +18,14 @@ import ./routes
 import ./state { database }
 
 // Only these functions can look inside a private row.
-claim never uses private_rows.read_as except [access.own_offer]
+claim never uses private_rows.read_as except [
+  access.own_offer,
+  access.saved_career,
+  access.story_of,
+  access.after_move,
+  state.State.rules,
+  state.State.invariants,
+]
 
 fn main() {
   system.private_file_modes()  // so that this machine's other users can't read what it saves

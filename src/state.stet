@@ -4,6 +4,7 @@ import server/members
 import server/private_rows { Private }
 import server/saved_state
 import server/store
+import ../share/career { Career }
 import ../share/offers { max_offers, ScriptedOffer }
 import ../share/pictures { max_pictures, Picture }
 import ./roles { Role }
@@ -40,6 +41,7 @@ pub SeriesIndexes is store.Indexes<Text, Series> {
 }
 
 pub data SavedOffer { scripted: ScriptedOffer }
+pub data SavedCareer { career: Career, last_played: Moment }
 
 pub type State {
   // By user id. Show these to others, and not email addresses.
@@ -48,6 +50,10 @@ pub type State {
 
   // By series id and offer id. Each is owned by its series' mentor.
   pub offers: store.Table<(Text, Text), Private<SavedOffer>> = store.Table(),
+
+  // By series id and trainee id. Each is owned by its trainee, since it would show the later offers
+  // to anyone who is behind them.
+  pub careers: store.Table<(Text, Text), Private<SavedCareer>> = store.Table(),
 }
 
 pub State is store.Tables
@@ -74,7 +80,7 @@ pub State is saved_state.Stored {
   // nothing is saved. Each `proved require` shows that no mutation can break its rule.
   fn rules(before: State, after: State, edit tx: saved_state.Tx) {
     // A new table won't compile until it's listed here. Give it a rule, or write `name: _`.
-    State { names, series, offers } = after
+    State { names, series, offers, careers } = after
 
     only_own_name = names.all_changes(before.names, (member_id, _, _) => member_id == tx.user_id)
     tx.guard_rule(
@@ -94,6 +100,46 @@ pub State is saved_state.Stored {
 
     kept_own_offers = tx.keeps_rule("offers only change in their mentor's draft", only_own_offers)
     proved require kept_own_offers
+
+    is_fixed = series.all_changes(before.series, (id, old_row, new_row) => {
+      was = old_row else return true
+      if was.status is :draft { return true }
+      now = new_row else return false
+      now.offer_ids == was.offer_ids
+        and now.pictures == was.pictures
+        and (now.status is not :draft or careers.count_under(id) == 0)
+    })
+
+    kept_fixed = tx.keeps_rule("a series is fixed once anyone has begun it", is_fixed)
+    proved require kept_fixed
+
+    only_own_career = careers.all_changes(
+      before.careers,
+      (key, _, row) => key.1 == tx.user_id and row?.owner == tx.user_id,
+    )
+    kept_own_career = tx.keeps_rule("only its trainee moves in a career", only_own_career)
+    proved require kept_own_career
+
+    only_goes_on = careers.all_changes(before.careers, (key, old_row, new_row) => {
+      now = career_in(new_row else return false)
+      was = career_in(old_row else return now.turns.is_empty() and after.is_open_to(key.0, key.1))
+      now.continues(was) and now.turns.size <= was.turns.size + 1
+    })
+
+    kept_going_on =
+      tx.keeps_rule("a career goes an offer at a time, and nothing is undone", only_goes_on)
+    proved require kept_going_on
+  }
+
+  // This is proved too, and a release tests it on the rows that it starts with.
+  fn invariants(before: State, after: State, edit checks: saved_state.Checks) {
+    stays_sound = after.careers.all_changes(before.careers, (_, old_row, new_row) => {
+      was_sound = old_row.map(row => career_in(row).is_sound()) else true
+      not was_sound or career_in(new_row else return true).is_sound()
+    })
+
+    kept_sound = checks.keeps_rule("an exclusive license never overlaps another", stays_sound)
+    proved require kept_sound
   }
 }
 
@@ -101,4 +147,15 @@ fn State.is_draft_of(self, series_id: Str, mentor_id: Str) -> Bool {
   @series.get(series_id) is some(series)
     and series.mentor_id == mentor_id
     and series.status is :draft
+}
+
+fn State.is_open_to(self, series_id: Str, trainee_id: Str) -> Bool {
+  @series.get(series_id) is some(series)
+    and series.mentor_id != trainee_id
+    and series.status is :open
+}
+
+// main.stet lets only the rules call this.
+fn career_in(row: Private<SavedCareer>) -> Career {
+  row.read(private_rows.read_as(row.owner))?.career else never
 }

@@ -1,13 +1,22 @@
 // These tests break each rule in `State.rules` on purpose. The mutations never do, so nothing else
 // would notice if a rule were weakened or removed.
+import ../share/career { career_with }
+import ../share/rights { exclusive, non_exclusive, scope }
 import ./scripting { book_deal }
 
 fn series_by(mentor_id: Str) -> Series {
   Series { mentor_id, heading: Heading { title: "First year", blurb: "" } }
 }
 
+fn one_deal() -> Career { career_with([exclusive(scope([:asia], [:books], 1, 5))]) }
+
+fn put_career(edit current: State, trainee_id: Str, career: Career, series_id: Str = "open") {
+  saved = SavedCareer { career, last_played: Moment.epoch() }
+  current.careers.put((series_id, trainee_id), Private(trainee_id, saved))
+}
+
 // Returns whether the rules let `user_id` make this edit, starting from a State in which Mia has a
-// draft and an open series.
+// draft and an open series, in which Ann has signed one deal.
 fn is_allowed(user_id: Str, role: Int = 0, make_edit: fn(edit State)) -> Bool {
   var before = State {}
   before.series.insert("draft", series_by("mia"))
@@ -17,6 +26,7 @@ fn is_allowed(user_id: Str, role: Int = 0, make_edit: fn(edit State)) -> Bool {
     offer_ids: ["1", "2", "3"],
   })
 
+  put_career(edit before, "ann", one_deal())
   var after = copy before, tx = saved_state.fake_tx(user_id, Moment.epoch(), role)
   make_edit(edit after)
   saved_state.run_rules(before, after, edit tx)
@@ -42,4 +52,55 @@ test "offers only change in their mentor's draft" {
   expect is_allowed("mia", current => current.offers.put(("draft", "1"), row))
   expect not is_allowed("bo", current => current.offers.put(("draft", "1"), row))
   expect not is_allowed("mia", current => current.offers.put((each("open", "missing"), "1"), row))
+}
+
+test "a series is fixed once anyone has begun it" {
+  expect is_allowed("mia", current => {
+    _ = current.series.update("open", it => { it.status = :closed })
+  })
+
+  expect not is_allowed("mia", current => {
+    _ = current.series.update("open", it => { it.status = :draft })
+  })
+
+  expect not is_allowed("mia", current => {
+    _ = current.series.update("open", it => { it.offer_ids = ["3", "2", "1"] })
+  })
+
+  expect not is_allowed("mia", current => current.series.remove("open"))
+}
+
+// Ann's career, with more deals that nothing has checked.
+fn with_deals(licenses: [rights.License]) -> Career {
+  Career { turns: one_deal().turns + licenses.flat_map(license => career_with([license]).turns) }
+}
+
+test "only its trainee moves in a career, and by one offer at a time" {
+  free = non_exclusive(scope([:europe], [:books], 1, 5))
+  expect is_allowed("ann", current => put_career(edit current, "ann", with_deals([free])))
+  expect not is_allowed(
+    each("bo", "mia"),
+    Role.admin.rank(),
+    current => put_career(edit current, "ann", with_deals([free])),
+  )
+  expect not is_allowed("ann", current => put_career(edit current, "ann", with_deals([free, free])))
+}
+
+test "a career begins empty, in someone else's open series" {
+  expect is_allowed("bo", current => put_career(edit current, "bo", Career {}))
+  expect not is_allowed("bo", current => put_career(edit current, "bo", one_deal()))
+  expect not is_allowed("bo", current => put_career(edit current, "bo", Career {}, "draft"))
+  expect not is_allowed("mia", current => put_career(edit current, "mia", Career {}))
+}
+
+test "a signed deal isn't undone or changed" {
+  shorter = career_with([exclusive(scope([:asia], [:books], 1, 4))])
+  expect not is_allowed("ann", current => put_career(edit current, "ann", each(Career {}, shorter)))
+  expect not is_allowed("ann", current => current.careers.remove(("open", "ann")))
+}
+
+test "an exclusive license never overlaps another" {
+  first_year = each(5, 6)
+  career = with_deals([non_exclusive(scope([:asia], [:books], first_year, 9))])
+  expect is_allowed("ann", current => put_career(edit current, "ann", career)) == (first_year == 6)
 }

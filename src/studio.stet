@@ -102,6 +102,10 @@ export mutation set_status(user: User, edit db: State, seen: Seen<Script>, statu
     fail calls.invalid("Write at least one offer first.")
   }
 
+  if status is :draft and db.careers.count_under(id) > 0 {
+    fail calls.invalid("A trainee has begun this series, so it can't change. Edit a copy instead.")
+  }
+
   db.series.put(id, Series { ..series, status })
 }
 

@@ -31,7 +31,7 @@ view OfferScreen(series_id: Text, id: Text) at "/studio/{series_id}/offers/{id}"
 }
 
 view OfferForm(script: Script, entry: Entry?) {
-  var draft = Draft.of(entry?.scripted).preset((edit new) => if entry is none {
+  var draft = Draft.of(copy entry?.scripted).preset((edit new) => if entry is none {
     new.offer.license.picture_id.set(script.pictures.first()?.id else "")
     new.offer.license.scope.period.set(rights.Period { first: 1, last: 3 })
     new.offer.patience.set(2)

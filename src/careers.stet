@@ -1,0 +1,44 @@
+// A trainee's own career in a series.
+import calls { Seen }
+import server/backend { Tx, User }
+import server/private_rows { Private }
+import ../share/career { Career, Move, Place, Refusal }
+import ../share/story { Story }
+import ./access
+import ./state { SavedCareer, State }
+
+export query mine(user: User, db: State, series_id: Text) -> Story {
+  access.story_of(db, user, series_id, user.id)
+}
+
+// Beginning again does nothing, since a fresh start would undo the signed deals.
+export mutation begin(user: User, edit db: State, edit tx: Tx, series_id: Text) {
+  if db.careers.has((series_id, user.id)) { return }
+  access.check_may_begin(db, user, series_id)
+  save(user, edit db, series_id, Career {}, tx.now)
+}
+
+// `seen` keeps a screen that's behind from answering an offer that it hasn't shown.
+export mutation answer(
+  user: User,
+  edit db: State,
+  edit tx: Tx,
+  series_id: Text,
+  seen: Seen<Place>,
+  move: Move,
+) {
+  so_far = mine(user, db, series_id)
+  seen.check_unchanged(
+    so_far.career.place(),
+    "You've already answered that, perhaps in another tab. Nothing more was signed.",
+  )
+  next = access.after_move(db, user, series_id, move) catch Refusal(refusal) {
+    fail calls.invalid(so_far.explain(refusal))
+  }
+
+  save(user, edit db, series_id, next, tx.now)
+}
+
+fn save(user: User, edit db: State, series_id: Str, career: Career, now: Moment) {
+  db.careers.put((series_id, user.id), Private(user.id, SavedCareer { career, last_played: now }))
+}

@@ -1,0 +1,92 @@
+// These call the server directly, as anyone could, and play the sample series.
+import calls { ExportCall }
+import server/scenarios { TestClient }
+import ../share/rights { scope }
+import ./account { joined }
+import ./catalog
+import ./main { play }
+import ./studio { change_status, new_mentor, open_sample }
+
+with scenarios
+
+pub fn new_trainee(name: Str, series_id: Str) -> TestClient {
+  trainee = joined(name)
+  trainee.send(Server.careers.begin(series_id))
+  trainee
+}
+
+pub fn story_for(trainee: TestClient, series_id: Str) -> Story {
+  trainee.send(Server.careers.mine(series_id))
+}
+
+// The call that the trainee's page would make now.
+pub fn answer_call(trainee: TestClient, series_id: Str, move: Move) -> ExportCall<()> {
+  Server.careers.answer(series_id, Seen.of(story_for(trainee, series_id).career.place()), move)
+}
+
+pub fn make_moves(trainee: TestClient, series_id: Str, moves: [Move]) {
+  for move in moves { trainee.send(answer_call(trainee, series_id, move)) }
+}
+
+test "a trainee meets the offers one at a time, and can't answer once they run out" {
+  play(() => {
+    id = open_sample(new_mentor())
+    ann = new_trainee("ann", id)
+    for met in 1..=10 {
+      expect story_for(ann, id).offers.size == met and story_for(ann, id).lessons.is_empty()
+      make_moves(ann, id, [:decline])
+    }
+
+    expect story_for(ann, id).lessons.size == 10
+    expect make_moves(ann, id, [:accept]) fails e
+      and e.message == "This career is over. There are no more offers."
+  })
+}
+
+test "a refusal names the contract and the exact overlap, and changes nothing" {
+  play(() => {
+    id = open_sample(new_mentor())
+    ann = new_trainee("ann", id)
+    make_moves(ann, id, [:accept, :accept, :accept, :decline, :accept])
+    before = story_for(ann, id)
+    expect make_moves(ann, id, [:accept]) fails e
+      and e.message
+        == "You can't sign that. Contract 3 with Marigold Tea Company already has exclusive rights to “Tulip Season” for packaging in Asia, years 4–7."
+    expect make_moves(ann, id, [:counter(scope([:asia], [:packaging], 7, 7))]) fails e
+      and e.message.ends_with("for packaging in Asia, year 7.")
+    expect make_moves(ann, id, [:counter(scope([:asia], [:packaging], 8, 10))]) fails e
+      and e.message == "A counter has to leave out a region, a use or a year, and can't add any."
+    expect story_for(ann, id) == before
+  })
+}
+
+test "one trainee's deals don't bind another, and beginning again undoes nothing" {
+  play(() => {
+    id = open_sample(new_mentor())
+    for trainee in [new_trainee("ann", id), new_trainee("bo", id)] {
+      make_moves(trainee, id, [:accept])
+      trainee.send(Server.careers.begin(id))
+      expect story_for(trainee, id).career.income() == 2_400
+    }
+  })
+}
+
+test "nobody begins a draft, a closed series or their own, but a career outlasts a closing" {
+  play(() => {
+    (mia, bo) = (new_mentor(), joined("bo"))
+    id = open_sample(mia)
+    expect mia.send(Server.careers.begin(id)) fails e and e.kind is :forbidden
+    expect story_for(bo, id) fails e and e.kind is :not_found
+    change_status(mia, id, :draft)
+    expect bo.send(Server.careers.begin(id)) fails e and e.kind is :not_found
+
+    change_status(mia, id, :open)
+    ann = new_trainee("ann", id)
+    change_status(mia, id, :closed)
+    expect bo.send(Server.careers.begin(id)) fails e
+      and e.message == "This series has been closed to new trainees."
+    expect change_status(mia, id, :draft) fails e and e.message.starts_with("A trainee has begun")
+    expect ann.send(Server.catalog.list()).size == 1
+    make_moves(ann, id, [:accept])
+  })
+}
