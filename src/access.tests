@@ -1,9 +1,14 @@
+import calls { Edit, Seen }
 import server/access_test { Customer }
-import server/scenarios { anonymous }
+import server/scenarios { TestClient, anonymous }
 import server/two_worlds
 import ./account { joined, signed_in }
+import ../share/rights { scope }
+import ./careers { answer_call, make_moves, new_trainee }
 import ./main { play }
 import ./people { invited }
+import ./scripting { book_deal, draft_with_picture }
+import ./studio { change_status, new_mentor, open_sample, seen_script }
 
 // This fails if a user can see or change what's another's, or use what's only for staff. It finds
 // each export by itself, so keep it when you replace the example. If the app is meant to share
@@ -13,7 +18,8 @@ test "each route keeps users apart" with scenarios {
   access_test.run(play, set_up_users, [
     :shared("/_calls/account/join"),
     :shared("/_calls/reset/*"),
-    :shared_reply("/_calls/catalog/list"),
+    :shared("/_calls/catalog/*"),
+    :shared_input("/_calls/careers/*", "series_id"),  // Anyone may play an open series.
   ])
 }
 
@@ -33,6 +39,89 @@ test "only mentors can tell what a trainee's email address is" with scenarios {
   })
 }
 
+// Two offers, of which the first blocks the second. These tests try every word that they've seen in
+// every input, so the sample would be far too long.
+fn short_draft(mentor: TestClient) -> Text {
+  (id, fox) = draft_with_picture(mentor)
+  for client in ["Ash", "Birch"] {
+    _ = mentor.send(Server.scripting.add(id, ScriptedOffer {
+      ..book_deal(fox, client),
+      lesson: "Beware",
+    }))
+  }
+
+  id
+}
+
+// Mia edits one of her offers in just one world. Ann then makes `moves`, and neither she
+// nor another mentor may be able to tell which world they're in.
+fn check_edit_is_hidden(position: Int, moves: [Move], rewrite: concurrent fn(edit ScriptedOffer)) {
+  two_worlds.run(play, worlds => {
+    (mia, max, ann) = (new_mentor(), new_mentor("max"), joined("ann"))
+    id = short_draft(mia)
+    seen = seen_script(mia, id)
+    entry = copy seen.value.entries[position]
+    var rewritten = copy entry.scripted
+    rewrite(edit rewritten)
+    keeping = Server.scripting.update(id, entry.id, Edit.of(entry.scripted, entry.scripted))
+    changing = Server.scripting.update(id, entry.id, Edit.of(entry.scripted, rewritten))
+    _ = worlds.secretly_either(
+      owner: mia,
+      outsiders: [ann, max],
+      () => mia.post_call(keeping),
+      () => mia.post_call(changing),
+    )
+
+    // An edit that began from a right guess mustn't be refused differently from a wrong one.
+    for outsider in [copy ann, copy max] {
+      _ = outsider.post_call(keeping)
+      _ = outsider.post_call(Server.studio.delete(seen))
+      _ = outsider.post_call(Server.scripting.remove(id, Seen.of(entry)))
+      _ = outsider.post_call(Server.scripting.add(id, entry.scripted))
+      _ = outsider.post_call(Server.scripting.move(id, entry.id, none))
+    }
+
+    change_status(mia, id, :open)
+    for outsider in [ann, max] {
+      outsider.send(Server.careers.begin(id))
+      for move in moves { _ = outsider.post_call(answer_call(outsider, id, move)) }
+    }
+  })
+}
+
+test "a trainee can't tell what the next offer is" with scenarios {
+  set_time_limit(5m)
+  check_edit_is_hidden(1, [:counter(scope([:asia], [:books], 1, 1))], scripted => {
+    scripted = book_deal(scripted.offer.license.picture_id, "Cedar")
+    scripted.offer.fee = 99
+  })
+}
+
+// The second offer is blocked by then. The counter would meet its needs in only one world.
+test "a trainee can't tell what a client needs, from their offer or from a blocked counter"
+    with scenarios {
+  set_time_limit(5m)
+  moves: [Move] = [:accept, :counter(scope([:asia], [:books], 1, 2))]
+  check_edit_is_hidden(1, moves, scripted => { scripted.needs.regions = [:asia] })
+}
+
+test "a trainee can't tell what another has signed" with scenarios {
+  set_time_limit(5m)
+  two_worlds.run(play, worlds => {
+    mia = new_mentor()
+    id = short_draft(mia)
+    change_status(mia, id, :open)
+    (ann, bo, admin) = (new_trainee("ann", id), new_trainee("bo", id), signed_in("admin"))
+    _ = worlds.secretly_either(
+      owner: ann,
+      outsiders: [bo, admin],
+      () => ann.post_call(answer_call(ann, id, :accept)),
+      () => ann.post_call(answer_call(ann, id, :decline)),
+    )
+    make_moves(bo, id, [:accept])
+  })
+}
+
 // List what a lower role may use after `except`, so that a route that's added later is refused too.
 const only_for_admins = """
   /_calls/people/* except /_calls/people/list /_calls/people/invite /_calls/people/withdraw
@@ -46,6 +135,7 @@ fn set_up_users(name: Str) -> Customer {
   expect signed_out.post("/_calls/sign_out", "").status() == 204
   ((clerk, _), (leaver, leaver_id)) =
     (invited("clerk-{name}", :mentor), invited("left-{name}", :mentor))
+  write_and_play(admin, user)
   Customer {
     people: [user],
     staff: [copy admin, copy clerk],  // They may see every user's data.
@@ -55,4 +145,19 @@ fn set_up_users(name: Str) -> Customer {
     refused: [(signed_out, "/_calls/account/my_name"), (clerk, only_for_admins)],
     leavers: [(leaver, admin.new_call(Server.people.set_disabled(leaver_id, true)))],
   }
+}
+
+// Sends the calls that the test can't make up by itself.
+fn write_and_play(mentor: TestClient, trainee: TestClient) {
+  id = short_draft(mentor)
+  change_status(mentor, id, :open)
+  trainee.send(Server.careers.begin(id))
+  make_moves(trainee, id, [:counter(scope([:europe], [:books], 1, 2))])
+
+  draft = seen_script(mentor, short_draft(mentor)).value
+  (first, second) = (draft.entries[0], draft.entries[1])
+  _ = mentor.send(
+    Server.scripting.update(draft.id, first.id, Edit.of(first.scripted, second.scripted))
+  )
+  mentor.send(Server.scripting.move(draft.id, second.id, first.id))
 }

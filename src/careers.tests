@@ -1,11 +1,12 @@
 // These call the server directly, as anyone could, and play the sample series.
 import calls { ExportCall }
-import server/scenarios { TestClient }
+import tasks
+import server/scenarios { TestClient, kill, start }
 import ../share/rights { scope }
 import ./account { joined }
 import ./catalog
 import ./main { play }
-import ./studio { change_status, new_mentor, open_sample }
+import ./studio { change_status, new_mentor, open_sample, seen_script }
 
 with scenarios
 
@@ -88,5 +89,55 @@ test "nobody begins a draft, a closed series or their own, but a career outlasts
     expect change_status(mia, id, :draft) fails e and e.message.starts_with("A trainee has begun")
     expect ann.send(Server.catalog.list()).size == 1
     make_moves(ann, id, [:accept])
+  })
+}
+
+// ## Between people, and when things break
+
+test "of several answers to one offer at once, just one counts" {
+  play(() => {
+    id = open_sample(new_mentor())
+    ann = new_trainee("ann", id)
+    moves: [Move] = [:accept, :decline, :accept, :counter(scope([:asia], [:books], 1, 1))]
+    answers = moves.map(move => answer_call(ann, id, move))
+    simulate(only: [], () => {
+      replies = tasks.map_index(answers.size, i => ann.post_call(answers[i]))
+      expect replies.count(reply => reply.status() == 200) == 1
+      expect replies.count(reply => reply.contains("already answered that")) == 3
+    })
+
+    place = story_for(ann, id).career.place()
+    expect place.settled + place.counters == 1
+  })
+}
+
+test "a series can't both be begun and go back to being a draft" {
+  play(() => {
+    (mia, ann) = (new_mentor(), joined("ann"))
+    id = open_sample(mia)
+    racers = [
+      (ann, Server.careers.begin(id)),
+      (copy mia, Server.studio.set_status(seen_script(mia, id), :draft)),
+    ]
+    simulate(only: [], () => {
+      replies = tasks.map_index(2, i => racers[i].0.post_call(racers[i].1))
+      expect replies.count(reply => reply.status() == 200) == 1
+      expect replies.all(reply => reply.status() < 500)
+    })
+  })
+}
+
+test "a deal is signed once and stays signed, even if the server crashes or its disk fails" {
+  play(() => {
+    id = open_sample(new_mentor())
+    ann = new_trainee("ann", id)
+    (same_call, accepting) =
+      (ann.with_header("idempotency-key", "first"), answer_call(ann, id, :accept))
+    _ = simulate(() => same_call.post_call(accepting))
+    same_call.send(accepting)
+    kill()
+    start([])
+    career = story_for(ann, id).career
+    expect career.turns.size == 1 and career.income() == 2_400
   })
 }

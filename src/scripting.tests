@@ -18,7 +18,7 @@ pub fn book_deal(picture_id: Str, client: offers.ClientName = "Acorn Books") -> 
 }
 
 // Returns the ids of a new draft, and of its one picture.
-fn draft_with_picture(mentor: TestClient) -> (Text, Text) {
+pub fn draft_with_picture(mentor: TestClient) -> (Text, Text) {
   id = empty_draft(mentor)
   (id, add_picture(mentor, id, "Fox"))
 }
