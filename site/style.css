@@ -7,6 +7,7 @@
   --font-size: 15px;
   --font-heading: "Iowan Old Style", "Palatino Linotype", Charter, Georgia, "Liberation Serif", serif;
   --background: light-dark(#fdfbf6, #171614);
+  --asked: #f0b429;
 }
 
 h2, h3 { font-family: var(--font-heading) }
@@ -44,3 +45,10 @@ h1, h2, h3, p, dd { overflow-wrap: anywhere }
 .toggle { display: inline-flex; align-items: center; gap: 0.4rem; padding: 0.3rem 0.65rem; border: 1px solid var(--border); border-radius: 2rem; font-size: 0.9rem; cursor: pointer }
 .toggle input { margin: 0 }
 .toggle:has(:checked) { border-color: var(--primary); background: var(--selected) }
+
+/* How an offer ended. */
+.verdict-accepted { --verdict: light-dark(#34479c, #8fa2f5) }
+.verdict-countered { --verdict: light-dark(#23805a, #5cc79a) }
+.verdict-declined { --verdict: light-dark(#77716a, #a39d94) }
+.verdict-walked_away { --verdict: light-dark(#8b4fa8, #c795e0) }
+.verdict-blocked { --verdict: var(--destructive) }

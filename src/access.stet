@@ -14,6 +14,8 @@ const no_such_career = "That career hasn't been begun, or isn't one that you can
 
 // ## Series
 
+pub fn is_author(user: User, series: Series) -> Bool { series.mentor_id == user.id }
+
 // Everyone sees an open series, and those who have begun one still see it once it's closed.
 pub fn listed_series_ids(db: State, user: User) -> List<Text> {
   db.series.all().reversed().keys().filter(id => is_listed(db, user, id))
@@ -43,7 +45,7 @@ pub fn own_series(db: State, user: User, id: Str) -> Series {
   claim if succeeds { result.mentor_id == user.id }
 
   check_mentor(user)
-  if db.series.get(id) is some(series) and series.mentor_id == user.id { return series }
+  if db.series.get(id) is some(series) and is_author(user, series) { return series }
   fail calls.not_found(no_such_series)
 }
 
@@ -69,7 +71,7 @@ pub fn own_offer(db: State, user: User, series_id: Str, id: Str) -> ScriptedOffe
 
 pub fn check_may_begin(db: State, user: User, series_id: Str) {
   series = db.series.get(series_id) else fail calls.not_found(no_such_series)
-  if series.mentor_id == user.id {
+  if is_author(user, series) {
     fail calls.forbidden("You know this series' secrets, so you can only rehearse it.")
   }
 

@@ -1,10 +1,22 @@
 // The series that someone can play.
 import server/backend { User }
+import ../share/pictures { Picture }
 import ./access
 import ./account
 import ./state { Heading, State }
 
-pub data Listing { key id: Text, heading: Heading, mentor: Text }
+// Where the user stands in a series.
+pub type Stage = author | new | playing(offer_number: Int) | finished
+
+pub data Listing {
+  key id: Text,
+  heading: Heading,
+  mentor: Text,
+  pictures: List<Picture>,
+  offer_count: Int,
+  stage: Stage,
+  income: Int,
+}
 
 export query list(user: User, db: State) -> List<Listing> {
   access.listed_series_ids(db, user).map(id => one(user, db, id))
@@ -12,5 +24,21 @@ export query list(user: User, db: State) -> List<Listing> {
 
 export query one(user: User, db: State, id: Text) -> Listing {
   series = access.listed_series(db, user, id)
-  Listing { id, heading: series.heading, mentor: account.name_of(db, series.mentor_id) }
+  career = access.saved_career(db, user, id, user.id)?.career
+  Listing {
+    id,
+    heading: series.heading,
+    mentor: account.name_of(db, series.mentor_id),
+    pictures: series.pictures,
+    offer_count: series.offer_ids.size,
+    stage: match career {
+      none => if access.is_author(user, series) { :author } else { :new }
+      some(played) => if series.is_finished_by(played) {
+        :finished
+      } else {
+        :playing(played.turns.size + 1)
+      }
+    },
+    income: career?.income() else 0,
+  }
 }

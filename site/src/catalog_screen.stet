@@ -1,5 +1,10 @@
-// The first screen: the series that someone can play.
-import ../../src/catalog
+// The first screen: the series that someone can play, with those that they're partway through
+// first.
+import router
+import /share/wording { dollars }
+import /src/careers
+import /src/catalog { Listing }
+import ./art { Cover }
 import ./layout { Shell }
 
 view CatalogScreen() at "/" in Shell {
@@ -14,6 +19,79 @@ view CatalogScreen() at "/" in Shell {
     if @listings.is_empty() {
       <p class="empty">"No series is open yet. One will appear here when a mentor opens it."</p>
     }
-    for listing in @listings { <h2>{listing.heading.title}</h2> }
+    <div class="tiles">
+      for listing in @listings.sorted_by(it => it.stage is not :playing(_)) {
+        <ListingCard listing={listing}/>
+      }
+    </div>
+    <HowToPlay/>
   </main>
+}
+
+view ListingCard(listing: Listing) {
+  live title = listing.heading.title
+
+  <article class="card tile">
+    <Cover pictures={listing.pictures}/>
+    <div>
+      <h2>{@title}</h2>
+      <small class="muted">
+        "{listing.offer_count.with_noun("offer", "offers")}, written by {listing.mentor}"
+      </small>
+    </div>
+    <p>{listing.heading.blurb}</p>
+    <footer class="row">
+      match listing.stage {
+        :author => <a class="button" href="/studio/{listing.id}">"Open it in your studio"</a>
+        :new => <button
+          class="primary"
+          aria-label="Begin {@title}"
+          on.click={
+            await Server.careers.begin(listing.id)
+            router.push("/careers/{listing.id}")
+          }
+        >
+          "Begin"
+        </button>
+        :playing(offer_number) => {
+          <a class="button primary" aria-label="Continue {@title}" href="/careers/{listing.id}">
+            "Continue"
+          </a>
+          <span class="muted">"On offer {offer_number}, with {dollars(listing.income)}"</span>
+        }
+        :finished => {
+          <a class="button" aria-label="Look back on {@title}" href="/careers/{listing.id}">
+            "Look back"
+          </a>
+          <span class="muted">"Finished with {dollars(listing.income)}"</span>
+        }
+      }
+    </footer>
+  </article>
+}
+
+view HowToPlay() {
+  <section>
+    <h2>"How to play"</h2>
+    <div class="columns">
+      <div>
+        <h3>"You sell rights, not pictures"</h3>
+        <p class="muted">
+          "A license covers some regions, some uses and some years. If it's exclusive, no other license of that picture may overlap it in all three."
+        </p>
+      </div>
+      <div>
+        <h3>"Counter with less"</h3>
+        <p class="muted">
+          "Each client has hidden needs. Meet them and the deal is signed, for at least half of the fee. Miss them too often and the client walks away."
+        </p>
+      </div>
+      <div>
+        <h3>"There's no going back"</h3>
+        <p class="muted">
+          "You can't see who will write next, or undo a deal. When an offer is blocked, you're shown the contract that did it."
+        </p>
+      </div>
+    </div>
+  </section>
 }

@@ -1,0 +1,59 @@
+// What a career adds up to: the rights that are left, and the offers that were signed away.
+import ./career { Blocker, blockers, Career }
+import ./pictures { Picture }
+import ./rights { rights_per_picture }
+import ./story { Story }
+
+// Exclusive licenses never overlap each other, so no right is taken off twice.
+pub fn rights_held(career: Career, picture_id: Str) -> Int {
+  licenses = career.turns.filter_map(turn => turn.contract()?.license)
+  given_up = licenses.filter(license => license.is_exclusive and license.picture_id == picture_id)
+  rights_per_picture - given_up.sum(license => license.scope.right_count())
+}
+
+// This rounds down, so that 100 means that nothing has gone.
+pub fn percent_held(career: Career, pictures: [Picture]) -> Int {
+  if pictures.is_empty() { return 100 }
+  100 * pictures.sum(picture => rights_held(career, picture.id))
+    / (pictures.size * rights_per_picture)
+}
+
+// The earlier contracts that kept an offer from being signed as it was written.
+pub fn blockers_of(story: Story, turn: Size) -> List<Blocker> {
+  blockers(story.career.turns[..turn], story.offers[turn].license)
+}
+
+pub table Verdict | label: Str {
+  accepted        | "Signed in full"
+  countered       | "Signed on a counter"
+  declined        | "Declined"
+  walked_away     | "Client walked away"
+  blocked         | "Blocked"
+}
+
+pub fn verdict(story: Story, turn: Size) -> Verdict {
+  match story.career.turns[turn].outcome {
+    :signed(contract) => if contract.license == story.offers[turn].license {
+      :accepted
+    } else {
+      :countered
+    }
+    _ if not blockers_of(story, turn).is_empty() => :blocked
+    :declined => :declined
+    :walked_away => :walked_away
+  }
+}
+
+// The turns whose offers were blocked, and which no counter saved.
+pub fn blocked_turns(story: Story) -> List<Size> {
+  var found = List<Size>()
+  for turn in 0..story.career.turns.size {
+    if verdict(story, turn) is :blocked { found.push(turn) }
+  }
+
+  found
+}
+
+pub fn blocked_fees(story: Story) -> Int {
+  blocked_turns(story).sum(turn => story.offers[turn].fee)
+}

@@ -1,0 +1,24 @@
+// Where a trainee plays.
+import calls { Seen }
+import /src/careers
+import /src/catalog
+import ../layout { BackLink, Shell }
+import ./desk { Desk }
+import ./scoreboard { Scoreboard }
+
+view CareerScreen(id: Text) at "/careers/{id}" in Shell {
+  live listing = await Server.catalog.one(id)
+  live story = await Server.careers.mine(id)
+
+  <title>{@listing.heading.title}</title>
+  <main class="flow">
+    <Scoreboard story={@story}>
+      <p><BackLink href="/">"All careers"</BackLink></p>
+      <h1>{@listing.heading.title}</h1>
+    </Scoreboard>
+    <Desk
+      story={@story}
+      on.answer={await Server.careers.answer(id, Seen.of(value.place), value.move)}
+    />
+  </main>
+}

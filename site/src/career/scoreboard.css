@@ -1,0 +1,9 @@
+.scoreboard { display: flex; flex-wrap: wrap; align-items: end; justify-content: space-between; gap: 1rem 2rem }
+.totals { display: flex; gap: clamp(1.25rem, 4vw, 2.75rem); margin: 0 }
+.totals > div { display: block }
+dt { font-size: 0.85rem; color: var(--muted-foreground) }
+dd { margin: 0; font: 700 1.75rem / 1.2 var(--font-heading) }
+
+.marks { display: flex; flex-basis: 100%; gap: 4px }
+.marks span { flex: 1; height: 8px; border-radius: 4px; background: var(--verdict, var(--accent)) }
+.marks .current { background: var(--asked) }
