@@ -18,6 +18,11 @@ fn decline(tab: BrowserTab) {
   tab.click("Turn it down")
 }
 
+fn send_counter(tab: BrowserTab, fee: Str) {
+  tab.click("Counter for {fee}")
+  tab.click("Send the counter")
+}
+
 fn totals(tab: BrowserTab) -> List<Text> { tab.texts(css(".totals dd")) }
 
 test "a trainee signs a wide deal, and later finds an offer blocked by it" with test_tabs {
@@ -75,5 +80,74 @@ test "an Accept that arrives late doesn't sign the next offer" with test_tabs {
     wait(20s)
     expect tab.screen().contains("You've already answered that")
     expect story_for(ann, id).career.income() == 0
+  })
+}
+
+test "a question is withdrawn if its offer is answered in another tab" with test_tabs {
+  play(() => {
+    id = open_sample(new_mentor())
+    ann = new_trainee("ann", id)
+    tab = ann.open_tab("/careers/{id}")
+    tab.click("Accept")
+    make_moves(ann, id, [:decline])
+    wait(5s)
+    expect tab.is_visible("Tidewater Magazine") and not tab.is_visible("Sign the deal")
+  })
+}
+
+test "a counter that's too small is turned down, and the next is signed" with test_tabs {
+  play(() => {
+    id = open_sample(new_mentor())
+    ann = new_trainee("ann", id)
+    make_moves(ann, id, [:decline, :decline])
+    tab = ann.open_tab("/careers/{id}")
+    tab.click("Counter")
+    expect tab.is_visible("Leave out a region, a use or a year.")
+    for box in ["Asia", "Oceania", "Advertising", "Packaging"] { tab.click(box) }
+    expect tab.is_visible("Keep at least one region and one use.")
+
+    // They offered $3,200 for 42 rights, so two pay 1,600 + 1,600 × 2 / 42.
+    tab.click("Packaging")
+    tab.type("Last year", "2")
+    send_counter(tab, "$1,676")
+    expect tab.is_visible(
+      "Marigold Tea Company said no to packaging in Europe, years 1–2. Their offer still stands."
+    )
+    expect tab.is_visible("You have one counter left. If it misses their needs, they walk away.")
+
+    tab.type("Last year", "3")
+    send_counter(tab, "$1,714")
+    expect tab.is_visible("You signed with Marigold Tea Company for $1,714.")
+    expect totals(tab) == ["$1,714", "99%", "$0"] and tab.is_visible("Accept")
+  })
+}
+
+test "a client walks away after turning down their last counter" with test_tabs {
+  play(() => {
+    id = open_sample(new_mentor())
+    ann = new_trainee("ann", id)
+    make_moves(ann, id, [:decline, :decline, :decline, :decline])
+    tab = ann.open_tab("/careers/{id}")
+    tab.click("Counter")
+    tab.click("Europe")
+    send_counter(tab, "$825")
+    expect tab.is_visible("Stockpile Images needed more than that, and walked away.")
+    expect totals(tab) == ["$0", "100%", "$0"]
+  })
+}
+
+test "a blocked offer's overlap shrinks as it's cut down, until it can be sent" with test_tabs {
+  play(() => {
+    id = open_sample(new_mentor())
+    ann = new_trainee("ann", id)
+    make_moves(ann, id, [:decline, :decline, :accept, :decline, :decline])
+    tab = ann.open_tab("/careers/{id}")
+    tab.click("Counter")
+    tab.type("First year", "7")
+    expect tab.has_text(css(".desk .blockers"), "for packaging in Asia, year 7.")
+    expect tab.is_disabled("Counter for $4,125")
+    tab.type("First year", "8")
+    send_counter(tab, "$3,666")
+    expect totals(tab) == ["$6,866", "95%", "$0"]
   })
 }

@@ -1,5 +1,5 @@
 // Where a trainee plays.
-import calls { Seen }
+import calls
 import /src/careers
 import /src/catalog
 import ../layout { BackLink, Shell }
@@ -9,6 +9,7 @@ import ./scoreboard { Scoreboard }
 view CareerScreen(id: Text) at "/careers/{id}" in Shell {
   live listing = await Server.catalog.one(id)
   live story = await Server.careers.mine(id)
+  live decision = calls.deciding_on(@story.career.place())
 
   <title>{@listing.heading.title}</title>
   <main class="flow">
@@ -16,9 +17,6 @@ view CareerScreen(id: Text) at "/careers/{id}" in Shell {
       <p><BackLink href="/">"All careers"</BackLink></p>
       <h1>{@listing.heading.title}</h1>
     </Scoreboard>
-    <Desk
-      story={@story}
-      on.answer={await Server.careers.answer(id, Seen.of(value.place), value.move)}
-    />
+    <Desk story={@story} on.answer={await Server.careers.answer(id, @decision.seen, value)}/>
   </main>
 }

@@ -1,17 +1,15 @@
 // The offer that's on the table, and the ways to answer it.
 import icons { Icon }
 import widgets/dialog
-import /share/career { Move, Place }
-import /share/ledger
+import /share/career { blockers, Move }
 import /share/offers { Offer }
+import /share/rights { Scope }
 import /share/story { Story }
 import /share/wording
+import ./counter { Choice, CounterFields }
 import ./letter { Blockers, Letter, Terms }
 
-// A move, and where the career stood on the screen that it was made from.
-pub data Answer { place: Place, move: Move }
-
-pub view Desk(story: Story, on.answer: Answer) {
+pub view Desk(story: Story, on.answer: Move) {
   <div id="news" class="news" role="status" tabindex="-1"><LastOutcome story={story}/></div>
   if story.on_the_table() is some(offer) {
     <Negotiation
@@ -27,6 +25,15 @@ pub view Desk(story: Story, on.answer: Answer) {
 }
 
 view LastOutcome(story: Story) {
+  if story.on_the_table() is some(offer) and not story.career.turned_down.is_empty() {
+    for i, scope in story.career.turned_down key i {
+      <p class="alert warning">
+        "{offer.client} said no to {wording.scope(scope)}. Their offer still stands."
+      </p>
+    }
+    return
+  }
+
   last = story.career.turns.last() else return
   client = story.offers[story.career.turns.size - 1].client
 
@@ -39,44 +46,99 @@ view LastOutcome(story: Story) {
   }
 }
 
-view Negotiation(story: Story, offer: Offer, on.answer: Answer) {
-  live blockers = ledger.blockers_of(story, story.career.turns.size)
+view Negotiation(story: Story, offer: Offer, on.answer: Move) {
+  var is_countering = false
+  var choice = Choice(offer.license.scope)
+  live terms = if @is_countering { @choice.scope() } else { some(offer.license.scope) }
+  live proposed = @terms.map(scope => offer.contract_for(scope).license)
+  live in_the_way = @proposed.map(license => blockers(story.career.turns, license)) else []
 
   // Every answer is final, so each is confirmed.
   action answer(move: Move) {
     skip if running
 
-    place = story.career.place()
-    (title, detail, button) = question(offer, move)
+    Question { title, detail, button } = question(offer, move)
     if await dialog.confirm(title, detail, accept: button, decline: "Not yet") {
-      await on.answer(Answer { place, move })
+      await on.answer(move)
     }
   }
 
   <div class="desk">
-    <article class="card stack">
+    <article class="card stack" tabindex="-1">
       <Letter story={story} offer={offer}/>
-      <Terms license={offer.license}/>
-      <Blockers story={story} blockers={@blockers}/>
+      if @is_countering {
+        <CounterFields asked={offer.license.scope} choice={edit @choice}/>
+      } else {
+        <Terms license={offer.license}/>
+      }
+      <Blockers story={story} blockers={@in_the_way}/>
       <div class="row">
-        <button class="primary" disabled={not @blockers.is_empty()} on.click={answer(:accept)}>
-          <Icon name={icons.signature}/>"Accept"
-        </button>
-        <button class="ghost end" on.click={answer(:decline)}>"Decline"</button>
+        if @is_countering {
+          <CounterButton
+            offer={offer}
+            terms={@terms}
+            is_blocked={not @in_the_way.is_empty()}
+            on.send={answer(:counter(value))}
+          />
+          <button class="ghost end" on.click={@is_countering = false}>"Back to their terms"</button>
+        } else {
+          <button
+            class.primary={@in_the_way.is_empty()}
+            disabled={not @in_the_way.is_empty()}
+            on.click={answer(:accept)}
+          >
+            <Icon name={icons.signature}/>"Accept"
+          </button>
+          <button class.primary={not @in_the_way.is_empty()} on.click={@is_countering = true}>
+            <Icon name={icons.scissors}/>"Counter"
+          </button>
+          <button class="ghost end" on.click={answer(:decline)}>"Decline"</button>
+        }
       </div>
+      <small class="muted">{patience_note(story, offer)}</small>
     </article>
   </div>
 }
 
-// Returns a title, the details, and the label of the button that goes ahead.
-fn question(offer: Offer, move: Move) -> (Text, Text, Text) {
-  if move is :decline {
-    return ("Turn down {offer.client}?", "They won't ask again.", "Turn it down")
+view CounterButton(offer: Offer, terms: Scope?, is_blocked: Bool, on.send: Scope) {
+  match terms {
+    none => <span class="muted">"Keep at least one region and one use."</span>
+    some(scope) if not offer.is_narrowed_by(scope) => <span class="muted">
+      "Leave out a region, a use or a year."
+    </span>
+    some(scope) => <button class="primary" disabled={is_blocked} on.click={on.send(scope)}>
+      "Counter for {wording.dollars(offer.fee_for(scope))}"
+    </button>
   }
+}
 
-  (
-    "Sign with {offer.client} for {wording.dollars(offer.fee)}?",
-    "They get {wording.scope(offer.license.scope)}. A signed deal can't be undone.",
-    "Sign the deal",
-  )
+fn patience_note(story: Story, offer: Offer) -> Text {
+  left = offer.patience - story.career.turned_down.size
+  if left == 1 {
+    "You have one counter left. If it misses their needs, they walk away."
+  } else {
+    "You have {left} counters left. One that meets their needs is signed at once."
+  }
+}
+
+data Question { title: Text, detail: Text, button: Text }
+
+fn question(offer: Offer, move: Move) -> Question {
+  match move {
+    :accept => Question {
+      title: "Sign with {offer.client} for {wording.dollars(offer.fee)}?",
+      detail: "They get {wording.scope(offer.license.scope)}. A signed deal can't be undone.",
+      button: "Sign the deal",
+    }
+    :counter(scope) => Question {
+      title: "Counter for {wording.dollars(offer.fee_for(scope))}?",
+      detail: "You offer {wording.scope(scope)}. If {offer.client} agrees, it's signed, and can't be undone.",
+      button: "Send the counter",
+    }
+    :decline => Question {
+      title: "Turn down {offer.client}?",
+      detail: "They won't ask again.",
+      button: "Turn it down",
+    }
+  }
 }
