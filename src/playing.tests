@@ -1,6 +1,7 @@
 // A trainee plays the sample series through the page. Each figure was worked out by hand.
 import test_tabs { BrowserTab, css }
 import server/scenarios { wait }
+import ../share/rights { Region, Use }
 import ./account { joined }
 import ./careers { make_moves, new_trainee, story_for }
 import ./main { play }
@@ -149,5 +150,48 @@ test "a blocked offer's overlap shrinks as it's cut down, until it can be sent" 
     tab.type("First year", "8")
     send_counter(tab, "$3,666")
     expect totals(tab) == ["$6,866", "95%", "$0"]
+  })
+}
+
+// Reads a cell of the map beside the offer, as the first letter of each year's kind of bar. The
+// map's rows have seven children, counting their labels.
+fn bars(tab: BrowserTab, region: Region, use: Use) -> Text {
+  cell = 7 * (Int(region) + 1) + Int(use) + 2
+  var letters = ""
+  for year in 1..=10 {
+    kind = tab.attribute(css(".desk .cell:nth-child({cell}) i:nth-child({year})"), "class")
+    letters.add((kind else "?").first_bytes(1))
+  }
+
+  letters
+}
+
+test "the map shows each year as free, shared, exclusive, asked for or overlapping" with test_tabs {
+  play(() => {
+    id = open_sample(new_mentor())
+    ann = new_trainee("ann", id)
+    make_moves(ann, id, [:accept, :accept, :accept, :decline])
+
+    // Stockpile asks for years 3 to 10, and can share them with Tidewater.
+    tab = ann.open_tab("/careers/{id}")
+    expect bars(tab, :europe, :digital) == "ssaaaaaaaa" and bars(tab, :asia, :books) == "ffaaaaaaaa"
+    expect tab.texts(css(".desk .held")) == ["360 of 360 still held"]
+
+    // Sakura asks for years 4 to 9, and Marigold has 1 to 7.
+    decline(tab)
+    expect bars(tab, :asia, :packaging) == "eeeooooaaf"
+      and bars(tab, :asia, :products) == "fffaaaaaaf"
+    expect tab.count(css(".desk .cell .overlap")) == 4
+      and tab.count(css(".desk .cell .exclusive")) == 38
+    expect tab.texts(css(".desk .held")) == ["318 of 360 still held"]
+
+    // The ferries want years 5 to 7 to themselves.
+    decline(tab)
+    expect bars(tab, :europe, :advertising) == "ssssooafff"
+    expect tab.attribute(css(".desk .cell:nth-child(25)"), "aria-label")
+      == "Advertising in Europe: years 1–6 shared with Tidewater Magazine"
+    tab.click("Counter")
+    tab.type("First year", "7")
+    expect bars(tab, :europe, :advertising) == "ssssssafff"
   })
 }

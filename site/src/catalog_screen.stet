@@ -31,7 +31,7 @@ view CatalogScreen() at "/" in Shell {
 view ListingCard(listing: Listing) {
   live title = listing.heading.title
 
-  <article class="card tile">
+  <div class="card tile">
     <Cover pictures={listing.pictures}/>
     <div>
       <h2>{@title}</h2>
@@ -67,7 +67,7 @@ view ListingCard(listing: Listing) {
         }
       }
     </footer>
-  </article>
+  </div>
 }
 
 view HowToPlay() {

@@ -1,4 +1,4 @@
-article { outline: none }
+.card { outline: none }
 .news { outline: none; scroll-margin-top: 16rem }
 .news:not(:has(p)) { position: absolute }
 .news p { max-width: none }

@@ -8,6 +8,7 @@ import /share/story { Story }
 import /share/wording
 import ./counter { Choice, CounterFields }
 import ./letter { Blockers, Letter, Terms }
+import ./rights_map { RightsMap }
 
 pub view Desk(story: Story, on.answer: Move) {
   <div id="news" class="news" role="status" tabindex="-1"><LastOutcome story={story}/></div>
@@ -64,7 +65,7 @@ view Negotiation(story: Story, offer: Offer, on.answer: Move) {
   }
 
   <div class="desk">
-    <article class="card stack" tabindex="-1">
+    <div class="card stack" tabindex="-1">
       <Letter story={story} offer={offer}/>
       if @is_countering {
         <CounterFields asked={offer.license.scope} choice={edit @choice}/>
@@ -96,7 +97,8 @@ view Negotiation(story: Story, offer: Offer, on.answer: Move) {
         }
       </div>
       <small class="muted">{patience_note(story, offer)}</small>
-    </article>
+    </div>
+    <RightsMap story={story} picture_id={offer.license.picture_id} proposed={@proposed}/>
   </div>
 }
 

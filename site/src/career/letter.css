@@ -4,7 +4,7 @@ h2 { font-size: 1.6rem; line-height: 1.15 }
 .fee { font-size: 1.5rem }
 .pitch { font: italic 1.15rem / 1.45 var(--font-heading); white-space: pre-line }
 
-.terms { display: grid; grid-template-columns: auto 1fr; gap: 0.4rem 1.25rem; margin: 0; padding-block: 0.9rem; border-block: 1px solid var(--border) }
+.terms { display: grid; grid-template-columns: auto 1fr; align-items: baseline; gap: 0.4rem 1.25rem; margin: 0; padding-block: 0.9rem; border-block: 1px solid var(--border) }
 .terms dt { color: var(--muted-foreground) }
 .terms dd { margin: 0; font-weight: 500 }
 .terms dd::first-letter { text-transform: uppercase }

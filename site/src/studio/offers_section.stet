@@ -66,7 +66,7 @@ view OfferRow(script: Script, entry: Entry) {
   position = script.entries.find_where(it => it.id == entry.id) else return
   rivals = later_rivals(script.entries, position)
 
-  <article class="offer-row">
+  <div class="offer-row">
     <Art art={@art}/>
     <div class="details">
       <div class="row">
@@ -85,7 +85,7 @@ view OfferRow(script: Script, entry: Entry) {
       <span class="fee">{wording.dollars(@offer.fee)}</span>
       if script.status is :draft { <OfferButtons series_id={script.id} entry={entry}/> }
     </div>
-  </article>
+  </div>
 }
 
 // The later clients whose offers overlap this one.

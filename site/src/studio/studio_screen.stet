@@ -43,7 +43,7 @@ view StudioScreen() at "/studio" in Shell {
 }
 
 view SummaryCard(summary: Summary) {
-  <article class="card tile">
+  <div class="card tile">
     <Cover pictures={summary.pictures}/>
     <h2><a href="/studio/{summary.id}">{summary.heading.title}</a></h2>
     <p class="muted">{summary.heading.blurb}</p>
@@ -51,5 +51,5 @@ view SummaryCard(summary: Summary) {
       <StatusBadge status={summary.status}/>
       <small class="muted">{summary.offer_count.with_noun("offer", "offers")}</small>
     </footer>
-  </article>
+  </div>
 }
