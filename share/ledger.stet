@@ -1,5 +1,6 @@
 // What a career adds up to: the rights that are left, and the offers that were signed away.
 import ./career { Blocker, blockers, Career }
+import ./offers { Offer }
 import ./pictures { Picture }
 import ./rights { rights_per_picture }
 import ./story { Story }
@@ -44,14 +45,20 @@ pub fn verdict(story: Story, turn: Size) -> Verdict {
   }
 }
 
+pub fn settled_turns(story: Story) -> List<Size> {
+  List.filled_by(story.career.turns.size, turn => turn)
+}
+
 // The turns whose offers were blocked, and which no counter saved.
 pub fn blocked_turns(story: Story) -> List<Size> {
-  var found = List<Size>()
-  for turn in 0..story.career.turns.size {
-    if verdict(story, turn) is :blocked { found.push(turn) }
-  }
+  settled_turns(story).filter(turn => verdict(story, turn) is :blocked)
+}
 
-  found
+// The blocked offers that this turn's contract was in the way of.
+pub fn lost_to(story: Story, turn: Size) -> List<Offer> {
+  blocked_turns(story)
+    .filter(later => blockers_of(story, later).any(blocker => blocker.turn == turn))
+    .map(later => story.offers[later])
 }
 
 pub fn blocked_fees(story: Story) -> Int {

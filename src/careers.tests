@@ -29,6 +29,17 @@ pub fn make_moves(trainee: TestClient, series_id: Str, moves: [Move]) {
   for move in moves { trainee.send(answer_call(trainee, series_id, move)) }
 }
 
+// A whole career that earns $11,408, loses four offers to its contracts, and saves one by a
+// counter.
+pub fn mixed_career() -> List<Move> {
+  saving_the_sixth: List<Move> = [
+    :counter(scope([:asia], [:packaging], 9, 9)),
+    :counter(scope([:asia], [:packaging], 8, 9)),
+  ]
+  first_five: List<Move> = [:accept, :accept, :accept, :decline, :accept]
+  first_five + saving_the_sixth + [:decline, :decline, :accept, :decline]
+}
+
 test "a trainee meets the offers one at a time, and can't answer once they run out" {
   play(() => {
     id = open_sample(new_mentor())

@@ -3,7 +3,7 @@ import test_tabs { BrowserTab, css }
 import server/scenarios { wait }
 import ../share/rights { Region, Use }
 import ./account { joined }
-import ./careers { make_moves, new_trainee, story_for }
+import ./careers { make_moves, mixed_career, new_trainee, story_for }
 import ./main { play }
 import ./studio { new_mentor, open_sample }
 
@@ -193,5 +193,43 @@ test "the map shows each year as free, shared, exclusive, asked for or overlappi
     tab.click("Counter")
     tab.type("First year", "7")
     expect bars(tab, :europe, :advertising) == "ssssssafff"
+  })
+}
+
+test "the records give each offer's outcome, and the contracts behind each that was blocked"
+    with test_tabs {
+  play(() => {
+    id = open_sample(new_mentor())
+    ann = new_trainee("ann", id)
+    make_moves(ann, id, mixed_career())
+    tab = ann.open_tab("/careers/{id}")
+    expect totals(tab) == ["$11,408", "79%", "$41,800"]
+    expect tab.texts(css(".episode .verdict"))[2..7]
+      == ["Signed in full", "Blocked", "Signed in full", "Signed on a counter", "Blocked"]
+    expect tab.texts(css("span.fee")) == ["$2,400", "$600", "$3,200", "$900", "$3,208", "$1,100"]
+    expect tab.is_visible("Said no to packaging in Asia, year 9.")
+    expect tab.is_visible("Agreed to packaging in Asia, years 8–9.")
+    expect tab.count(css(".lesson")) == 10
+    expect tab.texts(css(".cost")) == [
+      "This contract went on to block Pixel Burrow ($1,800), Plush Republic ($8,000) and Lantern Pictures ($20,000).",
+      "This contract went on to block Blue Meridian Ferries ($12,000).",
+      "This contract went on to block Blue Meridian Ferries ($12,000).",
+    ]
+
+    tab.click("Blocked offers")
+    expect tab.texts(css(".episode h3")) == [
+      "4. Pixel Burrow",
+      "7. Blue Meridian Ferries",
+      "8. Plush Republic",
+      "10. Lantern Pictures",
+    ]
+    expect tab.texts(css(".blockers li"))[1..3] == [
+      "Contract 2 with Tidewater Magazine already has non-exclusive rights to “The Long Swim” for advertising in Europe, years 5–6.",
+      "Contract 5 with Stockpile Images already has non-exclusive rights to “The Long Swim” for advertising in Europe and Africa, years 5–7.",
+    ]
+
+    tab.click("Rights")
+    expect tab.texts(css(".held"))
+      == ["180 of 360 still held", "360 of 360 still held", "316 of 360 still held"]
   })
 }

@@ -4,6 +4,7 @@ import /src/careers
 import /src/catalog
 import ../layout { BackLink, Shell }
 import ./desk { Desk }
+import ./records { Records }
 import ./scoreboard { Scoreboard }
 
 view CareerScreen(id: Text) at "/careers/{id}" in Shell {
@@ -18,5 +19,6 @@ view CareerScreen(id: Text) at "/careers/{id}" in Shell {
       <h1>{@listing.heading.title}</h1>
     </Scoreboard>
     <Desk story={@story} on.answer={await Server.careers.answer(id, @decision.seen, value)}/>
+    <Records story={@story}/>
   </main>
 }
