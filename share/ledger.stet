@@ -49,6 +49,10 @@ pub fn settled_turns(story: Story) -> List<Size> {
   List.filled_by(story.career.turns.size, turn => turn)
 }
 
+pub fn verdicts(story: Story) -> List<Verdict> {
+  settled_turns(story).map(turn => verdict(story, turn))
+}
+
 // The turns whose offers were blocked, and which no counter saved.
 pub fn blocked_turns(story: Story) -> List<Size> {
   settled_turns(story).filter(turn => verdict(story, turn) is :blocked)

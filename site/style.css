@@ -52,3 +52,7 @@ h1, h2, h3, p, dd { overflow-wrap: anywhere }
 .verdict-declined { --verdict: light-dark(#77716a, #a39d94) }
 .verdict-walked_away { --verdict: light-dark(#8b4fa8, #c795e0) }
 .verdict-blocked { --verdict: var(--destructive) }
+
+/* The look lays out only the sections that are directly in a main, and these are in a tab's panel. */
+.sections > section { display: grid; grid-template-columns: minmax(0, 1fr); gap: 1rem; margin-top: 0.75rem }
+.sections > section > header { display: flex; align-items: center; justify-content: space-between }

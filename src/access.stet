@@ -67,6 +67,11 @@ pub fn own_offer(db: State, user: User, series_id: Str, id: Str) -> ScriptedOffe
   stored.read(private_rows.read_as(user.id))?.scripted else fail gone
 }
 
+pub fn trainee_ids(db: State, user: User, series_id: Str) -> List<Text> {
+  _ = own_series(db, user, series_id)
+  db.careers.all().under(series_id).keys().map(key => key.1)
+}
+
 // ## Careers
 
 pub fn check_may_begin(db: State, user: User, series_id: Str) {

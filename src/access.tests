@@ -140,7 +140,8 @@ fn set_up_users(name: Str) -> Customer {
     people: [user],
     staff: [copy admin, copy clerk],  // They may see every user's data.
     staff_only: [
-      "/_calls/people/*", "/_calls/portfolio/*", "/_calls/scripting/*", "/_calls/studio/*",
+      "/_calls/people/*", "/_calls/classroom/*", "/_calls/portfolio/*", "/_calls/scripting/*",
+      "/_calls/studio/*",
     ],
     refused: [(signed_out, "/_calls/account/my_name"), (clerk, only_for_admins)],
     leavers: [(leaver, admin.new_call(Server.people.set_disabled(leaver_id, true)))],

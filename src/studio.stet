@@ -14,6 +14,7 @@ pub data Summary {
   status: Status,
   pictures: List<Picture>,
   offer_count: Int,
+  trainee_count: Int,
 }
 
 pub data Entry { key id: Text, scripted: ScriptedOffer }
@@ -30,7 +31,8 @@ pub data Script {
 export query list(user: User, db: State) -> List<Summary> {
   access.own_series_ids(db, user).map(id => {
     Series { heading, status, pictures, offer_ids, .. } = access.own_series(db, user, id)
-    Summary { id, heading, status, pictures, offer_count: offer_ids.size }
+    trainee_count = db.careers.count_under(id)
+    Summary { id, heading, status, pictures, offer_count: offer_ids.size, trainee_count }
   })
 }
 

@@ -3,7 +3,3 @@
 .totals > div { display: block }
 dt { font-size: 0.85rem; color: var(--muted-foreground) }
 dd { margin: 0; font: 700 1.75rem / 1.2 var(--font-heading) }
-
-.marks { display: flex; flex-basis: 100%; gap: 4px }
-.marks span { flex: 1; height: 8px; border-radius: 4px; background: var(--verdict, var(--accent)) }
-.marks .current { background: var(--asked) }

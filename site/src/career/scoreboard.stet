@@ -2,6 +2,7 @@
 import /share/ledger
 import /share/story { Story }
 import /share/wording { dollars }
+import ../marks { Marks }
 
 pub view Scoreboard(story: Story, children: view()) {
   live blocked_fees = ledger.blocked_fees(story)
@@ -17,24 +18,6 @@ pub view Scoreboard(story: Story, children: view()) {
         <dt>"Fees blocked"</dt><dd class.danger={@blocked_fees > 0}>{dollars(@blocked_fees)}</dd>
       </div>
     </dl>
-    <Progress story={story}/>
-  </div>
-}
-
-view Progress(story: Story) {
-  live settled = story.career.turns.size
-
-  <div class="marks" role="img" aria-label="{@settled} of {story.offer_count} offers settled">
-    for turn in 0..story.offer_count {
-      if turn < @settled {
-        verdict = ledger.verdict(story, turn)
-        <span
-          class="verdict-{verdict.name}"
-          data-tip="{story.offers[turn].client}: {verdict.label}"
-        ></span>
-      } else {
-        <span class.current={turn == @settled}></span>
-      }
-    }
+    <Marks verdicts={ledger.verdicts(story)} offer_count={story.offer_count}/>
   </div>
 }

@@ -4,15 +4,21 @@ import icons { Icon }
 import router
 import widgets/dialog
 import widgets/menus { Menu, MenuItem }
+import widgets/tabs
+import /src/classroom
 import /src/state { Status }
 import /src/studio { Script }
 import ../layout { BackLink, Shell }
+import ./classroom_section { Classroom }
 import ./heading_forms { RenameDialog }
 import ./offers_section { OfferList }
 import ./portfolio_section { Portfolio }
 
-view SeriesScreen(id: Text) at "/studio/{id}" in Shell {
+type Part = script | trainees
+
+view SeriesScreen(id: Text, edit part: Part = :script) at "/studio/{id}" in Shell {
   live script = await Server.studio.script(id)
+  live trainees = await Server.classroom.trainees(id)
 
   <title>{@script.heading.title}</title>
   <main class="flow">
@@ -22,14 +28,31 @@ view SeriesScreen(id: Text) at "/studio/{id}" in Shell {
         <h1>{@script.heading.title}</h1>
         <p>{@script.heading.blurb}</p>
       </hgroup>
-      <SeriesActions script={@script}/>
+      <SeriesActions script={@script} is_begun={not @trainees.is_empty()}/>
     </header>
-    <Portfolio script={@script}/>
-    <OfferList script={@script}/>
+    <tabs.Tabs
+      id="parts"
+      aria-label="Parts of the series"
+      items={Part.all}
+      selected={@part}
+      on.select={@part = value}
+    >
+      view label(choice) {
+        if choice is :script { "Script" } else { "Trainees ({@trainees.size})" }
+      }
+    </tabs.Tabs>
+    <tabs.Panel id="parts" class="stack sections">
+      if @part is :script {
+        <Portfolio script={@script}/>
+        <OfferList script={@script}/>
+      } else {
+        <Classroom script={@script} trainees={@trainees}/>
+      }
+    </tabs.Panel>
   </main>
 }
 
-view SeriesActions(script: Script) {
+view SeriesActions(script: Script, is_begun: Bool) {
   live decision = calls.deciding_on(script)
   var is_renaming = false
 
@@ -74,7 +97,7 @@ view SeriesActions(script: Script) {
       if script.status is :draft {
         <MenuItem on.click={@is_renaming = true}>"Edit the title"</MenuItem>
         <MenuItem on.click={delete()}>"Delete the series"</MenuItem>
-      } else {
+      } else if not is_begun {
         <MenuItem on.click={set_status(:draft)}>"Make it a draft again"</MenuItem>
       }
     </Menu>

@@ -49,7 +49,9 @@ view SummaryCard(summary: Summary) {
     <p class="muted">{summary.heading.blurb}</p>
     <footer class="row">
       <StatusBadge status={summary.status}/>
-      <small class="muted">{summary.offer_count.with_noun("offer", "offers")}</small>
+      <small class="muted">
+        "{summary.offer_count.with_noun("offer", "offers")}, {summary.trainee_count.with_noun("trainee", "trainees")}"
+      </small>
     </footer>
   </div>
 }

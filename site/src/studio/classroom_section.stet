@@ -1,0 +1,79 @@
+// How a series' trainees are doing, by trainee and by offer.
+import locale
+import extra/data_table
+import /share/ledger { Verdict }
+import /share/wording { dollars }
+import /src/classroom { Trainee }
+import /src/studio { Script }
+import ../marks { Marks }
+
+pub view Classroom(script: Script, trainees: List<Trainee>) {
+  if trainees.is_empty() {
+    <p class="empty">
+      "Nobody has begun this series yet. While it's open, trainees find it under Careers."
+    </p>
+    return
+  }
+
+  <Roster script={script} trainees={trainees}/>
+  <section>
+    <h2>"How each offer went"</h2>
+    <div class="legend muted">
+      for verdict in Verdict.all {
+        <span class="verdict-{verdict.name}">{verdict.label}</span>
+      }
+    </div>
+    <div class="tallies">
+      for turn, entry in script.entries {
+        <span>"{turn + 1}. {entry.scripted.offer.client}"</span>
+        <Tally
+          verdicts={trainees.filter_map(trainee => trainee.verdicts.get(turn))}
+          total={trainees.size}
+        />
+      }
+    </div>
+  </section>
+}
+
+view Roster(script: Script, trainees: List<Trainee>) {
+  live columns = [
+    data_table.column("name", "Trainee"),
+    data_table.column("progress", "Offers", has_data: false),
+    data_table.column("income", "Income"),
+    data_table.column("percent_held", "Rights held"),
+    data_table.column("blocked_fees", "Fees blocked"),
+    data_table.column("last_played", "Last played"),
+  ]
+  live table = data_table.table(trainees, trainee => trainee.id, @columns, default_sort: "-income")
+
+  <data_table.DataTable table={@table} label="Trainees">
+    view cell(trainee, field) {
+      match field {
+        "name" => <a class="row-link" href="/studio/{script.id}/trainees/{trainee.id}">
+          {trainee.name}
+        </a>
+        "progress" => <Marks verdicts={trainee.verdicts} offer_count={script.entries.size}/>
+        "income" => "{dollars(trainee.income)}"
+        "percent_held" => "{trainee.percent_held}%"
+        "blocked_fees" => "{dollars(trainee.blocked_fees)}"
+        else => "{locale.date_time(trainee.last_played)}"
+      }
+    }
+  </data_table.DataTable>
+}
+
+// What's left of the bar stands for those who haven't settled this offer yet.
+view Tally(verdicts: [Verdict], total: Int) {
+  <div class="tally">
+    for verdict in Verdict.all if verdicts.has(verdict) {
+      count = verdicts.count(it => it == verdict)
+      <span
+        class="verdict-{verdict.name}"
+        style.width="{100.0 * F64(count) / F64(total)}%"
+        data-tip={verdict.label}
+      >
+        <span class="sr-only">"{verdict.label}: "</span>"{count}"
+      </span>
+    }
+  </div>
+}

@@ -1,0 +1,54 @@
+import test_tabs { css }
+import server/scenarios { becomes_true, wait }
+import ./account { signed_in }
+import ./careers { make_moves, mixed_career, new_trainee }
+import ./main { play }
+import ./people { invited }
+import ./studio { new_mentor, open_sample }
+
+with scenarios
+
+test "a mentor watches each trainee's figures change, and opens a career" with test_tabs {
+  play(() => {
+    mia = new_mentor()
+    (id, other_id) = (open_sample(mia), open_sample(mia))
+    (bo, ann, _) = (new_trainee("bo", id), new_trainee("ann", id), new_trainee("cy", other_id))
+    make_moves(ann, id, mixed_career())
+    expect mia.open_tab("/studio").texts(css(".tile small"))
+      == ["10 offers, 1 trainee", "10 offers, 2 trainees"]
+    tab = mia.open_tab("/studio/{id}")
+    tab.click("Trainees (2)")
+    make_moves(bo, id, [:decline, :accept])
+    expect becomes_true(5s, () => tab.is_visible("$600"))
+    expect tab.texts(css("tbody .row-link")) == ["ann", "bo"]
+    figures = tab.texts(css("tbody td")).filter(cell => cell.contains("$") or cell.contains("%"))
+    expect figures == ["$11,408", "79%", "$41,800", "$600", "100%", "$0"]
+    expect tab.texts(css(".tally > span"))[..5] == [
+      "Signed in full: 1", "Declined: 1", "Signed in full: 2", "Signed in full: 1", "Blocked: 1",
+    ]
+
+    wait(1s)
+    tab.click("ann")
+    expect tab.texts(css(".totals dd")) == ["$11,408", "79%", "$41,800"]
+    expect tab.count(css(".blockers li")) == 6
+  })
+}
+
+test "only the series' own mentor sees its careers, and only while they're a mentor" {
+  play(() => {
+    ((mia, mia_id), admin) = (invited("mia", :mentor), signed_in("admin"))
+    id = open_sample(mia)
+    ann = new_trainee("ann", id)
+    ann_id = mia.send(Server.classroom.trainees(id))[0].id
+    admin.send(Server.people.set_role(mia_id, :trainee))
+    for other in [new_mentor("max"), admin] {
+      expect other.send(Server.classroom.trainees(id)) fails e and e.kind is :not_found
+      expect other.send(Server.classroom.review(id, ann_id)) fails e and e.kind is :not_found
+    }
+
+    for trainee in [ann, mia] {
+      expect trainee.send(Server.classroom.trainees(id)) fails e and e.kind is :forbidden
+      expect trainee.send(Server.classroom.review(id, ann_id)) fails e and e.kind is :forbidden
+    }
+  })
+}
