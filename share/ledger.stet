@@ -68,3 +68,13 @@ pub fn lost_to(story: Story, turn: Size) -> List<Offer> {
 pub fn blocked_fees(story: Story) -> Int {
   blocked_turns(story).sum(turn => story.offers[turn].fee)
 }
+
+pub fn fees_lost_to(story: Story, turn: Size) -> Int {
+  lost_to(story, turn).sum(offer => offer.fee)
+}
+
+// The turn whose contract blocked the most in fees, or none if nothing was blocked.
+pub fn costliest_turn(story: Story) -> Size? {
+  turn = try settled_turns(story).max_by(it => fees_lost_to(story, it))
+  if fees_lost_to(story, turn) > 0 { turn } else { none }
+}

@@ -127,6 +127,23 @@ pub fn after_move(db: State, user: User, series_id: Str, move: Move) -> Career {
   played.after(move, offer, needs)
 }
 
+// The finished careers, each with its trainee's id. There are none until the user has finished too,
+// since a career shows what the later offers are.
+pub fn finished_careers(db: State, user: User, series_id: Str) -> List<(Text, Career)> {
+  claim result.is_empty()
+    or (db.series.get(series_id) is some(series)
+      and saved_career(db, user, series_id, user.id) is some(own)
+      and series.is_finished_by(own.career))
+
+  series = db.series.get(series_id) else return []
+  own = saved_career(db, user, series_id, user.id) else return []
+  if not series.is_finished_by(own.career) { return [] }
+  db.careers.all().under(series_id).values().filter_map(stored => {
+    played = try stored.read(private_rows.read_as(stored.owner))?.career
+    if series.is_finished_by(played) { some((copy stored.owner, copy played)) } else { none }
+  })
+}
+
 fn hidden_offer(db: State, series_id: Str, id: Str) -> ScriptedOffer {
   stored = db.offers.get((series_id, id)) else panic("a series lists only offers that it has")
   stored.read(private_rows.read_as(stored.owner))?.scripted else never

@@ -20,6 +20,7 @@ test "each route keeps users apart" with scenarios {
     :shared("/_calls/reset/*"),
     :shared("/_calls/catalog/*"),
     :shared_input("/_calls/careers/*", "series_id"),  // Anyone may play an open series.
+    :shared("/_calls/standings/list"),  // The last test below shows that it waits for the finish.
   ])
 }
 

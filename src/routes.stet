@@ -10,6 +10,7 @@ import ./people
 import ./portfolio
 import ./reset
 import ./scripting
+import ./standings
 import ./state { database }
 import ./studio
 
@@ -30,6 +31,7 @@ pub fn add(edit router: backend.Router) {
   portfolio.add_routes(edit router)
   reset.add_routes(edit router)
   scripting.add_routes(edit router)
+  standings.add_routes(edit router)
   studio.add_routes(edit router)
   backend.add_sign_out(edit router, database)
   router.background(() => account_mail.send_codes(database))
