@@ -7,7 +7,7 @@ import ../share/career { Career, Move }
 import ../share/offers { ScriptedOffer }
 import ../share/story { Story }
 import ./roles { Role }
-import ./state { SavedCareer, Series, State }
+import ./state { Note, SavedCareer, Series, State }
 
 const no_such_series = "That series doesn't exist, or isn't one that you can see."
 const no_such_career = "That career hasn't been begun, or isn't one that you can see."
@@ -101,6 +101,15 @@ pub fn saved_career(db: State, user: User, series_id: Str, trainee_id: Str) -> S
   if not may_follow(db, user, series_id, trainee_id) { return none }
   stored = try db.careers.get((series_id, trainee_id))
   stored.read(private_rows.read_as(trainee_id))
+}
+
+// Returns "" if there's no note, or the user may not see it.
+pub fn note(db: State, user: User, series_id: Str, trainee_id: Str) -> Note {
+  claim result == "" or user.id == trainee_id or db.series.get(series_id)?.mentor_id == user.id
+
+  if not may_follow(db, user, series_id, trainee_id) { return "" }
+  stored = db.notes.get((series_id, trainee_id)) else return ""
+  stored.read(private_rows.read_as(trainee_id)) else ""
 }
 
 // This is the only way for a trainee to see an offer.

@@ -11,6 +11,10 @@ export query mine(user: User, db: State, series_id: Text) -> Story {
   access.story_of(db, user, series_id, user.id)
 }
 
+export query mentors_note(user: User, db: State, series_id: Text) -> Text {
+  access.note(db, user, series_id, user.id)
+}
+
 // Beginning again does nothing, since a fresh start would undo the signed deals.
 export mutation begin(user: User, edit db: State, edit tx: Tx, series_id: Text) {
   if db.careers.has((series_id, user.id)) { return }

@@ -1,11 +1,13 @@
 // What a mentor sees of the careers in their series.
+import calls { Edit }
 import fields
 import server/backend { User }
+import server/private_rows { Private }
 import ../share/ledger { Verdict }
 import ../share/story { Story }
 import ./access
 import ./account
-import ./state { State }
+import ./state { Note, State }
 
 pub data Trainee {
   key id: Text,
@@ -36,10 +38,23 @@ export query trainees(user: User, db: State, series_id: Text) -> List<Trainee> {
   })
 }
 
-pub data Review { name: Text, series_title: Text, story: Story }
+pub data Review { name: Text, series_title: Text, story: Story, note: Note }
 
 export query review(user: User, db: State, series_id: Text, trainee_id: Text) -> Review {
   series = access.own_series(db, user, series_id)
   story = access.story_of(db, user, series_id, trainee_id)
-  Review { name: account.name_of(db, trainee_id), series_title: series.heading.title, story }
+  note = access.note(db, user, series_id, trainee_id)
+  Review { name: account.name_of(db, trainee_id), series_title: series.heading.title, story, note }
+}
+
+export mutation write_note(
+  user: User,
+  edit db: State,
+  series_id: Text,
+  trainee_id: Text,
+  change: Edit<Note>,
+) -> Note {
+  note = change.over(review(user, db, series_id, trainee_id).note)
+  db.notes.put((series_id, trainee_id), Private(trainee_id, note))
+  note
 }

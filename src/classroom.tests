@@ -41,14 +41,31 @@ test "only the series' own mentor sees its careers, and only while they're a men
     ann = new_trainee("ann", id)
     ann_id = mia.send(Server.classroom.trainees(id))[0].id
     admin.send(Server.people.set_role(mia_id, :trainee))
+    writing = Server.classroom.write_note(id, ann_id, Edit<Note>.of("", "Top marks"))
     for other in [new_mentor("max"), admin] {
+      expect other.send(writing) fails e and e.kind is :not_found
       expect other.send(Server.classroom.trainees(id)) fails e and e.kind is :not_found
       expect other.send(Server.classroom.review(id, ann_id)) fails e and e.kind is :not_found
     }
 
     for trainee in [ann, mia] {
+      expect trainee.send(writing) fails e and e.kind is :forbidden
       expect trainee.send(Server.classroom.trainees(id)) fails e and e.kind is :forbidden
       expect trainee.send(Server.classroom.review(id, ann_id)) fails e and e.kind is :forbidden
     }
+  })
+}
+
+test "a mentor's note reaches just the trainee that it's for" with test_tabs {
+  play(() => {
+    mia = new_mentor()
+    id = open_sample(mia)
+    (ann, bo) = (new_trainee("ann", id).open_tab("/careers/{id}"), new_trainee("bo", id))
+    tab = mia.open_tab("/studio/{id}?part=trainees")
+    tab.click("ann")
+    tab.type("Your note to ann", "Read the pitch twice.")
+    tab.click("Save the note")
+    expect becomes_true(5s, () => ann.is_visible("Read the pitch twice."))
+    expect bo.send(Server.careers.mentors_note(id)) == ""
   })
 }

@@ -23,6 +23,7 @@ claim never uses private_rows.read_as except [
   access.saved_career,
   access.story_of,
   access.after_move,
+  access.note,
   access.finished_careers,
   state.State.rules,
   state.State.invariants,

@@ -18,6 +18,8 @@ pub type Title = Text
 
 pub type Blurb = Text where it.char_count() <= 400, "Keep the introduction to 400 characters."
 
+pub type Note = Text where it.char_count() <= 2_000, "Keep the note to 2,000 characters."
+
 pub data Heading { title: Title, blurb: Blurb }
 
 pub type Status = draft | open | closed
@@ -56,6 +58,9 @@ pub type State {
   // By series id and trainee id. Each is owned by its trainee, since it would show the later offers
   // to anyone who is behind them.
   pub careers: store.Table<(Text, Text), Private<SavedCareer>> = store.Table(),
+
+  // What a mentor has written to a trainee, with the same key and owner as their career.
+  pub notes: store.Table<(Text, Text), Private<Note>> = store.Table(),
 }
 
 pub State is store.Tables
@@ -82,7 +87,7 @@ pub State is saved_state.Stored {
   // nothing is saved. Each `proved require` shows that no mutation can break its rule.
   fn rules(before: State, after: State, edit tx: saved_state.Tx) {
     // A new table won't compile until it's listed here. Give it a rule, or write `name: _`.
-    State { names, series, offers, careers } = after
+    State { names, series, offers, careers, notes } = after
 
     only_own_name = names.all_changes(before.names, (member_id, _, _) => member_id == tx.user_id)
     tx.guard_rule(
@@ -131,6 +136,11 @@ pub State is saved_state.Stored {
     kept_going_on =
       tx.keeps_rule("a career goes an offer at a time, and nothing is undone", only_goes_on)
     proved require kept_going_on
+
+    only_mentors_notes =
+      notes.all_changes(before.notes, (key, _, _) => series.get(key.0)?.mentor_id == tx.user_id)
+    kept_notes = tx.keeps_rule("only a series' mentor writes its notes", only_mentors_notes)
+    proved require kept_notes
   }
 
   // This is proved too, and a release tests it on the rows that it starts with.

@@ -1,4 +1,5 @@
 // Where a trainee plays.
+import avatar { Avatar }
 import calls
 import /src/careers
 import /src/catalog
@@ -12,6 +13,7 @@ import ./scoreboard { Scoreboard }
 view CareerScreen(id: Text) at "/careers/{id}" in Shell {
   live listing = await Server.catalog.one(id)
   live story = await Server.careers.mine(id)
+  live note = await Server.careers.mentors_note(id)
   live finishers = await Server.standings.list(id)
   live decision = calls.deciding_on(@story.career.place())
 
@@ -21,6 +23,7 @@ view CareerScreen(id: Text) at "/careers/{id}" in Shell {
       <p><BackLink href="/">"All careers"</BackLink></p>
       <h1>{@listing.heading.title}</h1>
     </Scoreboard>
+    if not @note.is_blank() { <MentorsNote mentor={@listing.mentor} note={@note}/> }
     <Desk story={@story} on.answer={await Server.careers.answer(id, @decision.seen, value)}/>
     if @story.on_the_table() is none {
       <div class="columns">
@@ -30,4 +33,11 @@ view CareerScreen(id: Text) at "/careers/{id}" in Shell {
     }
     <Records story={@story}/>
   </main>
+}
+
+view MentorsNote(mentor: Str, note: Str) {
+  <aside class="note">
+    <Avatar name={mentor}/>
+    <div><strong>"A note from {mentor}"</strong><p>{note}</p></div>
+  </aside>
 }

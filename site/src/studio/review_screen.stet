@@ -1,5 +1,7 @@
 // One trainee's career, as their mentor sees it.
-import /src/classroom
+import editing { Draft }
+import widgets/toasts
+import /src/classroom { Review }
 import ../career/records { Records }
 import ../career/scoreboard { Scoreboard }
 import ../layout { BackLink, Shell }
@@ -16,6 +18,32 @@ view ReviewScreen(
       <p><BackLink href="/studio/{series_id}?part=trainees">{@review.series_title}</BackLink></p>
       <h1>"{@review.name}'s career"</h1>
     </Scoreboard>
+    <NoteForm series_id={series_id} trainee_id={trainee_id} review={@review}/>
     <Records story={@review.story}/>
   </main>
+}
+
+view NoteForm(series_id: Str, trainee_id: Str, review: Review) {
+  var draft = Draft.of(review.note)
+
+  <form
+    edits={edit @draft}
+    key={trainee_id}
+    on.submit={
+      await Server.classroom.write_note(series_id, trainee_id, form)
+      toasts.show("Your note has been saved.", kind: :success)
+    }
+  >
+    <div>
+      <label>
+        "Your note to {review.name}"
+        <textarea
+          rows="2"
+          placeholder="They'll see this at the top of their career."
+          value={edit @draft}
+        ></textarea>
+      </label>
+    </div>
+    <button>"Save the note"</button>
+  </form>
 }
