@@ -233,3 +233,20 @@ test "the records give each offer's outcome, and the contracts behind each that 
       == ["180 of 360 still held", "360 of 360 still held", "316 of 360 still held"]
   })
 }
+
+test "a mentor rehearses a draft, and can start over" with test_tabs {
+  play(() => {
+    tab = new_mentor().open_tab("/studio")
+    tab.click("Start from the sample")
+    tab.click("Rehearse")
+    for _ in 0..3 { accept(tab) }
+    expect totals(tab) == ["$6,200", "79%", "$0"] and tab.is_disabled("Accept")
+    tab.click("Start over")
+    tab.click("Counter")
+    tab.click("Europe")
+    send_counter(tab, "$2,200")
+    expect tab.screen().contains("Hollow Oak Press said no") and totals(tab) == ["$0", "100%", "$0"]
+    tab.click("Your first ten years")
+    expect tab.is_visible("Trainees (0)")
+  })
+}

@@ -9,6 +9,7 @@ import ./catalog_screen
 import ./people_screen
 import ./reset_screens
 import ./studio/offer_screen
+import ./studio/rehearsal_screen
 import ./studio/review_screen
 import ./studio/series_screen
 import ./studio/studio_screen

@@ -86,6 +86,9 @@ view SeriesActions(script: Script, is_begun: Bool) {
 
   <div class="row">
     <StatusBadge status={script.status}/>
+    if not script.entries.is_empty() {
+      <a class="button" href="/studio/{script.id}/rehearsal"><Icon name={icons.play}/>"Rehearse"</a>
+    }
     if script.status is :open {
       <button on.click={set_status(:closed)}>"Close to new trainees"</button>
     } else {
