@@ -31,8 +31,9 @@ h1, h2, h3, p, dd { overflow-wrap: anywhere }
 /* A grid of series, each on a card whose footer lines up with its neighbors'. */
 .tiles { display: grid; grid-template-columns: repeat(auto-fill, minmax(min(22rem, 100%), 1fr)); gap: 1.25rem }
 .tile { display: flex; flex-direction: column; gap: 0.75rem; margin: 0 }
-.tile > * { margin: 0 }
-.tile > footer { margin-top: auto; padding-top: 0.5rem }
+.tile > *, .tile h2 { margin: 0 }
+.tile h2 + small { margin-top: 0.15rem }
+.tile > footer { justify-content: start; gap: 0.75rem; margin-top: auto; padding-top: 0.5rem }
 .tile h2 a { color: inherit; text-decoration: none }
 .tile:has(h2 a) { position: relative }
 .tile:has(h2 a:hover) { border-color: var(--primary) }

@@ -69,3 +69,16 @@ test "a mentor's note reaches just the trainee that it's for" with test_tabs {
     expect bo.send(Server.careers.mentors_note(id)) == ""
   })
 }
+
+test "a mentor sees what's blocking the offer that a trainee is on" with test_tabs {
+  play(() => {
+    mia = new_mentor()
+    id = open_sample(mia)
+    make_moves(new_trainee("ann", id), id, [:accept, :decline, :decline])
+    tab = mia.open_tab("/studio/{id}?part=trainees")
+    expect tab.count(css(".marks .verdict-declined")) == 2 and tab.count(css(".marks span")) == 10
+    tab.click("ann")
+    expect tab.is_visible("They're on offer 4, from Pixel Burrow.")
+    expect tab.has_text(css(".blockers"), "Contract 1 with Hollow Oak Press")
+  })
+}

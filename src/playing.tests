@@ -47,6 +47,7 @@ test "a trainee signs a wide deal, and later finds an offer blocked by it" with 
       "Contract 1 with Hollow Oak Press already has exclusive rights to “Night Fox” for digital in North America and Asia, years 2–4.",
     ]
     decline(tab)
+    expect tab.is_visible("You lost the offer from Pixel Burrow to an earlier contract.")
     expect totals(tab) == ["$3,000", "83%", "$1,800"]
     tab.click("All careers")
     expect tab.is_visible("On offer 5, with $3,000")

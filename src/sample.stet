@@ -33,7 +33,7 @@ pub const script: List<ScriptedOffer> = [
       patience: 2,
     },
     needs: Needs { regions: [:europe], uses: [:books], min_years: 3, latest_start: 1 },
-    lesson: "Standard terms are an opening bid. A European publisher needs books in Europe. The toys and apps that they swept up were worth many times their fee.",
+    lesson: "Standard terms are an opening bid. The toys and apps that this publisher swept up were worth many times their fee.",
   },
   ScriptedOffer {
     offer: Offer {

@@ -83,7 +83,7 @@ view HowToPlay() {
       <div>
         <h3>"Counter with less"</h3>
         <p class="muted">
-          "Each client has hidden needs. Meet them and the deal is signed, for at least half of the fee. Miss them too often and the client walks away."
+          "Each client secretly needs certain regions, uses and years. Meet those, and you get half of the fee, plus the rest in proportion to the rights that you give. Miss too often, and they walk away."
         </p>
       </div>
       <div>

@@ -63,6 +63,9 @@ pub view CounterFields(asked: Scope, edit choice: Choice) {
         max={asked.period.last}
         value={edit @choice.years}
       />
+      <div class="scale muted" aria-hidden="true">
+        for year in asked.period.first..=asked.period.last { <span>"{year}"</span> }
+      </div>
     }
   </fieldset>
 }

@@ -2,6 +2,7 @@
 import icons { Icon }
 import widgets/dialog
 import /share/career { blockers, Move }
+import /share/ledger
 import /share/offers { Offer }
 import /share/rights { Scope }
 import /share/story { Story }
@@ -36,11 +37,15 @@ view LastOutcome(story: Story) {
   }
 
   last = story.career.turns.last() else return
-  client = story.offers[story.career.turns.size - 1].client
+  turn = story.career.turns.size - 1
+  client = story.offers[turn].client
 
   match last.outcome {
     :signed(contract) => <p class="alert success">
       "You signed with {client} for {wording.dollars(contract.fee)}."
+    </p>
+    :declined if ledger.verdict(story, turn) is :blocked => <p class="alert">
+      "You lost the offer from {client} to an earlier contract."
     </p>
     :declined => <p class="alert">"You turned down {client}."</p>
     :walked_away => <p class="alert warning">"{client} needed more than that, and walked away."</p>

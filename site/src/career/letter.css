@@ -1,5 +1,6 @@
 .letterhead { display: grid; grid-template-columns: clamp(6rem, 30%, 9rem) 1fr; align-items: center; gap: 1rem }
 .letterhead > div { display: grid; gap: 0.3rem }
+.letterhead > div > * { margin: 0 }
 h2 { font-size: 1.6rem; line-height: 1.15 }
 .fee { font-size: 1.5rem }
 .pitch { font: italic 1.15rem / 1.45 var(--font-heading); white-space: pre-line }

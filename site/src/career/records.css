@@ -7,6 +7,7 @@
 .result { display: grid; justify-items: end }
 .verdict { font-size: 0.9rem; font-weight: 600; color: var(--verdict) }
 .account { display: grid; gap: 0.45rem }
+.account p { max-width: none; margin: 0 }
 
 .lesson { display: flex; gap: 0.5rem; padding: 0.7rem 0.9rem; border-radius: var(--radius); background: var(--warning-soft); white-space: pre-line }
 .lesson :global(svg) { flex: none; margin-top: 0.2rem; color: var(--warning) }

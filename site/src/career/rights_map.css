@@ -1,5 +1,6 @@
 figure { margin: 0 }
 figcaption { display: grid; grid-template-columns: 3.5rem 1fr; align-items: center; gap: 0.75rem; margin: 0; color: var(--foreground) }
+h3, .held { margin: 0 }
 .held { font-size: 0.85rem }
 
 .map { display: grid; grid-template-columns: auto repeat(6, minmax(0, 1fr)); align-items: center; gap: 0.5rem; font-size: 0.8rem }

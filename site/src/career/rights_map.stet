@@ -59,8 +59,8 @@ view Cell(story: Story, picture_id: Str, region: Region, use: Use, proposed: Lic
 
 view Legend(has_proposal: Bool) {
   <div class="legend muted">
-    <span><i class="free"></i>"Unlicensed"</span>
-    <span><i class="shared"></i>"Shared"</span>
+    <span><i class="free"></i>"Yours"</span>
+    <span><i class="shared"></i>"Yours, but shared"</span>
     <span><i class="exclusive"></i>"Signed away"</span>
     if has_proposal {
       <span><i class="asked"></i>"This deal"</span>

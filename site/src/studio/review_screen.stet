@@ -1,7 +1,10 @@
 // One trainee's career, as their mentor sees it.
 import editing { Draft }
 import widgets/toasts
+import /share/ledger
+import /share/story { Story }
 import /src/classroom { Review }
+import ../career/letter { Blockers }
 import ../career/records { Records }
 import ../career/scoreboard { Scoreboard }
 import ../layout { BackLink, Shell }
@@ -18,9 +21,18 @@ view ReviewScreen(
       <p><BackLink href="/studio/{series_id}?part=trainees">{@review.series_title}</BackLink></p>
       <h1>"{@review.name}'s career"</h1>
     </Scoreboard>
+    <Considering story={@review.story}/>
     <NoteForm series_id={series_id} trainee_id={trainee_id} review={@review}/>
     <Records story={@review.story}/>
   </main>
+}
+
+view Considering(story: Story) {
+  offer = story.on_the_table() else return
+  turn = story.career.turns.size
+
+  <p class="muted">"They're on offer {turn + 1}, from {offer.client}."</p>
+  <Blockers story={story} blockers={ledger.blockers_of(story, turn)}/>
 }
 
 view NoteForm(series_id: Str, trainee_id: Str, review: Review) {
