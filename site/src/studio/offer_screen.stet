@@ -137,6 +137,10 @@ view ScopeFields(edit scope: Draft<Scope>) {
 }
 
 view NeedsFields(edit needs: Draft<Needs>, asked: Draft<Scope>) {
+  <div class="pair">
+    <YearSelect label="Fewest years" year={edit @needs.min_years}/>
+    <YearSelect label="Must start by year" year={edit @needs.latest_start}/>
+  </div>
   <fieldset>
     <legend>"Regions they must have"</legend>
     <div class="toggles">
@@ -175,10 +179,6 @@ view NeedsFields(edit needs: Draft<Needs>, asked: Draft<Scope>) {
       }
     </div>
   </fieldset>
-  <div class="pair">
-    <YearSelect label="Fewest years" year={edit @needs.min_years}/>
-    <YearSelect label="Must start by year" year={edit @needs.latest_start}/>
-  </div>
 }
 
 view YearSelect(label: Str, edit year: Draft<Year>) {
