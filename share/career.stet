@@ -1,6 +1,6 @@
 // The game: one trainee's way through a series, and what each move does to it.
 import ./offers { Contract, Needs, Offer }
-import ./rights { clash, License, Scope }
+import ./rights { clash, License, Region, Scope, Use, Year }
 
 pub type Move = accept | decline | counter(Scope)
 pub type Outcome = signed(Contract) | declined | walked_away
@@ -71,8 +71,32 @@ pub fn Career.is_sound(self) -> Bool {
   true
 }
 
+// The harm that soundness rules out: a client pays to have a right alone, and someone else has it
+// too.
+pub proof fn exclusive_means_alone(
+  career: Career,
+  i: Size,
+  j: Size,
+  picture_id: Str,
+  region: Region,
+  use: Use,
+  year: Year,
+) {
+  require career.is_sound() and i < career.turns.size and j < career.turns.size and i != j
+  claim if career.turns[i].outcome is :signed(theirs)
+      and career.turns[j].outcome is :signed(other)
+      and theirs.license.is_exclusive
+      and theirs.license.grants(picture_id, region, use, year) {
+    not other.license.grants(picture_id, region, use, year)
+  }
+}
+
 // Whether this has all that `earlier` had settled, unchanged.
 pub fn Career.continues(self, earlier: Career) -> Bool {
+  claim if result {
+    every i in 0..earlier.turns.size { @turns.get(i) == earlier.turns[i] }
+  }
+
   @turns.size >= earlier.turns.size and @turns[..earlier.turns.size] == earlier.turns
 }
 
@@ -90,6 +114,8 @@ pub fn Career.after(self, move: Move, offer: Offer, needs: Needs) -> Career fail
     :decline => true
     :counter(_) => is_free and offer.is_narrowed_by(terms)
   }
+
+  claim if fails :blocked(found) { found == blockers(@turns, license) }
 
   // A deal is signed just when both sides have agreed to it, and on the terms that they agreed.
   claim if succeeds {
