@@ -6,12 +6,13 @@ The brief is silent on these. Each has the answer that the app gives today.
 - **What if a counter misses a client's needs?** The client says no, and not why. Each hears one to three counters, as the mentor chooses, and walks away after saying no to the last. So a trainee learns a little about the needs from each yes or no.
 - **Are the needs revealed when a career ends?** No, since classmates may still be playing. The mentor can write a lesson for each offer, which is shown then.
 - **Who may play?** Anyone may join, and play any open series. So someone with two email addresses could look ahead with a second account, unless joining is turned off.
+- **Who looks after a series whose mentor has left?** Nobody. If it's open it stays open, so a mentor should close theirs first.
 
 ## Rules that always hold
 1. An exclusive license never overlaps another of the same trainee's in picture, region, use and year all at once, whichever was signed first.
 2. A refusal names the exact overlap: each earlier contract, and the picture, regions, uses and years that it shares with the deal.
 3. A trainee meets the offers in order, and can't see one before they've settled all those before it.
-4. A trainee never sees a client's hidden needs.
+4. A trainee never sees a client's hidden needs, beyond what the mentor chooses to write in a pitch, a lesson or a note.
 5. Nobody can undo or change a signed deal, or any other answer. That includes the mentor and the admins.
 6. A counter asks for nothing that the client didn't, and never pays more than the client offered.
 7. Only a trainee makes the moves in their own career.
@@ -30,9 +31,12 @@ The brief is silent on these. Each has the answer that the app gives today.
 - A client's needs are regions and uses that they must have, a least number of years, and a latest year to start. The offer as it's written always meets them.
 - A counter that meets the needs is signed at once.
 - A blocked offer can't be accepted, but it can be declined, or countered with terms that avoid the overlap. A counter that's refused for an overlap doesn't reach the client, and doesn't count as one that they've heard.
-- A trainee still holds a right unless they've licensed it exclusively.
+- A trainee still holds a right unless they've licensed it exclusively. The share that's held is rounded down.
+- An offer counts as blocked if it overlapped an earlier contract and wasn't signed. Its whole fee is then counted once in the fees blocked, and against each contract that was in its way.
+- A trainee is told how many offers a series has, and which pictures.
 - A series has up to 8 pictures and 30 offers. A fee is from $1 to $1,000,000, in whole dollars.
 - A series is a draft, open or closed. Only its mentor sees a draft, and only a draft can be edited or deleted. It needs an offer to open, and can go back to being a draft until someone begins it. After that, its mentor can edit a copy.
 - Closing a series stops new careers. Those who have begun can finish.
-- A picture can't be removed while an offer asks for it.
-- A mentor who is made a trainee can no longer see inside their series or change them. Those that are open stay open.
+- A picture can't be removed while an offer asks for it, and no two in a series have the same title.
+- A mentor who is made a trainee can no longer see inside their series or change them.
+- Anyone can change their own name.
