@@ -27,6 +27,9 @@ test "a mentor watches each trainee's figures change, and opens a career" with t
       "Signed in full: 1", "Declined: 1", "Signed in full: 2", "Signed in full: 1", "Blocked: 1",
     ]
 
+    // Only one of the two has reached the offer that Ann countered.
+    expect (tab.attribute(css(".tally > .verdict-countered"), "style") else "").contains("50")
+
     wait(1s)
     tab.click("ann")
     expect tab.texts(css(".totals dd")) == ["$11,408", "79%", "$41,800"]

@@ -21,6 +21,7 @@ fn decline(tab: BrowserTab) {
 
 fn send_counter(tab: BrowserTab, fee: Str) {
   tab.click("Counter for {fee}")
+  expect tab.is_visible("Counter for {fee}?")
   tab.click("Send the counter")
 }
 
@@ -35,9 +36,11 @@ test "a trainee signs a wide deal, and later finds an offer blocked by it" with 
     expect tab.is_visible("Offer 1 of 10, for “Night Fox”") and totals(tab) == ["$0", "100%", "$0"]
     expect tab.texts(css(".terms dd"))[..3]
       == ["every region", "books, products and digital", "years 1–10"]
+    expect tab.texts(css(".letterhead .row > span")) == ["$2,400", "Exclusive"]
 
     accept(tab)
     expect tab.is_visible("You signed with Hollow Oak Press for $2,400.")
+    expect tab.texts(css(".letterhead .row > span")) == ["$600", "Non-exclusive"]
     accept(tab)
     decline(tab)
 
@@ -61,6 +64,11 @@ test "nothing is signed until it's confirmed, and then only once, whatever the n
     ann = new_trainee("ann", id)
     tab = ann.open_tab("/careers/{id}")
     tab.click("Accept")
+    expect tab.is_visible("Sign with Hollow Oak Press for $2,400?")
+    expect tab.has_text(
+      css("dialog"),
+      "They get books, products and digital in every region, years 1–10.",
+    )
     tab.click("Not yet")
     expect story_for(ann, id).career.turns.is_empty()
 
@@ -211,6 +219,7 @@ test "the records give each offer's outcome, and the contracts behind each that 
     expect tab.is_visible("Said no to packaging in Asia, year 9.")
     expect tab.is_visible("Agreed to packaging in Asia, years 8–9.")
     expect tab.count(css(".lesson")) == 10
+    expect tab.texts(css(".lesson"))[8].starts_with("Not every offer is a trap.")
     expect tab.texts(css(".cost")) == [
       "This contract went on to block Pixel Burrow ($1,800), Plush Republic ($8,000) and Lantern Pictures ($20,000).",
       "This contract went on to block Blue Meridian Ferries ($12,000).",
