@@ -30,6 +30,13 @@ pub data Needs {
 } where regions.size <= Region.all.size and uses.size <= Use.all.size
 
 pub fn Needs.are_met_by(self, scope: Scope) -> Bool {
+  claim result
+    == ((every region in @regions { scope.regions.has(region) })
+      and (every use in @uses { scope.uses.has(use) })
+      and rights.years().count(year => scope.period.has(year)) >= @min_years
+      and any year in 1..=@latest_start { scope.period.has(year) })
+
+  prove scope.period.has(scope.period.first)
   @regions.all(region => scope.regions.has(region))
     and @uses.all(use => scope.uses.has(use))
     and scope.period.length() >= @min_years
@@ -43,12 +50,23 @@ pub data ScriptedOffer { offer: Offer, needs: Needs, lesson: Paragraph }
 
 // Whether these terms leave something out of the offer's, and add nothing.
 pub fn Offer.is_narrowed_by(self, scope: Scope) -> Bool {
+  claim result == (@license.scope.goes_beyond(scope) and not scope.goes_beyond(@license.scope))
+
   scope.is_within(@license.scope) and not @license.scope.is_within(scope)
+}
+
+// Whether this is half of the fee, plus the other half by the share of the rights, rounded down. To
+// stay exact, it counts in parts of a dollar.
+pub spec fn Offer.pays(self, scope: Scope, dollars: Int) -> Bool {
+  (asked, granted) = (@license.scope.right_count(), scope.right_count())
+  parts_per_dollar = 2 * asked
+  dollars * parts_per_dollar <= @fee * asked + @fee * granted < (dollars + 1) * parts_per_dollar
 }
 
 // Half of the fee is for the picture itself, and the other half follows the number of rights.
 pub fn Offer.fee_for(self, scope: Scope) -> Int {
   require scope.is_within(@license.scope)
+  claim @pays(scope, result)
   claim @fee / 2 <= result <= @fee
   claim if scope == @license.scope { result == @fee }
 

@@ -1,5 +1,6 @@
 // What a license covers, and when two of them can't both be signed. A *right* is the use of one
 // picture in one region, in one way, for one year.
+part proofs/rights
 
 pub table Region | label: Str {
   north_america  | "North America"
@@ -24,6 +25,8 @@ pub const rights_per_picture = Region.all.size * Use.all.size * final_year
 
 pub type Year = Int where 1 <= it <= final_year, "Choose a year from 1 to 10."
 
+pub spec fn years() -> [Int] { range_list(1, final_year + 1) }
+
 // Both ends are included.
 pub data Period { first: Year, last: Year }
   where first <= last, "The last year can't come before the first."
@@ -44,9 +47,32 @@ pub fn Scope.has(self, region: Region, use: Use, year: Int) -> Bool {
   @regions.has(region) and @uses.has(use) and @period.has(year)
 }
 
+// These are for claims that count a picture's rights one by one.
+pub spec data Right { region: Region, use: Use, year: Int }
+
+pub spec fn all_rights() -> [Right] {
+  opaque
+
+  Region.all.flat_map(rights_in)
+}
+
+spec fn rights_in(region: Region) -> [Right] { Use.all.flat_map(use => rights_for(region, use)) }
+
+spec fn rights_for(region: Region, use: Use) -> [Right] {
+  years().map(year => Right { region, use, year })
+}
+
+pub spec fn Scope.covers(self, right: Right) -> Bool {
+  @regions.has(right.region)
+    and @uses.has(right.use)
+    and @period.first <= right.year <= @period.last
+}
+
 pub fn Scope.right_count(self) -> Int {
+  claim result == all_rights().count(right => @covers(right))
   claim 1 <= result <= rights_per_picture
 
+  proof rights_multiply(self)
   @region_count() * @use_count() * @period.length()
 }
 
@@ -62,12 +88,15 @@ pub proof fn part_has_no_more_rights(part: Scope, whole: Scope) {
   prove part.region_count() * part.use_count() <= whole.region_count() * whole.use_count()
 }
 
-pub fn Scope.is_within(self, other: Scope) -> Bool {
-  claim if result {
-    every region: Region, use: Use, year: Year {
-      not @has(region, use, year) or other.has(region, use, year)
-    }
+// Whether this has a right that the other doesn't.
+pub spec fn Scope.goes_beyond(self, other: Scope) -> Bool {
+  any region: Region, use: Use, year: Year {
+    @has(region, use, year) and not other.has(region, use, year)
   }
+}
+
+pub fn Scope.is_within(self, other: Scope) -> Bool {
+  claim result == not @goes_beyond(other)
 
   @regions.all(region => other.regions.has(region))
     and @uses.all(use => other.uses.has(use))
