@@ -43,6 +43,8 @@ pub fn blockers(turns: [Turn], license: License) -> List<Blocker> {
       and contract.license.overlap(license) == blocker.overlap
   }
 
+  claim every i in 1..result.size { result[i - 1].turn < result[i].turn }
+
   var found = List<Blocker>()
   for i, turn in turns {
     if turn.outcome is :signed(contract) and contract.license.overlap(license) is some(overlap) {
@@ -115,6 +117,7 @@ pub fn Career.after(self, move: Move, offer: Offer, needs: Needs) -> Career fail
     :counter(_) => is_free and offer.is_narrowed_by(terms)
   }
 
+  claim (fails :not_narrower) == (move is :counter(_) and not offer.is_narrowed_by(terms))
   claim if fails :blocked(found) { found == blockers(@turns, license) }
 
   // A deal is signed just when both sides have agreed to it, and on the terms that they agreed.
@@ -125,8 +128,23 @@ pub fn Career.after(self, move: Move, offer: Offer, needs: Needs) -> Career fail
 
   claim if succeeds and result.turns.get(@turns.size)?.outcome is some(:signed(contract)) {
     contract.license == license
+      and offer.pays(terms, contract.fee)
       and offer.fee / 2 <= contract.fee <= offer.fee
       and (move is not :accept or contract.fee == offer.fee)
+  }
+
+  // A counter that misses is counted, and the offer stays on the table just until its client has
+  // heard their last. Any other answer settles it.
+  spec is_missed = move is :counter(_) and not needs.are_met_by(terms)
+  spec heard = if is_missed { @turned_down + [terms] } else { @turned_down }
+  claim if succeeds and is_missed and heard.size < offer.patience {
+    result.turns == @turns and result.turned_down == heard
+  } else if succeeds {
+    result.turns.get(@turns.size) is some(turn)
+      and turn.turned_down == heard
+      and (turn.outcome is :declined) == (move is :decline)
+      and (turn.outcome is :walked_away) == is_missed
+      and result.turned_down.is_empty()
   }
 
   // Nobody skips an offer, loses a deal that they've signed, or sells one right to two clients when
@@ -136,6 +154,7 @@ pub fn Career.after(self, move: Move, offer: Offer, needs: Needs) -> Career fail
   }
 
   claim if succeeds and @is_sound() { result.is_sound() }
+  claim if succeeds { result.place() != @place() }
 
   match move {
     :accept => {
