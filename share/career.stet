@@ -93,13 +93,27 @@ pub proof fn exclusive_means_alone(
   }
 }
 
-// Whether this has all that `earlier` had settled, unchanged.
+// The counters that a turn's client has turned down, whether or not their offer has been settled.
+pub fn Career.misses_in(self, turn: Size) -> [Scope] {
+  require turn <= @turns.size
+
+  if turn < @turns.size { @turns[turn].turned_down } else { @turned_down }
+}
+
+// Whether this has every answer that `earlier` had, unchanged. That includes the counters to the
+// offer that was on the table.
 pub fn Career.continues(self, earlier: Career) -> Bool {
   claim if result {
     every i in 0..earlier.turns.size { @turns.get(i) == earlier.turns[i] }
   }
 
-  @turns.size >= earlier.turns.size and @turns[..earlier.turns.size] == earlier.turns
+  claim if result {
+    every i, counter in earlier.turned_down {
+      (@turns.get(earlier.turns.size)?.turned_down else @turned_down).get(i) == counter
+    }
+  }
+
+  @turns.starts_with(earlier.turns) and @misses_in(earlier.turns.size).starts_with(earlier.turned_down)
 }
 
 pub fn Career.income(self) -> Int { @turns.sum(turn => turn.contract()?.fee else 0) }

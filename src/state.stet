@@ -129,7 +129,7 @@ pub State is saved_state.Stored {
 
     only_goes_on = careers.all_changes(before.careers, (key, old_row, new_row) => {
       now = career_in(new_row else return false)
-      was = career_in(old_row else return now.turns.is_empty() and after.is_open_to(key.0, key.1))
+      was = career_in(old_row else return now == Career {} and after.is_open_to(key.0, key.1))
       now.continues(was) and now.turns.size <= was.turns.size + 1
     })
 

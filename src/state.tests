@@ -1,7 +1,7 @@
 // These tests break each rule in `State.rules` on purpose. The mutations never do, so nothing else
 // would notice if a rule were weakened or removed.
-import ../share/career { career_with }
-import ../share/rights { exclusive, non_exclusive, scope }
+import ../share/career { career_with, Outcome, Turn }
+import ../share/rights { exclusive, non_exclusive, scope, Scope }
 import ./scripting { book_deal }
 
 fn series_by(mentor_id: Str) -> Series {
@@ -16,8 +16,13 @@ fn put_career(edit current: State, trainee_id: Str, career: Career, series_id: S
 }
 
 // Returns whether the rules let `user_id` make this edit, starting from a State in which Mia has a
-// draft and an open series, in which Ann has signed one deal.
-fn is_allowed(user_id: Str, role: Int = 0, make_edit: fn(edit State)) -> Bool {
+// draft and an open series, in which `played` is Ann's career.
+fn is_allowed(
+  user_id: Str,
+  role: Int = 0,
+  played: Career = one_deal(),
+  make_edit: fn(edit State),
+) -> Bool {
   var before = State {}
   before.series.insert("draft", series_by("mia"))
   before.series.insert("open", Series {
@@ -26,7 +31,7 @@ fn is_allowed(user_id: Str, role: Int = 0, make_edit: fn(edit State)) -> Bool {
     offer_ids: ["1", "2", "3"],
   })
 
-  put_career(edit before, "ann", one_deal())
+  put_career(edit before, "ann", played)
   var after = copy before, tx = saved_state.fake_tx(user_id, Moment.epoch(), role)
   make_edit(edit after)
   saved_state.run_rules(before, after, edit tx)
@@ -88,7 +93,8 @@ test "only its trainee moves in a career, and by one offer at a time" {
 
 test "a career begins empty, in someone else's open series" {
   expect is_allowed("bo", current => put_career(edit current, "bo", Career {}))
-  expect not is_allowed("bo", current => put_career(edit current, "bo", one_deal()))
+  begun = each(one_deal(), Career { turned_down: [too_short] })
+  expect not is_allowed("bo", current => put_career(edit current, "bo", begun))
   expect not is_allowed("bo", current => put_career(edit current, "bo", Career {}, "draft"))
   expect not is_allowed("mia", current => put_career(edit current, "mia", Career {}))
 }
@@ -103,4 +109,37 @@ test "an exclusive license never overlaps another" {
   first_year = each(5, 6)
   career = with_deals([non_exclusive(scope([:asia], [:books], first_year, 9))])
   expect is_allowed("ann", current => put_career(edit current, "ann", career)) == (first_year == 6)
+}
+
+// ## Counters
+
+// Ann's career, with these counters turned down by her second client.
+fn after_missing(counters: [Scope]) -> Career { Career { ..one_deal(), turned_down: counters } }
+
+// Ann's career, once her second offer has been settled.
+fn settled_as(outcome: Outcome, turned_down: [Scope] = []) -> Career {
+  Career { turns: one_deal().turns + [Turn { turned_down, outcome }] }
+}
+
+fn may_follow(was: Career, now: Career) -> Bool {
+  is_allowed("ann", played: was, current => put_career(edit current, "ann", now))
+}
+
+const too_short = scope([:europe], [:books], 1, 1)
+const wrong_use = scope([:europe], [:packaging], 1, 4)
+
+test "a counter that was turned down isn't forgotten or changed" {
+  missed = after_missing([too_short])
+  expect may_follow(one_deal(), missed)
+  expect may_follow(missed, settled_as(:declined, [too_short]))
+  expect not may_follow(
+    missed,
+    each(
+      one_deal(),
+      after_missing([wrong_use]),
+      settled_as(:declined),
+      settled_as(:declined, [wrong_use]),
+      settled_as(:walked_away, [wrong_use, too_short]),
+    ),
+  )
 }
