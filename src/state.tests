@@ -1,145 +1,175 @@
 // These tests break each rule in `State.rules` on purpose. The mutations never do, so nothing else
-// would notice if a rule were weakened or removed.
+// would notice if a rule were weakened or removed. Each names the rule that has to refuse it, so
+// that one can't cover for another.
 import ../share/career { career_with, Outcome, Turn }
-import ../share/rights { exclusive, non_exclusive, scope, Scope }
-import ./scripting { book_deal }
+import ../share/offers { Contract, Needs, offer_of }
+import ../share/pictures { Artwork }
+import ../share/rights { exclusive, License, non_exclusive, scope, Scope }
 
-fn series_by(mentor_id: Str) -> Series {
-  Series { mentor_id, heading: Heading { title: "First year", blurb: "" } }
+const fox = Picture { id: "fox", art: Artwork { title: "Fox" } }
+const whale = Picture { id: "whale", art: Artwork { title: "Whale" } }
+
+// Each client offers $1,000, hears two counters, and needs two years of books.
+const first_terms = exclusive(scope([:asia], [:books], 1, 5))
+const later_terms = non_exclusive(scope([:europe], [:books, :packaging], 1, 5))
+const too_short = scope([:europe], [:books], 1, 1)
+const wrong_use = scope([:europe], [:packaging], 1, 4)
+
+fn offer_row(license: License, owner: Str = "mia") -> Private<SavedOffer> {
+  needs = Needs { uses: [:books], min_years: 2 }
+  Private(owner, SavedOffer {
+    scripted: ScriptedOffer { offer: offer_of(license), needs, lesson: "" },
+  })
 }
 
-fn one_deal() -> Career { career_with([exclusive(scope([:asia], [:books], 1, 5))]) }
+fn series_by(mentor_id: Str) -> Series {
+  Series { mentor_id, heading: Heading { title: "First year", blurb: "" }, pictures: [fox, whale] }
+}
+
+fn one_deal() -> Career { career_with([first_terms]) }
 
 fn put_career(edit current: State, trainee_id: Str, career: Career, series_id: Str = "open") {
   saved = SavedCareer { career, last_played: Moment.epoch() }
   current.careers.put((series_id, trainee_id), Private(trainee_id, saved))
 }
 
-// Returns whether the rules let `user_id` make this edit, starting from a State in which Mia has a
-// draft and an open series, in which `played` is Ann's career.
-fn is_allowed(
+// Returns the rule that keeps `user_id` from making this edit, if any does. It starts from a State
+// in which Mia has a draft and an open series of three offers each, and `played` is Ann's career.
+fn refusal(
   user_id: Str,
   role: Int = 0,
   played: Career = one_deal(),
   make_edit: fn(edit State),
-) -> Bool {
+) -> Text? {
   var before = State {}
-  before.series.insert("draft", series_by("mia"))
-  before.series.insert("open", Series {
-    ..series_by("mia"),
-    status: :open,
-    offer_ids: ["1", "2", "3"],
-  })
+  for status in [Status.draft, :open] {
+    before.series.insert(status.name, Series {
+      ..series_by("mia"),
+      status,
+      offer_ids: ["1", "2", "3"],
+    })
+
+    for i, license in [first_terms, later_terms, later_terms] {
+      before.offers.insert((status.name, "{i + 1}"), offer_row(license))
+    }
+  }
 
   put_career(edit before, "ann", played)
   var after = copy before, tx = saved_state.fake_tx(user_id, Moment.epoch(), role)
   make_edit(edit after)
   saved_state.run_rules(before, after, edit tx)
-  tx.broken_rule is none  // It's an Error, whose text() is the rule's message, or else its name.
+  tx.broken_rule.map(rule => "{rule}")
 }
 
+// The same, where Mia edits one of her series.
+fn series_refusal(id: Str, change: fn(edit Series)) -> Text? {
+  refusal("mia", current => { _ = current.series.update(id, change) })
+}
+
+// The same, where Ann takes her career from one point to another.
+fn step_refusal(was: Career, now: Career) -> Text? {
+  refusal("ann", played: was, current => put_career(edit current, "ann", now))
+}
+
+// ## Names, series and notes
+
 test "only a mentor can set someone else's name" {
-  expect is_allowed("ann", current => current.names.put("ann", "Ann"))
-  expect not is_allowed("bo", current => current.names.put("ann", "Ann"))
-  expect is_allowed("bo", Role.mentor.rank(), current => current.names.put("ann", "Ann"))
+  rule = "only a mentor can set someone else's name"
+  expect refusal("ann", current => current.names.put("ann", "Ann")) is none
+  expect refusal("bo", current => current.names.put("ann", "Ann")) == rule
+  expect refusal("bo", Role.mentor.rank(), current => current.names.put("ann", "Ann")) is none
 }
 
 test "only its mentor changes a series" {
-  expect is_allowed("mia", current => current.series.put("new", series_by("mia")))
-  expect is_allowed("mia", current => current.series.remove("draft"))
-  expect not is_allowed("bo", current => current.series.put("new", series_by("mia")))
-  expect not is_allowed("bo", current => current.series.put("draft", series_by("bo")))
-  expect not is_allowed("bo", Role.admin.rank(), current => current.series.remove("draft"))
+  rule = "only its mentor changes a series"
+  expect refusal("mia", current => current.series.put("new", series_by("mia"))) is none
+  expect refusal("mia", current => current.series.remove("draft")) is none
+  expect refusal("bo", current => current.series.put("new", series_by("mia"))) == rule
+  expect refusal("bo", current => current.series.put("draft", series_by("bo"))) == rule
+  expect refusal("bo", Role.admin.rank(), current => current.series.remove("draft")) == rule
 }
 
 test "offers only change in their mentor's draft" {
-  row = Private("mia", SavedOffer { scripted: book_deal("fox") })
-  expect is_allowed("mia", current => current.offers.put(("draft", "1"), row))
-  expect not is_allowed("bo", current => current.offers.put(("draft", "1"), row))
-  expect not is_allowed("mia", current => current.offers.put((each("open", "missing"), "1"), row))
+  (rule, row) = ("offers only change in their mentor's draft", offer_row(later_terms))
+  expect refusal("mia", current => current.offers.put(("draft", "1"), row)) is none
+  expect refusal("bo", current => current.offers.put(("draft", "1"), row)) == rule
+  expect refusal("mia", current => current.offers.put((each("open", "missing"), "1"), row)) == rule
 }
 
 test "a series is fixed once anyone has begun it" {
-  expect is_allowed("mia", current => {
-    _ = current.series.update("open", it => { it.status = :closed })
-  })
-
-  expect not is_allowed("mia", current => {
-    _ = current.series.update("open", it => { it.status = :draft })
-  })
-
-  expect not is_allowed("mia", current => {
-    _ = current.series.update("open", it => { it.offer_ids = ["3", "2", "1"] })
-  })
-
-  expect not is_allowed("mia", current => current.series.remove("open"))
+  rule = "a series is fixed once anyone has begun it"
+  expect series_refusal("open", it => { it.status = :closed }) is none
+  expect series_refusal("open", it => { it.status = :draft }) == rule
+  expect series_refusal("open", it => { it.offer_ids = ["3", "2", "1"] }) == rule
+  expect series_refusal("open", it => { it.pictures = [fox] }) == rule
+  expect refusal("mia", current => current.series.remove("open")) == rule
 }
 
-// Ann's career, with more deals that nothing has checked.
-fn with_deals(licenses: [rights.License]) -> Career {
-  Career { turns: one_deal().turns + licenses.flat_map(license => career_with([license]).turns) }
+test "only a series' mentor writes its notes" {
+  writer = each("mia", "ann", "bo")
+  note = Private<Note>("ann", "Top marks")
+  expect refusal(writer, Role.admin.rank(), current => current.notes.put(("open", "ann"), note))
+    == if writer == "mia" { none } else { some("only a series' mentor writes its notes") }
 }
 
-test "only its trainee moves in a career, and by one offer at a time" {
-  free = non_exclusive(scope([:europe], [:books], 1, 5))
-  expect is_allowed("ann", current => put_career(edit current, "ann", with_deals([free])))
-  expect not is_allowed(
-    each("bo", "mia"),
-    Role.admin.rank(),
-    current => put_career(edit current, "ann", with_deals([free])),
-  )
-  expect not is_allowed("ann", current => put_career(edit current, "ann", with_deals([free, free])))
-}
+// ## Careers
 
-test "a career begins empty, in someone else's open series" {
-  expect is_allowed("bo", current => put_career(edit current, "bo", Career {}))
-  begun = each(one_deal(), Career { turned_down: [too_short] })
-  expect not is_allowed("bo", current => put_career(edit current, "bo", begun))
-  expect not is_allowed("bo", current => put_career(edit current, "bo", Career {}, "draft"))
-  expect not is_allowed("mia", current => put_career(edit current, "mia", Career {}))
-}
-
-test "a signed deal isn't undone or changed" {
-  shorter = career_with([exclusive(scope([:asia], [:books], 1, 4))])
-  expect not is_allowed("ann", current => put_career(edit current, "ann", each(Career {}, shorter)))
-  expect not is_allowed("ann", current => current.careers.remove(("open", "ann")))
-}
-
-test "an exclusive license never overlaps another" {
-  first_year = each(5, 6)
-  career = with_deals([non_exclusive(scope([:asia], [:books], first_year, 9))])
-  expect is_allowed("ann", current => put_career(edit current, "ann", career)) == (first_year == 6)
-}
-
-// ## Counters
+const only_goes_on = "a career goes an offer at a time, and nothing is undone"
 
 // Ann's career, with these counters turned down by her second client.
 fn after_missing(counters: [Scope]) -> Career { Career { ..one_deal(), turned_down: counters } }
 
-// Ann's career, once her second offer has been settled.
+// Ann's career, once her second offer has been settled. Nothing has checked how.
 fn settled_as(outcome: Outcome, turned_down: [Scope] = []) -> Career {
   Career { turns: one_deal().turns + [Turn { turned_down, outcome }] }
 }
 
-fn may_follow(was: Career, now: Career) -> Bool {
-  is_allowed("ann", played: was, current => put_career(edit current, "ann", now))
+test "only its trainee moves in a career, and by one offer at a time" {
+  two_deals = career_with([first_terms, later_terms])
+  expect step_refusal(one_deal(), two_deals) is none
+  expect refusal(
+    each("bo", "mia"),
+    Role.admin.rank(),
+    current => put_career(edit current, "ann", two_deals),
+  ) == "only its trainee moves in a career"
+  expect step_refusal(one_deal(), career_with([first_terms, later_terms, later_terms]))
+    == only_goes_on
 }
 
-const too_short = scope([:europe], [:books], 1, 1)
-const wrong_use = scope([:europe], [:packaging], 1, 4)
+test "a career begins empty, in someone else's open series" {
+  expect refusal("bo", current => put_career(edit current, "bo", Career {})) is none
+  begun = each(one_deal(), Career { turned_down: [too_short] })
+  expect refusal("bo", current => put_career(edit current, "bo", begun)) == only_goes_on
+  expect refusal("bo", current => put_career(edit current, "bo", Career {}, "draft"))
+    == only_goes_on
+  expect refusal("mia", current => put_career(edit current, "mia", Career {})) == only_goes_on
+}
+
+test "a signed deal isn't undone or changed" {
+  shorter = career_with([exclusive(scope([:asia], [:books], 1, 4))])
+  expect step_refusal(one_deal(), each(Career {}, shorter)) == only_goes_on
+  expect refusal("ann", current => current.careers.remove(("open", "ann")))
+    == "only its trainee moves in a career"
+}
 
 test "a counter that was turned down isn't forgotten or changed" {
   missed = after_missing([too_short])
-  expect may_follow(one_deal(), missed)
-  expect may_follow(missed, settled_as(:declined, [too_short]))
-  expect not may_follow(
-    missed,
-    each(
-      one_deal(),
-      after_missing([wrong_use]),
-      settled_as(:declined),
-      settled_as(:declined, [wrong_use]),
-      settled_as(:walked_away, [wrong_use, too_short]),
-    ),
+  expect step_refusal(one_deal(), missed) is none
+  expect step_refusal(missed, settled_as(:declined, [too_short])) is none
+  forgetful = each(
+    one_deal(),
+    after_missing([wrong_use]),
+    settled_as(:declined),
+    settled_as(:declined, [wrong_use]),
+    settled_as(:walked_away, [wrong_use, too_short]),
   )
+  expect step_refusal(missed, forgetful) == only_goes_on
+}
+
+test "an exclusive license never overlaps another" {
+  first_year = each(5, 6)
+  was = career_with([exclusive(scope([:europe], [:books], first_year, 9))])
+  now = Career { turns: was.turns + career_with([later_terms]).turns }
+  expect step_refusal(was, now)
+    == if first_year == 6 { none } else { some("an exclusive license never overlaps another") }
 }
