@@ -1,5 +1,7 @@
 // What the server saves, and the rules that it follows. Rows are held in memory, and each change is
 // synced to a log on disk before the reply is sent.
+part references
+
 import server/members
 import server/private_rows { Private }
 import server/saved_state
@@ -141,9 +143,14 @@ pub State is saved_state.Stored {
       notes.all_changes(before.notes, (key, _, _) => series.get(key.0)?.mentor_id == tx.user_id)
     kept_notes = tx.keeps_rule("only a series' mentor writes its notes", only_mentors_notes)
     proved require kept_notes
+
+    // No mutation can break a reference, so none is ever refused by the guards in `invariants`.
+    if not tx.skips_proof {
+      proved require if before.is_whole() { after.is_whole() }
+    }
   }
 
-  // This is proved too, and a release tests it on the rows that it starts with.
+  // These are proved too, and a release tests them on the rows that it starts with.
   fn invariants(before: State, after: State, edit checks: saved_state.Checks) {
     stays_sound = after.careers.all_changes(before.careers, (_, old_row, new_row) => {
       was_sound = old_row.map(row => career_in(row).is_sound()) else true
@@ -152,6 +159,24 @@ pub State is saved_state.Stored {
 
     kept_sound = checks.keeps_rule("an exclusive license never overlaps another", stays_sound)
     proved require kept_sound
+
+    // An offer's reference can be broken from either end. `rules` keeps a career's series in place.
+    has_offers = after.series.all_changes(
+      before.series,
+      (id, _, row) => after.has_offers(id, row else return true),
+    )
+    keeps_offers = after.offers.all_changes(before.offers, (key, _, _) => {
+      series = after.series.get(key.0) else return true
+      not series.offer_ids.has(key.1) or after.has_offer(key.0, series, key.1)
+    })
+
+    checks.guard_rule("a series has its offers and their pictures", has_offers and keeps_offers)
+
+    has_series = after.careers.all_changes(
+      before.careers,
+      (key, _, row) => after.fits_series(key.0, row else return true),
+    )
+    checks.guard_rule("a career has a series, and ends at its last offer", has_series)
   }
 }
 
@@ -167,7 +192,11 @@ fn State.is_open_to(self, series_id: Str, trainee_id: Str) -> Bool {
     and series.status is :open
 }
 
-// main.stet lets only the rules call this.
+// main.stet lets only the rules call these two.
 fn career_in(row: Private<SavedCareer>) -> Career {
   row.read(private_rows.read_as(row.owner))?.career else never
+}
+
+fn offer_in(row: Private<SavedOffer>) -> ScriptedOffer {
+  row.read(private_rows.read_as(row.owner))?.scripted else never
 }

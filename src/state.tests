@@ -173,3 +173,26 @@ test "an exclusive license never overlaps another" {
   expect step_refusal(was, now)
     == if first_year == 6 { none } else { some("an exclusive license never overlaps another") }
 }
+
+// ## References
+
+const keeps_references = "a series has its offers and their pictures"
+
+test "a series doesn't list an offer that's gone" {
+  expect series_refusal("draft", it => { it.offer_ids = ["3", "1"] }) is none
+  expect series_refusal("draft", it => { it.offer_ids = ["1", "4"] }) == keeps_references
+  expect refusal("mia", current => current.offers.remove(("draft", "2"))) == keeps_references
+}
+
+test "an offer's picture is in its series, and its mentor can read it" {
+  expect series_refusal("draft", it => { it.pictures = [fox] }) is none
+  expect series_refusal("draft", it => { it.pictures = [whale] }) == keeps_references
+  row = each(offer_row(License { ..later_terms, picture_id: "moth" }), offer_row(later_terms, "bo"))
+  expect refusal("mia", current => current.offers.put(("draft", "2"), row)) == keeps_references
+}
+
+test "a career doesn't go past its series' last offer" {
+  finished = career_with([first_terms, later_terms, later_terms])
+  expect step_refusal(finished, career_with([first_terms, later_terms, later_terms, later_terms]))
+    == "a career has a series, and ends at its last offer"
+}

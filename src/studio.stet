@@ -79,7 +79,12 @@ fn add_draft(
   access.check_mentor(user)
   id = tx.new_id()
   var offer_ids = List<Text>()
-  for scripted in offers {
+  for at, scripted in offers {
+    invariant offer_ids.size == at
+    invariant every i, added in offer_ids {
+      db.offers.row((id, added))?.owner == user.id and db.offer_at(id, added) == offers[i]
+    }
+
     offer_id = tx.new_id()
     db.offers.insert((id, offer_id), Private(user.id, SavedOffer { scripted }))
     offer_ids.push(offer_id)
