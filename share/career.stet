@@ -113,7 +113,8 @@ pub fn Career.continues(self, earlier: Career) -> Bool {
     }
   }
 
-  @turns.starts_with(earlier.turns) and @misses_in(earlier.turns.size).starts_with(earlier.turned_down)
+  @turns.starts_with(earlier.turns)
+    and @misses_in(earlier.turns.size).starts_with(earlier.turned_down)
 }
 
 pub fn Career.income(self) -> Int { @turns.sum(turn => turn.contract()?.fee else 0) }

@@ -6,6 +6,7 @@ import server/private_rows
 import ../share/career { Career, Move }
 import ../share/offers { ScriptedOffer }
 import ../share/story { Story }
+import ./audit
 import ./roles { Role }
 import ./state { Note, SavedCareer, Series, State }
 
@@ -132,8 +133,9 @@ pub fn after_move(db: State, user: User, series_id: Str, move: Move) -> Career {
   series = db.series.get(series_id) else panic("a series stays once anyone has begun it")
   id = series.offer_ids.get(played.turns.size)
     else fail calls.invalid("This career is over. There are no more offers.")
-  ScriptedOffer { offer, needs, .. } = hidden_offer(db, series_id, id)
-  played.after(move, offer, needs)
+  scripted = hidden_offer(db, series_id, id)
+  proof audit.every_move_is_fair(played, move, scripted)
+  played.after(move, scripted.offer, scripted.needs)
 }
 
 // The finished careers, each with its trainee's id. There are none until the user has finished too,

@@ -9,6 +9,7 @@ import server/store
 import ../share/career { Career }
 import ../share/offers { max_offers, ScriptedOffer }
 import ../share/pictures { max_pictures, Picture }
+import ./audit
 import ./roles { Role }
 
 // A form shows the message that follows each `where`.
@@ -138,6 +139,16 @@ pub State is saved_state.Stored {
     kept_going_on =
       tx.keeps_rule("a career goes an offer at a time, and nothing is undone", only_goes_on)
     proved require kept_going_on
+
+    is_fair = careers.all_changes(before.careers, (key, old_row, new_row) => {
+      (was, now) = (career_in(old_row else return true), career_in(new_row else return true))
+      offer_id = before.series.get(key.0)?.offer_ids.get(was.turns.size) else return now == was
+      row = before.offers.get((key.0, offer_id)) else return false
+      now == was or audit.is_fair_step(was, now, offer_in(row))
+    })
+
+    kept_fair = tx.keeps_rule("an answer fits the offer that was on the table", is_fair)
+    proved require kept_fair
 
     only_mentors_notes =
       notes.all_changes(before.notes, (key, _, _) => series.get(key.0)?.mentor_id == tx.user_id)

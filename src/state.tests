@@ -174,6 +174,52 @@ test "an exclusive license never overlaps another" {
     == if first_year == 6 { none } else { some("an exclusive license never overlaps another") }
 }
 
+// ## Answers
+
+const fits_offer = "an answer fits the offer that was on the table"
+
+// This has three of the ten rights that the second client asks for, so it pays $650.
+const enough = scope([:europe], [:books], 1, 3)
+
+fn signing(license: License, fee: Int, turned_down: [Scope] = []) -> Career {
+  settled_as(:signed(Contract { license, fee }), turned_down)
+}
+
+test "a contract has its offer's picture and exclusivity, terms that suit it, and the right fee" {
+  expect step_refusal(one_deal(), signing(later_terms, 1_000)) is none
+  expect step_refusal(one_deal(), signing(non_exclusive(enough), 650)) is none
+  forged = each(
+    signing(non_exclusive(enough, "whale"), 650),
+    signing(exclusive(enough), 650),
+    signing(non_exclusive(scope([:africa], [:books], 1, 3)), 650),
+    signing(non_exclusive(scope([:europe], [:books], 4, 6)), 650),
+    signing(non_exclusive(too_short), 550),
+    signing(non_exclusive(enough), 649),
+    signing(non_exclusive(enough), 651),
+    signing(later_terms, 999),
+  )
+  expect step_refusal(one_deal(), forged) == fits_offer
+}
+
+test "a client walks away after their last counter, and no sooner or later" {
+  (missed, both) = (after_missing([too_short]), [too_short, wrong_use])
+  expect step_refusal(missed, settled_as(:walked_away, both)) is none
+  expect step_refusal(missed, after_missing(both)) == fits_offer
+  expect step_refusal(one_deal(), settled_as(:walked_away, [too_short])) == fits_offer
+}
+
+test "a client only turns down a narrower counter that misses their needs, one at a time" {
+  made_up = each(
+    after_missing([enough]),
+    after_missing([scope([:africa], [:books], 1, 1)]),
+    settled_as(:walked_away, [too_short, wrong_use]),
+    settled_as(:declined, [too_short]),
+    signing(later_terms, 1_000, [too_short]),
+    Career { ..settled_as(:declined), turned_down: [too_short] },
+  )
+  expect step_refusal(one_deal(), made_up) == fits_offer
+}
+
 // ## References
 
 const keeps_references = "a series has its offers and their pictures"
@@ -193,6 +239,11 @@ test "an offer's picture is in its series, and its mentor can read it" {
 
 test "a career doesn't go past its series' last offer" {
   finished = career_with([first_terms, later_terms, later_terms])
-  expect step_refusal(finished, career_with([first_terms, later_terms, later_terms, later_terms]))
+  too_long = career_with([first_terms, later_terms, later_terms, later_terms])
+  expect step_refusal(finished, too_long) == fits_offer
+
+  // This stands for a row that another release saved.
+  row = Private("ann", SavedCareer { career: too_long, last_played: Moment.epoch() + 1s })
+  expect refusal("ann", played: too_long, current => current.careers.put(("open", "ann"), row))
     == "a career has a series, and ends at its last offer"
 }
