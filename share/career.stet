@@ -117,7 +117,11 @@ pub fn Career.continues(self, earlier: Career) -> Bool {
     and @misses_in(earlier.turns.size).starts_with(earlier.turned_down)
 }
 
-pub fn Career.income(self) -> Int { @turns.sum(turn => turn.contract()?.fee else 0) }
+pub fn Career.income(self) -> Int {
+  claim result == @turns.sum(turn => if turn.outcome is :signed(contract) { contract.fee } else { 0 })
+
+  @turns.sum(turn => turn.contract()?.fee else 0)
+}
 
 // Returns the career as it is after this answer to the offer that's on the table.
 pub fn Career.after(self, move: Move, offer: Offer, needs: Needs) -> Career fails Refusal {

@@ -1,19 +1,53 @@
 // What a career adds up to: the rights that are left, and the offers that were signed away.
-import ./career { Blocker, blockers, Career }
+part proofs/ledger
+
+import ./career { Blocker, blockers, Career, Turn }
 import ./offers { Offer }
 import ./pictures { Picture }
-import ./rights { rights_per_picture }
+import ./rights { all_rights, Right, rights_per_picture }
 import ./story { Story }
+
+// ## Rights
+
+spec fn gives_up(turn: Turn, picture_id: Str, right: Right) -> Bool {
+  turn.outcome is :signed(contract)
+    and contract.license.is_exclusive
+    and contract.license.picture_id == picture_id
+    and contract.license.scope.covers(right)
+}
+
+// A trainee still holds a right unless they've licensed it exclusively.
+spec fn count_held(turns: [Turn], picture_id: Str) -> Int {
+  all_rights().count(right => every turn in turns { not gives_up(turn, picture_id, right) })
+}
 
 // Exclusive licenses never overlap each other, so no right is taken off twice.
 pub fn rights_held(career: Career, picture_id: Str) -> Int {
-  licenses = career.turns.filter_map(turn => turn.contract()?.license)
-  given_up = licenses.filter(license => license.is_exclusive and license.picture_id == picture_id)
-  rights_per_picture - given_up.sum(license => license.scope.right_count())
+  claim if career.is_sound() {
+    result == count_held(career.turns, picture_id) and 0 <= result <= rights_per_picture
+  }
+
+  prove if career.is_sound() { adds_up(career.turns, picture_id) } by {
+    held_and_given_up_add_up(career, picture_id, career.turns.size)
+  }
+
+  rights_per_picture - career.turns.sum(turn => rights_given_up(turn, picture_id))
+}
+
+fn rights_given_up(turn: Turn, picture_id: Str) -> Int {
+  :signed(contract) = turn.outcome else return 0
+  license = contract.license
+  if not license.is_exclusive or license.picture_id != picture_id { return 0 }
+  license.scope.right_count()
 }
 
 // This rounds down, so that 100 means that nothing has gone.
 pub fn percent_held(career: Career, pictures: [Picture]) -> Int {
+  spec total = pictures.size * rights_per_picture
+  spec held = pictures.sum(picture => count_held(career.turns, picture.id))
+  claim if career.is_sound() and total > 0 { result * total <= 100 * held < (result + 1) * total }
+  claim if career.is_sound() { 0 <= result <= 100 and (result == 100) == (held == total) }
+
   if pictures.is_empty() { return 100 }
   100 * pictures.sum(picture => rights_held(career, picture.id))
     / (pictures.size * rights_per_picture)

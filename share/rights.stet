@@ -62,6 +62,8 @@ spec fn rights_for(region: Region, use: Use) -> [Right] {
   years().map(year => Right { region, use, year })
 }
 
+pub proof fn each_right_is_listed() { claim all_rights().size == rights_per_picture }
+
 pub spec fn Scope.covers(self, right: Right) -> Bool {
   @regions.has(right.region)
     and @uses.has(right.use)
