@@ -9,6 +9,7 @@ import ./main { play }
 import ./people { invited }
 import ./scripting { book_deal, draft_with_picture }
 import ./studio { change_status, new_mentor, open_sample, seen_script }
+import ./classroom
 
 // This fails if a user can see or change what's another's, or use what's only for staff. It finds
 // each export by itself, so keep it when you replace the example. If the app is meant to share
@@ -104,6 +105,35 @@ test "a trainee can't tell what a client needs, from their offer or from a block
   set_time_limit(5m)
   moves: [Move] = [:accept, :counter(scope([:asia], [:books], 1, 2))]
   check_edit_is_hidden(1, moves, scripted => { scripted.needs.regions = [:asia] })
+}
+
+// Ann has settled the offer that the lesson is about, and is on the last.
+test "a trainee can't tell what a lesson says until their career is over" with scenarios {
+  set_time_limit(5m)
+  check_edit_is_hidden(0, [:accept], scripted => { scripted.lesson = "Haggle" })
+}
+
+test "only its trainee can tell what a mentor's note says" with scenarios {
+  set_time_limit(5m)
+  two_worlds.run(play, worlds => {
+    (mia, admin) = (new_mentor(), signed_in("admin"))
+    id = short_draft(mia)
+    change_status(mia, id, :open)
+    _ = new_trainee("ann", id)
+    ann_id = mia.send(Server.classroom.trainees(id))[0].id
+    bo = new_trainee("bo", id)
+    _ = worlds.secretly_either(
+      owner: mia,
+      outsiders: [bo, admin],
+      () => mia.post_call(Server.classroom.write_note(id, ann_id, Edit<Note>.of("", "Bold"))),
+      () => mia.post_call(Server.classroom.write_note(id, ann_id, Edit<Note>.of("", "Timid"))),
+    )
+
+    // An edit that began from a right guess mustn't be refused differently from a wrong one.
+    guessing = Server.classroom.write_note(id, ann_id, Edit<Note>.of("Bold", ""))
+    for outsider in [copy bo, admin] { _ = outsider.post_call(guessing) }
+    make_moves(bo, id, [:accept, :decline])
+  })
 }
 
 test "a trainee can't tell what another has signed" with scenarios {
