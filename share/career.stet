@@ -118,7 +118,8 @@ pub fn Career.continues(self, earlier: Career) -> Bool {
 }
 
 pub fn Career.income(self) -> Int {
-  claim result == @turns.sum(turn => if turn.outcome is :signed(contract) { contract.fee } else { 0 })
+  claim result
+    == @turns.sum(turn => if turn.outcome is :signed(contract) { contract.fee } else { 0 })
 
   @turns.sum(turn => turn.contract()?.fee else 0)
 }
