@@ -14,7 +14,11 @@ pub spec fn State.is_whole(self) -> Bool {
 
 pub proof fn new_state_is_whole() { claim State {}.is_whole() }
 
-// This lets a claim look inside a private offer.
+// These let a claim look inside a private row.
+pub spec fn State.career_at(self, series_id: Text, trainee_id: Text) -> Career? {
+  career_in(try @careers.row((series_id, trainee_id)))
+}
+
 pub spec fn State.offer_at(self, series_id: Text, offer_id: Text) -> ScriptedOffer? {
   offer_in(try @offers.row((series_id, offer_id)))
 }
