@@ -1,7 +1,9 @@
-import test_tabs { open_tab }
+import test_tabs { css, open_tab }
 import server/scenarios { anonymous }
 import ./account { join_by_form }
+import ./careers { make_moves, mixed_career, new_trainee }
 import ./main { play }
+import ./studio { new_mentor, open_sample }
 
 test "a newcomer is told that nothing is open, and a sign-out clears every tab"
     with scenarios, test_tabs {
@@ -12,5 +14,24 @@ test "a newcomer is told that nothing is open, and a sign-out clears every tab"
     open_tab("/").click("Sign out")
     expect tab.is_visible("Sign in")
     expect anonymous().send(Server.catalog.list()) fails e and e.kind is :signed_out
+  })
+}
+
+test "each series shows where its reader stands, and one that's being played comes first"
+    with scenarios, test_tabs {
+  play(() => {
+    mia = new_mentor()
+    (playing, finished, _) = (open_sample(mia), open_sample(mia), open_sample(mia))
+    ann = new_trainee("ann", playing)
+    make_moves(ann, playing, [:decline, :accept])
+    ann.send(Server.careers.begin(finished))
+    make_moves(ann, finished, mixed_career())
+    tab = ann.open_tab("/")
+    expect tab.texts(css(".tile footer > *"))
+      == ["Continue", "On offer 3, with $600", "Begin", "Look back", "Finished with $11,408"]
+    tab.click("Continue Your first ten years")
+    expect tab.address() == "/careers/{playing}"
+    expect mia.open_tab("/").texts(css(".tile footer > *"))
+      == List.filled(3, Text("Open it in your studio"))
   })
 }

@@ -1,7 +1,8 @@
 // A trainee plays the sample series through the page. Each figure was worked out by hand.
 import test_tabs { BrowserTab, css }
 import server/scenarios { wait }
-import ../share/rights { Region, Use }
+import ../share/career { Move }
+import ../share/rights { Region, scope, Use }
 import ./account { joined }
 import ./careers { make_moves, mixed_career, new_trainee, story_for }
 import ./main { play }
@@ -54,6 +55,48 @@ test "a trainee signs a wide deal, and later finds an offer blocked by it" with 
     expect totals(tab) == ["$3,000", "83%", "$1,800"]
     tab.click("All careers")
     expect tab.is_visible("On offer 5, with $3,000")
+  })
+}
+
+test "the desk gives the whole offer, and each question says what will happen" with test_tabs {
+  play(() => {
+    id = open_sample(new_mentor())
+    tab = new_trainee("ann", id).open_tab("/careers/{id}")
+    expect tab.has_text(css(".pitch"), "We adore your fox")
+    expect tab.texts(css(".terms dt")) == ["Regions", "Uses", "Period", "Others"]
+    expect tab.is_visible("Nobody else may use the picture that way")
+    expect tab.is_visible("You have 2 counters left. One that meets their needs is signed at once.")
+    tab.click("Decline")
+    expect tab.is_visible("Turn down Hollow Oak Press?")
+    tab.click("Turn it down")
+    expect tab.texts(css(".news p")) == ["You turned down Hollow Oak Press."]
+
+    expect tab.is_visible("Offer 2 of 10, for “The Long Swim”")
+    expect tab.is_visible("May share these rights, but can't have them exclusively")
+    expect tab.texts(css(".desk figcaption h3")) == ["Rights to “The Long Swim”"]
+    tab.click("Counter")
+    expect tab.texts(css(".toggle"))
+      == ["North America", "Europe", "Editorial", "Advertising", "Digital"]
+    expect tab.count(css(".scale span")) == 6
+
+    // They offered $600 for 36 rights, so eight pay 300 + 300 × 8 / 36.
+    tab.click("Advertising")
+    tab.type("Last year", "2")
+    expect tab.is_visible("For years 1–2")
+      and tab.is_checked("Digital")
+      and not tab.is_checked("Advertising")
+    tab.click("Counter for $366")
+    expect tab.has_text(
+      css("dialog"),
+      "You offer editorial and digital in North America and Europe, years 1–2.",
+    )
+    tab.click("Not yet")
+
+    // A counter that wasn't sent is no part of the deal.
+    tab.click("Back to their terms")
+    expect bars(tab, :europe, :advertising) == "aaaaaaffff"
+    accept(tab)
+    expect tab.texts(css(".news p")) == ["You signed with Tidewater Magazine for $600."]
   })
 }
 
@@ -193,6 +236,19 @@ test "the map shows each year as free, shared, exclusive, asked for or overlappi
     expect tab.count(css(".desk .cell .overlap")) == 4
       and tab.count(css(".desk .cell .exclusive")) == 38
     expect tab.texts(css(".desk .held")) == ["318 of 360 still held"]
+    expect tab.attribute(css(".desk .cell:nth-child(40)"), "data-tip")
+      == "Packaging in Asia: years 1–7 exclusive to Marigold Tea Company"
+    expect tab.attribute(css(".desk .cell:nth-child(41)"), "data-tip")
+      == "Products in Asia: all yours"
+    expect tab.texts(css(".desk .map .use"))
+      == ["Books", "Editorial", "Advertising", "Packaging", "Products", "Digital"]
+    expect tab.texts(css(".desk .map .region"))
+      == ["North America", "Latin America", "Europe", "Africa", "Asia", "Oceania"]
+    expect tab.texts(css(".desk .legend span"))
+      == ["Yours", "Yours, but shared", "Signed away", "This deal", "Overlap"]
+    for i, kind in ["free", "shared", "exclusive", "asked", "overlap"] {
+      expect tab.count(css(".desk .legend span:nth-child({i + 1}) .{kind}")) == 1
+    }
 
     // The ferries want years 5 to 7 to themselves.
     decline(tab)
@@ -241,6 +297,61 @@ test "the records give each offer's outcome, and the contracts behind each that 
     tab.click("Rights")
     expect tab.texts(css(".held"))
       == ["180 of 360 still held", "360 of 360 still held", "316 of 360 still held"]
+  })
+}
+
+test "the marks and the history begin empty, and follow each kind of outcome" with test_tabs {
+  play(() => {
+    id = open_sample(new_mentor())
+    ann = new_trainee("ann", id)
+    tab = ann.open_tab("/careers/{id}")
+    expect tab.texts(css(".totals dt")) == ["Income", "Rights still held", "Fees blocked"]
+    expect tab.is_visible("No offer has been answered yet.")
+
+    misses: List<Move> = [
+      :counter(scope([:asia], [:packaging], 1, 3)),
+      :counter(scope([:europe], [:packaging], 3, 7)),
+    ]
+    make_moves(ann, id, [:counter(scope([:europe, :asia], [:books, :digital], 1, 3)), :decline])
+    make_moves(ann, id, misses)
+    make_moves(ann, id, [:decline, :accept])
+    tab.reload()
+    verdicts: List<Text> = [
+      "Signed on a counter",
+      "Declined",
+      "Client walked away",
+      "Blocked",
+      "Signed in full",
+    ]
+    expect tab.texts(css(".episode .verdict")) == verdicts
+    for i, verdict in verdicts {
+      expect tab.attribute(css(".marks span:nth-child({i + 1})"), "data-tip")
+        == "Offer {i + 1}: {verdict}"
+    }
+
+    expect tab.attribute(css(".marks"), "aria-label") == "5 of 10 offers settled"
+    expect tab.count(css(".marks .current")) == 1
+      and tab.count(css(".marks .current:nth-child(6)")) == 1
+    expect tab.texts(css(".episode span.fee")) == ["$1,280", "$900"]
+    expect tab.texts(css(".episode s.fee")) == ["$600", "$3,200", "$1,800"]
+    expect tab.texts(css(".episode .badge"))[..3] == ["Exclusive", "Non-exclusive", "Exclusive"]
+    expect tab.texts(css(".episode .account > p")) == [
+      "Asked for “Night Fox” for books, products and digital in every region, years 1–10.",
+      "Agreed to books and digital in Europe and Asia, years 1–3.",
+      "This contract went on to block Pixel Burrow ($1,800).",
+      "Asked for “The Long Swim” for editorial, advertising and digital in North America and Europe, years 1–6.",
+      "Asked for “Tulip Season” for advertising and packaging in Europe, Asia and Oceania, years 1–7.",
+      "Said no to packaging in Asia, years 1–3.",
+      "Said no to packaging in Europe, years 3–7.",
+      "Asked for “Night Fox” for digital in North America and Asia, years 2–4.",
+      "Asked for “The Long Swim” for every use in every region, years 3–10.",
+    ]
+
+    // The overlap is with what was signed, which is less than Hollow Oak asked for.
+    expect tab.texts(css(".episode .blockers li")) == [
+      "Contract 1 with Hollow Oak Press already has exclusive rights to “Night Fox” for digital in Asia, years 2–3.",
+    ]
+    expect totals(tab) == ["$2,180", "98%", "$1,800"]
   })
 }
 

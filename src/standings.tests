@@ -1,6 +1,7 @@
 import test_tabs { css }
 import server/scenarios { becomes_true }
 import ../share/career { Move }
+import ../share/rights { scope }
 import ./careers { make_moves, mixed_career, new_trainee }
 import ./main { play }
 import ./studio { new_mentor, open_sample }
@@ -21,6 +22,7 @@ test "those who have finished see each other's results, and nobody else's"
       "You signed 6 of 10 offers, and earned $11,408.",
       "Contract 1 with Hollow Oak Press paid $2,400, and stood in the way of $29,800 in later offers.",
     ]
+    expect tab.texts(css("th")) == ["Illustrator", "Income", "Rights held"]
     expect tab.texts(css("td")) == ["ann (you)", "$11,408", "79%"]
 
     make_moves(bo, id, [:accept])
@@ -28,5 +30,24 @@ test "those who have finished see each other's results, and nobody else's"
     expect tab.texts(css("td")) == ["bo", "$20,000", "95%", "ann (you)", "$11,408", "79%"]
     expect bo.open_tab("/careers/{id}")
       .is_visible("You didn't lose a single offer to an earlier contract.")
+  })
+}
+
+test "the costliest signature may be a later contract, and paid what its counter did"
+    with scenarios, test_tabs {
+  play(() => {
+    id = open_sample(new_mentor())
+    ann = new_trainee("ann", id)
+
+    // The first contract blocks Pixel Burrow's $1,800, and the second the ferries' $12,000.
+    make_moves(ann, id, [
+      :counter(scope([:europe, :asia], [:books, :digital], 1, 3)),
+      :counter(scope([:north_america, :europe], [:editorial, :advertising], 1, 6)),
+    ])
+    make_moves(ann, id, List.filled(8, Move.decline))
+    expect ann.open_tab("/careers/{id}").texts(css(".summary p")) == [
+      "You signed 2 of 10 offers, and earned $1,780.",
+      "Contract 2 with Tidewater Magazine paid $500, and stood in the way of $12,000 in later offers.",
+    ]
   })
 }
