@@ -21,6 +21,10 @@ test "a mentor watches each trainee's figures change, and opens a career" with t
     make_moves(bo, id, [:decline, :accept])
     expect becomes_true(5s, () => tab.is_visible("$600"))
     expect tab.texts(css("tbody .row-link")) == ["ann", "bo"]
+    expect tab.texts(css("thead th"))
+      == ["Trainee", "Offers", "Income", "Rights held", "Fees blocked", "Last played"]
+    expect tab.texts(css(".tallies > span"))[..2]
+      == ["1. Hollow Oak Press", "2. Tidewater Magazine"]
     figures = tab.texts(css("tbody td")).filter(cell => cell.contains("$") or cell.contains("%"))
     expect figures == ["$11,408", "79%", "$41,800", "$600", "100%", "$0"]
     expect tab.texts(css(".tally > span"))[..5] == [
@@ -69,6 +73,10 @@ test "a mentor's note reaches just the trainee that it's for" with test_tabs {
     tab.type("Your note to ann", "Read the pitch twice.")
     tab.click("Save the note")
     expect becomes_true(5s, () => ann.is_visible("Read the pitch twice."))
+    expect ann.is_visible("A note from mia")
+    tab.reload()
+    expect tab.texts(css("h1")) == ["ann's career"]
+    expect tab.value("Your note to ann") == "Read the pitch twice."
     expect bo.send(Server.careers.mentors_note(id)) == ""
   })
 }

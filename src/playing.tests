@@ -6,6 +6,7 @@ import ../share/rights { Region, scope, Use }
 import ./account { joined }
 import ./careers { make_moves, mixed_career, new_trainee, story_for }
 import ./main { play }
+import ./scripting { book_deal, draft_with_picture }
 import ./studio { new_mentor, open_sample }
 
 with scenarios
@@ -369,5 +370,22 @@ test "a mentor rehearses a draft, and can start over" with test_tabs {
     expect tab.screen().contains("Hollow Oak Press said no") and totals(tab) == ["$0", "100%", "$0"]
     tab.click("Your first ten years")
     expect tab.is_visible("Trainees (0)")
+  })
+}
+
+test "a rehearsal ends with its summary, and takes in edits only when it starts over"
+    with test_tabs {
+  play(() => {
+    mia = new_mentor()
+    (id, fox) = draft_with_picture(mia)
+    _ = mia.send(Server.scripting.add(id, book_deal(fox)))
+    tab = mia.open_tab("/studio/{id}/rehearsal")
+    expect tab.count(css(".summary")) == 0
+    _ = mia.send(Server.scripting.add(id, book_deal(fox, "Birch")))
+    wait(5s)
+    accept(tab)
+    expect tab.is_visible("You signed 1 of 1 offer, and earned $1,600.")
+    tab.click("Start over")
+    expect tab.is_visible("Offer 1 of 2, for “Fox”")
   })
 }

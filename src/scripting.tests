@@ -1,7 +1,7 @@
-import test_tabs { css }
+import test_tabs { css, role }
 import server/scenarios { TestClient }
 import ../share/offers { Needs, offer_of }
-import ../share/rights { exclusive, scope }
+import ../share/rights { exclusive, non_exclusive, scope }
 import ./main { play }
 import ./portfolio { add_picture }
 import ./studio { empty_draft, new_mentor, seen_script }
@@ -104,6 +104,40 @@ test "a mentor writes an offer, and is told of each mistake on the way" with tes
     expect tab.texts(css(".asks"))
       == ["“Fox” for books and packaging in Europe and Asia, years 1–4"]
     expect tab.texts(css(".needs")) == ["Needs books · Europe · at least 2 years"]
+  })
+}
+
+test "the fields that have a default are saved too, and listed with the offer" with test_tabs {
+  play(() => {
+    mia = new_mentor()
+    (id, fox) = draft_with_picture(mia)
+    whale = add_picture(mia, id, "Whale")
+    for client in ["Ash", "Birch"] {
+      _ = mia.send(Server.scripting.add(id, book_deal(fox, client)))
+    }
+
+    tab = mia.open_tab("/studio/{id}")
+    tab.click("Edit Birch")
+    tab.type("Fee in dollars", "2500")
+    tab.type("Their pitch", "A cover.")
+    tab.type("Picture", "Whale")
+    tab.type("Counters they'll hear", "1")
+    tab.type("Last year", "9")
+    tab.type(role(:field, "First year"), "3")
+    tab.type("Must start by year", "5")
+    tab.click("Exclusive")
+    tab.click("Books")
+    tab.click("Save the offer")
+
+    license = non_exclusive(scope([:europe, :asia], [:packaging], 3, 9), whale)
+    saved = copy seen_script(mia, id).value.entries[1].scripted
+    expect saved.offer
+      == offers.Offer { client: "Birch", pitch: "A cover.", license, fee: 2_500, patience: 1 }
+    expect saved.needs == Needs { regions: [:europe], min_years: 2, latest_start: 5 }
+    expect tab.texts(css(".offer-row .fee")) == ["$1,600", "$2,500"]
+    expect tab.texts(css(".offer-row .badge")) == ["Exclusive", "Non-exclusive"]
+    expect tab.texts(css(".asks"))[1] == "“Whale” for packaging in Europe and Asia, years 3–9"
+    expect tab.texts(css(".needs"))[1] == "Needs Europe · at least 2 years · a start by year 5"
   })
 }
 

@@ -1,6 +1,7 @@
 import test_tabs { css }
 import server/scenarios { TestClient }
 import ./account { joined, signed_in }
+import ./careers
 import ./main { play }
 import ./people { invited }
 import ./portfolio
@@ -88,6 +89,29 @@ test "trainees see a series only while it's open" with test_tabs {
     expect not tab.is_visible("Write an offer") and not tab.is_visible("Add a picture")
     tab.click("Close to new trainees")
     expect ann.send(Server.catalog.list()).is_empty()
+  })
+}
+
+test "a series' badge follows its status, and only its copy is a draft once it's begun"
+    with test_tabs {
+  play(() => {
+    mia = new_mentor()
+    id = open_sample(mia)
+    tab = mia.open_tab("/studio/{id}")
+    badge = css("main > header .badge")
+    expect tab.texts(badge) == ["Open"]
+    tab.click("More actions")
+    tab.click("Make it a draft again")
+    expect tab.texts(badge) == ["Draft"]
+    tab.click("Open to trainees")
+    _ = careers.new_trainee("ann", id)
+    tab.click("Close to new trainees")
+    expect tab.texts(badge) == ["Closed"]
+
+    tab.click("More actions")
+    expect tab.texts(css("[role=menuitem]")) == ["Edit a copy"]
+    tab.click("Edit a copy")
+    expect tab.texts(css("h1")) == ["Your first ten years (copy)"] and tab.texts(badge) == ["Draft"]
   })
 }
 
