@@ -55,6 +55,17 @@ fn short_draft(mentor: TestClient) -> Text {
   id
 }
 
+// Sends the edits that two_worlds can't make up. One that began from a right guess mustn't be
+// refused differently from a wrong one.
+fn try_editing(outsider: TestClient, seen: Seen<studio.Script>, entry: studio.Entry) {
+  (id, keeping) = (seen.value.id, Edit.of(entry.scripted, entry.scripted))
+  _ = outsider.post_call(Server.scripting.update(id, entry.id, keeping))
+  _ = outsider.post_call(Server.studio.delete(seen))
+  _ = outsider.post_call(Server.scripting.remove(id, Seen.of(entry)))
+  _ = outsider.post_call(Server.scripting.add(id, entry.scripted))
+  _ = outsider.post_call(Server.scripting.move(id, entry.id, none))
+}
+
 // Mia edits one of her offers in just one world. Ann then makes `moves`, and neither she
 // nor another mentor may be able to tell which world they're in.
 fn check_edit_is_hidden(position: Int, moves: [Move], rewrite: concurrent fn(edit ScriptedOffer)) {
@@ -74,15 +85,7 @@ fn check_edit_is_hidden(position: Int, moves: [Move], rewrite: concurrent fn(edi
       () => mia.post_call(changing),
     )
 
-    // An edit that began from a right guess mustn't be refused differently from a wrong one.
-    for outsider in [copy ann, copy max] {
-      _ = outsider.post_call(keeping)
-      _ = outsider.post_call(Server.studio.delete(seen))
-      _ = outsider.post_call(Server.scripting.remove(id, Seen.of(entry)))
-      _ = outsider.post_call(Server.scripting.add(id, entry.scripted))
-      _ = outsider.post_call(Server.scripting.move(id, entry.id, none))
-    }
-
+    for outsider in [copy ann, copy max] { try_editing(outsider, seen, entry) }
     change_status(mia, id, :open)
     for outsider in [ann, max] {
       outsider.send(Server.careers.begin(id))
@@ -131,7 +134,12 @@ test "only its trainee can tell what a mentor's note says" with scenarios {
 
     // An edit that began from a right guess mustn't be refused differently from a wrong one.
     guessing = Server.classroom.write_note(id, ann_id, Edit<Note>.of("Bold", ""))
-    for outsider in [copy bo, admin] { _ = outsider.post_call(guessing) }
+    seen = seen_script(mia, id)
+    for outsider in [copy bo, admin] {
+      _ = outsider.post_call(guessing)
+      try_editing(outsider, seen, seen.value.entries[0])
+    }
+
     make_moves(bo, id, [:accept, :decline])
   })
 }
@@ -149,6 +157,8 @@ test "a trainee can't tell what another has signed" with scenarios {
       () => ann.post_call(answer_call(ann, id, :accept)),
       () => ann.post_call(answer_call(ann, id, :decline)),
     )
+    seen = seen_script(mia, id)
+    for outsider in [copy bo, admin] { try_editing(outsider, seen, seen.value.entries[0]) }
     make_moves(bo, id, [:accept])
   })
 }
