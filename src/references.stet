@@ -23,6 +23,11 @@ pub spec fn State.offer_at(self, series_id: Text, offer_id: Text) -> ScriptedOff
   offer_in(try @offers.row((series_id, offer_id)))
 }
 
+// The offer that this career has to answer next.
+pub spec fn State.next_offer(self, series_id: Text, career: Career) -> ScriptedOffer? {
+  @offer_at(series_id, try @series.row(series_id)?.offer_ids.get(career.turns.size))
+}
+
 // Whether this offer is saved, its series' mentor can read it, and its picture is in that series.
 fn State.has_offer(self, series_id: Str, series: Series, offer_id: Str) -> Bool {
   row = @offers.get((series_id, offer_id)) else return false
