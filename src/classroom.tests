@@ -41,6 +41,21 @@ test "a mentor watches each trainee's figures change, and opens a career" with t
   })
 }
 
+test "the best paid trainee is listed first, and each with the day of their last move"
+    with test_tabs {
+  play(() => {
+    mia = new_mentor()
+    id = open_sample(mia)
+    (_, bo) = (new_trainee("ann", id), new_trainee("bo", id))
+    wait(24h)
+    make_moves(bo, id, [:accept])
+    tab = mia.open_tab("/studio/{id}?part=trainees")
+    expect tab.texts(css("tbody .row-link")) == ["bo", "ann"]
+    times = tab.texts(css("tbody td")).filter(cell => cell.contains("2027"))
+    expect times[0].starts_with("Mar 2, 2027") and times[1].starts_with("Mar 1, 2027")
+  })
+}
+
 test "only the series' own mentor sees its careers, and only while they're a mentor" {
   play(() => {
     ((mia, mia_id), admin) = (invited("mia", :mentor), signed_in("admin"))

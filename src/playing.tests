@@ -159,6 +159,7 @@ test "a counter that's too small is turned down, and the next is signed" with te
     expect tab.is_visible("Leave out a region, a use or a year.")
     for box in ["Asia", "Oceania", "Advertising", "Packaging"] { tab.click(box) }
     expect tab.is_visible("Keep at least one region and one use.")
+    expect tab.is_checked("Europe") and not tab.is_checked("Asia")
 
     // They offered $3,200 for 42 rights, so two pay 1,600 + 1,600 × 2 / 42.
     tab.click("Packaging")
@@ -197,6 +198,12 @@ test "a blocked offer's overlap shrinks as it's cut down, until it can be sent" 
     make_moves(ann, id, [:decline, :decline, :accept, :decline, :decline])
     tab = ann.open_tab("/careers/{id}")
     tab.click("Counter")
+
+    // The slider doesn't go outside the years that were asked for.
+    tab.press_in("First year", "home")
+    tab.press_in("Last year", "end")
+    expect tab.is_visible("For years 4–9")
+
     tab.type("First year", "7")
     expect tab.has_text(css(".desk .blockers"), "for packaging in Asia, year 7.")
     expect tab.is_disabled("Counter for $4,125")
@@ -298,6 +305,8 @@ test "the records give each offer's outcome, and the contracts behind each that 
     tab.click("Rights")
     expect tab.texts(css(".held"))
       == ["180 of 360 still held", "360 of 360 still held", "316 of 360 still held"]
+    expect tab.attribute(css(".maps figure:nth-child(2) .cell:nth-child(25)"), "aria-label")
+      == "Advertising in Europe: years 1–6 shared with Tidewater Magazine; years 3–10 shared with Stockpile Images"
   })
 }
 
@@ -308,6 +317,9 @@ test "the marks and the history begin empty, and follow each kind of outcome" wi
     tab = ann.open_tab("/careers/{id}")
     expect tab.texts(css(".totals dt")) == ["Income", "Rights still held", "Fees blocked"]
     expect tab.is_visible("No offer has been answered yet.")
+    expect tab.count(css(".note")) == 0 and tab.count(css(".totals .danger")) == 0
+    tab.click("Blocked offers")
+    expect tab.is_visible("No offer has been lost to an earlier contract.")
 
     misses: List<Move> = [
       :counter(scope([:asia], [:packaging], 1, 3)),
@@ -353,6 +365,10 @@ test "the marks and the history begin empty, and follow each kind of outcome" wi
       "Contract 1 with Hollow Oak Press already has exclusive rights to “Night Fox” for digital in Asia, years 2–3.",
     ]
     expect totals(tab) == ["$2,180", "98%", "$1,800"]
+    expect tab.texts(css(".totals .danger")) == ["$1,800"]
+    for i, colors in ["dusk", "sea", "meadow", "dusk", "sea"] {
+      expect tab.count(css(".episode:nth-child({i + 1}) .{colors}")) == 1
+    }
   })
 }
 

@@ -121,7 +121,7 @@ test "the fields that have a default are saved too, and listed with the offer" w
     tab.type("Fee in dollars", "2500")
     tab.type("Their pitch", "A cover.")
     tab.type("Picture", "Whale")
-    tab.type("Counters they'll hear", "1")
+    for count in ["3", "2", "1"] { tab.type("Counters they'll hear", count) }
     tab.type("Last year", "9")
     tab.type(role(:field, "First year"), "3")
     tab.type("Must start by year", "5")

@@ -45,7 +45,9 @@ test "the costliest signature may be a later contract, and paid what its counter
       :counter(scope([:north_america, :europe], [:editorial, :advertising], 1, 6)),
     ])
     make_moves(ann, id, List.filled(8, Move.decline))
-    expect ann.open_tab("/careers/{id}").texts(css(".summary p")) == [
+    tab = ann.open_tab("/careers/{id}")
+    expect tab.count(css(".costliest .sea")) == 1
+    expect tab.texts(css(".summary p")) == [
       "You signed 2 of 10 offers, and earned $1,780.",
       "Contract 2 with Tidewater Magazine paid $500, and stood in the way of $12,000 in later offers.",
     ]

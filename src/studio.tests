@@ -97,7 +97,9 @@ test "a series' badge follows its status, and only its copy is a draft once it's
   play(() => {
     mia = new_mentor()
     id = open_sample(mia)
-    tab = mia.open_tab("/studio/{id}")
+    tab = mia.open_tab("/studio/{id}/offers/new")
+    expect tab.is_visible("This series has been opened, so its offers can't be changed.")
+    tab.click("Your first ten years")
     badge = css("main > header .badge")
     expect tab.texts(badge) == ["Open"]
     tab.click("More actions")
@@ -112,6 +114,8 @@ test "a series' badge follows its status, and only its copy is a draft once it's
     expect tab.texts(css("[role=menuitem]")) == ["Edit a copy"]
     tab.click("Edit a copy")
     expect tab.texts(css("h1")) == ["Your first ten years (copy)"] and tab.texts(badge) == ["Draft"]
+    tab.click("All your series")
+    expect tab.texts(css(".tile .badge")) == ["Draft", "Closed"]
   })
 }
 
