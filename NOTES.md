@@ -13,10 +13,12 @@ The brief is silent on these. Each has the answer that the app gives today.
 2. A refusal names the exact overlap: each earlier contract, and the picture, regions, uses and years that it shares with the deal.
 3. A trainee meets the offers in order, and can't see one before they've settled all those before it.
 4. A trainee never sees a client's hidden needs, beyond what the mentor chooses to write in a pitch, a lesson or a note.
-5. Nobody can undo or change a signed deal, or any other answer. That includes the mentor and the admins.
+5. Nobody can undo or change a signed deal, or any other answer, even a counter that was turned down. That includes the mentor and the admins.
 6. A counter asks for nothing that the client didn't, and never pays more than the client offered.
 7. Only a trainee makes the moves in their own career.
 8. Only its mentor changes a series, and its pictures and offers are fixed once anyone has begun it.
+9. A contract has its offer's picture and exclusivity, terms that meet its client's needs, and the fee for those terms.
+10. A series has every offer that it lists, and every picture that those ask for.
 
 ## Who may see and do what
 - **A visitor** can join, sign in and reset a password, and sees nothing else.
