@@ -1,5 +1,4 @@
 // Who has each right to a picture.
-import ./career { Turn }
 import ./rights { License, Region, Use, Year }
 import ./story { Story }
 import ./wording

@@ -31,6 +31,8 @@ pub fn send_answer(
   }
 
   careers.answer(user, edit db, edit tx, series_id, seen, move)
+
+  // The search is too long unless it takes each kind of move by itself.
   prove if (old db).career_at(series_id, user.id) is some(was)
       and (old db).next_offer(series_id, was) is some(next) {
     db.career_at(series_id, user.id) is some(now) and records(now, was, move, next)

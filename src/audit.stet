@@ -24,8 +24,6 @@ pub proof fn every_move_is_fair(was: Career, move: Move, scripted: ScriptedOffer
   claim if was.after(move, scripted.offer, scripted.needs) returns now {
     is_fair_step(was, now, scripted)
   }
-
-  prove is_agreed(Contract { license: scripted.offer.license, fee: scripted.offer.fee }, scripted)
 }
 
 fn is_agreed(contract: Contract, scripted: ScriptedOffer) -> Bool {

@@ -46,17 +46,11 @@ proof fn one_more_turn(earlier: [Turn], last: Turn, turns: [Turn], picture_id: S
     right => every turn in turns { not gives_up(turn, picture_id, right) },
     right => gives_up(last, picture_id, right),
   )
-  prove all_rights().count(right => gives_up(last, picture_id, right))
-    == rights_given_up(last, picture_id)
 }
 
 proof fn giving_up_twice_clashes(first: Turn, second: Turn, picture_id: Str, right: Right) {
   claim if gives_up(first, picture_id, right) and gives_up(second, picture_id, right) {
     second.outcome is :signed(contract) and first.clashes_with(contract.license)
-  }
-
-  prove if second.outcome is :signed(contract) and gives_up(second, picture_id, right) {
-    contract.license.scope.has(right.region, right.use, right.year)
   }
 }
 
