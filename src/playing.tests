@@ -1,4 +1,5 @@
 // A trainee plays the sample series through the page. Each figure was worked out by hand.
+import calls { Edit }
 import test_tabs { BrowserTab, css }
 import server/scenarios { wait }
 import ../share/career { Move }
@@ -403,5 +404,24 @@ test "a rehearsal ends with its summary, and takes in edits only when it starts 
     expect tab.is_visible("You signed 1 of 1 offer, and earned $1,600.")
     tab.click("Start over")
     expect tab.is_visible("Offer 1 of 2, for “Fox”")
+  })
+}
+
+test "a rehearsal that starts over can counter a first offer that has been cut down"
+    with test_tabs {
+  play(() => {
+    mia = new_mentor()
+    (id, fox) = draft_with_picture(mia)
+    offer_id = mia.send(Server.scripting.add(id, book_deal(fox)))
+    tab = mia.open_tab("/studio/{id}/rehearsal")
+    var cut_down = book_deal(fox)
+    cut_down.offer.license.scope.regions = [:europe]
+    _ = mia.send(Server.scripting.update(id, offer_id, Edit.of(book_deal(fox), cut_down)))
+    wait(5s)
+    tab.click("Start over")
+    tab.click("Counter")
+    tab.click("Packaging")
+    send_counter(tab, "$1,200")
+    expect totals(tab)[0] == "$1,200"
   })
 }
