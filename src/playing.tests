@@ -1,14 +1,14 @@
 // A trainee plays the sample series through the page. Each figure was worked out by hand.
-import calls { Edit }
+import calls { Edit, Seen }
 import test_tabs { BrowserTab, css }
-import server/scenarios { wait }
+import server/scenarios { TestClient, wait }
 import ../share/career { Move }
-import ../share/rights { Region, scope, Use }
+import ../share/rights { Period, Region, scope, Use }
 import ./account { joined }
 import ./careers { make_moves, mixed_career, new_trainee, story_for }
 import ./main { play }
 import ./scripting { book_deal, draft_with_picture }
-import ./studio { new_mentor, open_sample }
+import ./studio { new_mentor, open_sample, seen_script }
 
 with scenarios
 
@@ -423,5 +423,59 @@ test "a rehearsal that starts over can counter a first offer that has been cut d
     tab.click("Packaging")
     send_counter(tab, "$1,200")
     expect totals(tab)[0] == "$1,200"
+  })
+}
+
+type Progress = untouched | cutting_down | turned_down | settled
+type Revision = nothing | narrower | wider | later | removed
+
+fn rehearse_to(tab: BrowserTab, progress: Progress) {
+  match progress {
+    :untouched => {}
+    :cutting_down | :turned_down => {
+      tab.click("Counter")
+      tab.click("Europe")
+      if progress is :turned_down { send_counter(tab, "$1,200") }
+    }
+    :settled => accept(tab)
+  }
+}
+
+fn revise_first_offer(mentor: TestClient, id: Str, revision: Revision) {
+  entry = copy seen_script(mentor, id).value.entries[0]
+  var revised = copy entry.scripted
+  match revision {
+    :nothing => return
+    :narrower => revised.offer.license.scope.uses = [:books]
+    :wider => revised.offer.license.scope.regions = Region.all
+    :later => revised.offer.license.scope.period = Period { first: 6, last: 9 }
+    :removed => return mentor.send(Server.scripting.remove(id, Seen.of(entry)))
+  }
+
+  _ = mentor.send(Server.scripting.update(id, entry.id, Edit.of(entry.scripted, revised)))
+}
+
+test "starting a rehearsal over is the same as opening it afresh, whatever came before"
+    with test_tabs {
+  set_time_limit(2m)
+  (progress, revision) = (each(Progress.all), each(Revision.all))
+  play(() => {
+    mia = new_mentor()
+    (id, fox) = draft_with_picture(mia)
+    var second = book_deal(fox, "Birch")
+    second.offer.license.scope.regions = [:europe, :africa]
+    for deal in [book_deal(fox), second] { _ = mia.send(Server.scripting.add(id, deal)) }
+    tab = mia.open_tab("/studio/{id}/rehearsal")
+    rehearse_to(tab, progress)
+    revise_first_offer(mia, id, revision)
+    wait(5s)
+    tab.click("Start over")
+
+    fresh = mia.open_tab("/studio/{id}/rehearsal")
+    expect tab.texts(css("main")) == fresh.texts(css("main"))
+    tab.click("Counter")
+    fresh.click("Counter")
+    expect tab.texts(css("main")) == fresh.texts(css("main"))
+    expect tab.count(css(".toggle :checked")) == tab.count(css(".toggle"))
   })
 }
