@@ -21,6 +21,7 @@ view Rehearsal(latest: Script) {
   // A career only makes sense with the offers that it began with, so edits wait for a fresh start.
   var script = latest
   var played = Career {}
+  var attempt = 1  // Each gets a new desk, since a half-made counter may not fit its first offer.
   live story = Story(@script.pictures, @script.entries.map(entry => entry.scripted), @played)
 
   fn answer(move: Move) {
@@ -41,12 +42,13 @@ view Rehearsal(latest: Script) {
       on.click={
         @played = Career {}
         @script = latest
+        @attempt += 1
       }
     >
       <Icon name={icons.rotate_ccw}/>"Start over"
     </button>
   </div>
-  <Desk story={@story} on.answer={answer(value)}/>
+  <Desk key={@attempt} story={@story} on.answer={answer(value)}/>
   if @story.on_the_table() is none { <Summary story={@story}/> }
   <Records story={@story}/>
 }
