@@ -43,6 +43,16 @@ test "a series has up to eight pictures, each with its own title" {
   })
 }
 
+test "a second space doesn't make a title different" {
+  play(() => {
+    mia = new_mentor()
+    id = empty_draft(mia)
+    _ = add_picture(mia, id, "Night Fox")
+    expect add_picture(mia, id, "Night  Fox") fails e
+      and e.message == "Another picture in this series has that title."
+  })
+}
+
 test "a series isn't deleted from a screen that hasn't shown its newest picture" {
   play(() => {
     mia = new_mentor()
