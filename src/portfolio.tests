@@ -1,6 +1,7 @@
 import test_tabs { css }
 import server/scenarios { TestClient }
 import ./main { play }
+import ./state { Heading }
 import ./studio { empty_draft, new_mentor, seen_script }
 
 with scenarios
@@ -51,6 +52,48 @@ test "a second space doesn't make a title different" {
     expect add_picture(mia, id, "Night  Fox") fails e
       and e.message == "Another picture in this series has that title."
   })
+}
+
+// A word, and the ways to type it and the space after it that a reader can't tell apart.
+type Word = a | fox | afox
+type Disguise = plain | capitals | zero_width | soft_hyphen
+type Gap = space | spaces | tab | newline | no_break | hidden_between
+data Typed { word: Word, disguise: Disguise, gap: Gap }
+
+fn title_of(words: [Typed]) -> pictures.PictureTitle {
+  var title = ""
+  for Typed { word, disguise, gap } in words {
+    title.add(match disguise {
+      :plain => Text(word.name)
+      :capitals => word.name.upper_ascii()
+      :zero_width => "\u{200b}{word.name}"
+      :soft_hyphen => word.name.replace("o", "o\u{ad}")
+    })
+
+    title.add(match gap {
+      :space => " "
+      :spaces => "  "
+      :tab => "\t"
+      :newline => "\n"
+      :no_break => "\u{a0}"
+      :hidden_between => " \u{2060} "
+    })
+  }
+
+  title
+}
+
+type Words = List<Typed> where 1 <= it.size <= 3
+
+test "a title is refused just when it reads the same as another" (first: Words, second: Words) {
+  fox = Picture { id: "fox", art: Artwork { title: title_of(first) } }
+  series = Series { mentor_id: "mia", heading: Heading { title: "T", blurb: "" }, pictures: [fox] }
+  other = Picture { id: "other", art: Artwork { title: title_of(second) } }
+  if first.map(it => it.word) == second.map(it => it.word) {
+    expect check_title(series, other) fails _
+  } else {
+    check_title(series, other)
+  }
 }
 
 test "a series isn't deleted from a screen that hasn't shown its newest picture" {
