@@ -64,10 +64,14 @@ fn position_of(series: Series, id: Str) -> Size {
 
 // A refusal names a picture by its title, so no two may share one.
 fn check_title(series: Series, picture: Picture) {
-  title = unicode.name_key(picture.art.title)
-  if series.pictures.any(
-    other => other.id != picture.id and unicode.name_key(other.art.title) == title
-  ) {
+  title = title_key(picture.art.title)
+  if series.pictures.any(other => other.id != picture.id and title_key(other.art.title) == title) {
     fail calls.invalid("Another picture in this series has that title.")
   }
+}
+
+// A page draws any run of spaces as one, and some characters not at all.
+fn title_key(title: Str) -> Text {
+  visible = unicode.split_where(title, unicode.is_default_ignorable).join("")
+  unicode.name_key(unicode.words(visible).join(" "))
 }
