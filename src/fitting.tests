@@ -1,10 +1,15 @@
 // Whether what people type fits on the screen. These need a layout, so they run in Chromium.
-import test_tabs { css }
-import server/scenarios
+import calls { Edit }
+import test_tabs { BrowserTab, css }
+import server/scenarios { TestClient }
+import ./account { UserName }
 import ./careers { make_moves, new_trainee }
 import ./main { play }
+import ./portfolio { add_picture }
 import ./scripting { book_deal, draft_with_picture }
+import ./state { Heading, Note }
 import ./studio { change_status, new_mentor }
+import ./classroom
 
 with scenarios
 
@@ -22,5 +27,70 @@ test "a refusal can be read on a phone, even if its client's name is one long wo
     tab = ann.open_tab("/careers/{id}")
     tab.resize(360, 800)
     expect not tab.overflows_horizontally(css(".blockers"))
+  })
+}
+
+// The widest text of this length, with nowhere to break it.
+fn word(length: Int) -> Text { "W".repeat(length) }
+
+// Returns an open series in which every text is as long, and every fee as high, as is allowed.
+fn widest_series(mentor: TestClient) -> Text {
+  id = mentor.send(Server.studio.create(Heading { title: word(80), blurb: word(400) }))
+  var deal = book_deal(add_picture(mentor, id, word(40)), word(60))
+  deal.offer.pitch = word(600)
+  deal.offer.fee = 1_000_000
+  deal.lesson = word(600)
+  for _ in 0..2 { _ = mentor.send(Server.scripting.add(id, deal)) }
+  change_status(mentor, id, :open)
+  id
+}
+
+fn check_fits(tab: BrowserTab) {
+  for width in [360, 800, 1_280] {
+    tab.resize(width, 800)
+    for part in ["html", ".card", ".blockers", ".note", ".episode", ".offer-row"] {
+      expect tab.count(css(part)) == 0 or not tab.overflows_horizontally(css(part))
+    }
+
+    // On a narrower screen a table scrolls sideways, whatever is in it.
+    if width == 1_280 and tab.count(css("table")) > 0 {
+      expect not tab.overflows_horizontally(css(":has(> table)"))
+    }
+
+    // An amount that's broken over two lines would be taller than the others.
+    if tab.count(css(".totals")) == 0 { continue }
+    heights = tab.bounding_boxes(css(".totals dd")).map(box => box.height)
+    expect heights.all(height => height == heights[0])
+  }
+}
+
+test "nothing spills out of any screen, however long its names and texts are" with test_tabs {
+  set_time_limit(2m)
+  play(() => {
+    mia = new_mentor()
+    id = widest_series(mia)
+    ann = new_trainee("ann", id)
+    _ = mia.send(Server.account.rename(Edit<UserName>.of("mia", word(100))))
+    _ = ann.send(Server.account.rename(Edit<UserName>.of("ann", word(100))))
+    ann_id = mia.send(Server.classroom.trainees(id))[0].id
+    _ = mia.send(Server.classroom.write_note(id, ann_id, Edit<Note>.of("", word(2_000))))
+
+    make_moves(ann, id, [:accept])
+    check_fits(ann.open_tab("/careers/{id}"))
+    make_moves(ann, id, [:decline])
+    for address in ["/", "/careers/{id}"] { check_fits(ann.open_tab(address)) }
+    bo = new_trainee("bo", id)
+    make_moves(bo, id, [:decline, :decline])
+    check_fits(bo.open_tab("/careers/{id}"))
+    for address in [
+      "/people",
+      "/studio",
+      "/studio/{id}",
+      "/studio/{id}?part=trainees",
+      "/studio/{id}/trainees/{ann_id}",
+      "/studio/{id}/rehearsal",
+    ] {
+      check_fits(mia.open_tab(address))
+    }
   })
 }
