@@ -24,9 +24,12 @@ h3 { font-size: 1.15rem }
 fieldset[name=code] { display: contents }
 
 .account-link { display: flex; align-items: center; gap: 0.5rem; color: inherit; text-decoration: none }
+.account-link .wide-only { max-width: 9rem; overflow: hidden; text-overflow: ellipsis; white-space: nowrap }
 .back { display: inline-flex; align-items: center; gap: 0.3rem; color: var(--muted-foreground); text-decoration: none }
 .back:hover { color: var(--foreground) }
-h1, h2, h3, p, dd { overflow-wrap: anywhere }
+
+/* Whatever people type may be one long word. */
+h1, h2, h3, p, dd, li, label, small, strong { overflow-wrap: anywhere }
 
 /* A grid of series, each on a card whose footer lines up with its neighbors'. */
 .tiles { display: grid; grid-template-columns: repeat(auto-fill, minmax(min(22rem, 100%), 1fr)); gap: 1.25rem }

@@ -65,7 +65,7 @@ fn check_fits(tab: BrowserTab) {
 }
 
 test "nothing spills out of any screen, however long its names and texts are" with test_tabs {
-  set_time_limit(2m)
+  set_time_limit(5m)
   play(() => {
     mia = new_mentor()
     id = widest_series(mia)

@@ -37,7 +37,7 @@ pub view Classroom(script: Script, trainees: List<Trainee>) {
 
 view Roster(script: Script, trainees: List<Trainee>) {
   live columns = [
-    data_table.column("name", "Trainee"),
+    data_table.column("name", "Trainee", width: 220),
     data_table.column("progress", "Offers", has_data: false),
     data_table.column("income", "Income"),
     data_table.column("percent_held", "Rights held"),
