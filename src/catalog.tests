@@ -1,8 +1,9 @@
 import test_tabs { css, open_tab }
 import server/scenarios { anonymous }
-import ./account { join_by_form }
+import ./account { join_by_form, signed_in }
 import ./careers { make_moves, mixed_career, new_trainee }
 import ./main { play }
+import ./people { invited }
 import ./studio { new_mentor, open_sample }
 
 test "a newcomer is told that nothing is open, and a sign-out clears every tab"
@@ -33,5 +34,15 @@ test "each series shows where its reader stands, and one that's being played com
     expect tab.address() == "/careers/{playing}"
     expect mia.open_tab("/").texts(css(".tile footer > *"))
       == List.filled(3, Text("Open it in your studio"))
+  })
+}
+
+test "a mentor who is made a trainee isn't sent to the studio" with scenarios, test_tabs {
+  play(() => {
+    (mia, mia_id) = invited("mia", :mentor)
+    _ = open_sample(mia)
+    signed_in("admin").send(Server.people.set_role(mia_id, :trainee))
+    expect mia.open_tab("/").texts(css(".tile footer > *"))
+      == ["You wrote this, so you can't play it."]
   })
 }
