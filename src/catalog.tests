@@ -4,7 +4,8 @@ import ./account { join_by_form, signed_in }
 import ./careers { make_moves, mixed_career, new_trainee }
 import ./main { play }
 import ./people { invited }
-import ./studio { new_mentor, open_sample }
+import ./roles { Role }
+import ./studio { change_status, new_mentor, open_sample }
 
 test "a newcomer is told that nothing is open, and a sign-out clears every tab"
     with scenarios, test_tabs {
@@ -44,5 +45,24 @@ test "a mentor who is made a trainee isn't sent to the studio" with scenarios, t
     signed_in("admin").send(Server.people.set_role(mia_id, :trainee))
     expect mia.open_tab("/").texts(css(".tile footer > *"))
       == ["You wrote this, so you can't play it."]
+  })
+}
+
+test "whatever a series' card offers works, in any role" with scenarios, test_tabs {
+  (role, is_author, is_closed) = (each(Role.all), each(false, true), each(false, true))
+  play(() => {
+    (reader, reader_id) = invited("bo", :mentor)
+    author = if is_author { copy reader } else { new_mentor() }
+    id = open_sample(author)
+    if is_closed {
+      if not is_author { reader.send(Server.careers.begin(id)) }
+      change_status(author, id, :closed)
+    }
+
+    signed_in("admin").send(Server.people.set_role(reader_id, role))
+    (tab, button) = (reader.open_tab("/"), css(".tile footer :is(a, button)"))
+    if is_author and (is_closed or role is :trainee) and tab.count(button) == 0 { return }
+    tab.click(button)
+    expect tab.texts(css("h1")) == ["Your first ten years"]
   })
 }
