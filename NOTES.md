@@ -40,5 +40,5 @@ The brief is silent on these. Each has the answer that the app gives today.
 - A series is a draft, open or closed. Only its mentor sees a draft, and only a draft can be edited or deleted. It needs an offer to open, and can go back to being a draft until someone begins it. After that, its mentor can edit a copy.
 - Closing a series stops new careers. Those who have begun can finish.
 - A picture can't be removed while an offer asks for it, and no two in a series have the same title. Case, extra spaces and invisible characters don't make a title different.
-- A mentor who is made a trainee can no longer see inside their series or change them.
+- A mentor who is made a trainee can no longer see inside their series or change them, and still can't play them.
 - Anyone can change their own name.

@@ -33,8 +33,10 @@ fn is_listed(db: State, user: User, id: Str) -> Bool {
 
 // ## A mentor's own series
 
+pub fn is_mentor(user: User) -> Bool { user.role >= Role.mentor.rank() }
+
 pub fn check_mentor(user: User) {
-  if user.role < Role.mentor.rank() { fail calls.forbidden("Only a mentor can use the studio.") }
+  if not is_mentor(user) { fail calls.forbidden("Only a mentor can use the studio.") }
 }
 
 pub fn own_series_ids(db: State, user: User) -> List<Text> {
@@ -89,8 +91,7 @@ pub fn check_may_begin(db: State, user: User, series_id: Str) {
 }
 
 fn may_follow(db: State, user: User, series_id: Str, trainee_id: Str) -> Bool {
-  user.id == trainee_id
-    or (user.role >= Role.mentor.rank() and db.series.get(series_id)?.mentor_id == user.id)
+  user.id == trainee_id or (is_mentor(user) and db.series.get(series_id)?.mentor_id == user.id)
 }
 
 // Returns none if there's no such career, or the user may not see it.

@@ -5,8 +5,8 @@ import ./access
 import ./account
 import ./state { Heading, State }
 
-// Where the user stands in a series.
-pub type Stage = author | new | playing(offer_number: Int) | finished
+// Where the user stands in a series. A former author has been made a trainee since they wrote it.
+pub type Stage = author | former_author | new | playing(offer_number: Int) | finished
 
 pub data Listing {
   key id: Text,
@@ -32,7 +32,8 @@ export query one(user: User, db: State, id: Text) -> Listing {
     pictures: series.pictures,
     offer_count: series.offer_ids.size,
     stage: match career {
-      none => if access.is_author(user, series) { :author } else { :new }
+      none if not access.is_author(user, series) => :new
+      none => if access.is_mentor(user) { :author } else { :former_author }
       some(played) => if series.is_finished_by(played) {
         :finished
       } else {

@@ -43,6 +43,7 @@ view ListingCard(listing: Listing) {
     <footer class="row">
       match listing.stage {
         :author => <a class="button" href="/studio/{listing.id}">"Open it in your studio"</a>
+        :former_author => <span class="muted">"You wrote this, so you can't play it."</span>
         :new => <button
           class="primary"
           aria-label="Begin {@title}"
