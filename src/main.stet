@@ -14,6 +14,7 @@ import server/private_rows
 import server/saved_state
 import ./access
 import ./answering
+import ./careers
 import ./people
 import ./routes
 import ./secrecy
@@ -30,6 +31,10 @@ claim never uses private_rows.read_as except [
   state.State.rules,
   state.State.invariants,
 ]
+
+// A client's yes or no gives away something of their needs. So only the mutation that saves an
+// answer can ask for one, and no query can try a counter out without its being counted.
+claim never uses access.after_move except [careers.answer]
 
 fn main() {
   system.private_file_modes()  // so that this machine's other users can't read what it saves
