@@ -10,7 +10,7 @@ const portfolio: List<Picture> = [
 ]
 
 // Accepts each license that can be accepted, and declines the rest.
-fn greedy_story(licenses: [License]) -> Story {
+pub fn greedy_story(licenses: [License]) -> Story {
   script = licenses.map(it => ScriptedOffer { offer: offer_of(it), needs: Needs {}, lesson: "" })
   var career = Career {}
   for scripted in script {

@@ -72,6 +72,20 @@ test "a refusal names the contract and the exact overlap, and changes nothing" {
   })
 }
 
+test "a refusal names every contract that's in the way, and whether it's exclusive" {
+  play(() => {
+    id = open_sample(new_mentor())
+    ann = new_trainee("ann", id)
+    make_moves(ann, id, [:decline, :accept, :decline, :decline, :accept, :decline])
+    sentences: List<Text> = [
+      "You can't sign that.",
+      "Contract 2 with Tidewater Magazine already has non-exclusive rights to “The Long Swim” for advertising in Europe, years 5–6.",
+      "Contract 5 with Stockpile Images already has non-exclusive rights to “The Long Swim” for advertising in Europe and Africa, years 5–7.",
+    ]
+    expect make_moves(ann, id, [:accept]) fails e and e.message == sentences.join(" ")
+  })
+}
+
 test "one trainee's deals don't bind another, and beginning again undoes nothing" {
   play(() => {
     id = open_sample(new_mentor())
