@@ -3,7 +3,8 @@ import server/access_test { Customer }
 import server/scenarios { TestClient, anonymous }
 import server/two_worlds
 import ./account { joined, signed_in }
-import ../share/rights { scope }
+import ../share/offers { Needs, offer_of }
+import ../share/rights { non_exclusive, Region, scope, Use }
 import ./careers { answer_call, make_moves, new_trainee }
 import ./main { play }
 import ./people { invited }
@@ -32,12 +33,19 @@ test "only mentors can tell what a trainee's email address is" with scenarios {
   set_time_limit(5m)
   two_worlds.run(play, worlds => {
     (admin, (bo, _)) = (signed_in("admin"), invited("bo"))
+    id = short_draft(admin)
+    change_status(admin, id, :open)
     _ = worlds.secretly_either(
       owner: admin,
       outsiders: [bo, anonymous()],
       () => admin.post_call(Server.people.invite("Ann", "ann@example.com", :trainee)),
       () => admin.post_call(Server.people.invite("Ann", "amy@example.com", :trainee)),
     )
+
+    seen = seen_script(admin, id)
+    try_editing(bo, seen, seen.value.entries[0])
+    bo.send(Server.careers.begin(id))
+    make_moves(bo, id, [:accept])
   })
 }
 
@@ -202,4 +210,12 @@ fn write_and_play(mentor: TestClient, trainee: TestClient) {
     Server.scripting.update(draft.id, first.id, Edit.of(first.scripted, second.scripted))
   )
   mentor.send(Server.scripting.move(draft.id, second.id, first.id))
+
+  // The test can't swap a region or a use by itself, since the needs have to agree with them.
+  for i, region in Region.all {
+    license = non_exclusive(scope([region], [Use.all[i]], 1, 4), draft.pictures[0].id)
+    deal = ScriptedOffer { offer: offer_of(license), needs: Needs {}, lesson: "" }
+    added = mentor.send(Server.scripting.add(draft.id, deal))
+    _ = mentor.send(Server.scripting.update(draft.id, added, Edit.of(deal, deal)))
+  }
 }
