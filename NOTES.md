@@ -2,46 +2,46 @@
 
 ## Open questions
 The brief is silent on these. Each has the answer that the app gives today.
-- **What does a counter pay?** Half of the fee, plus the other half in proportion to the rights that are granted, rounded down to a dollar. A right is one region, for one use, for one year.
-- **What if a counter misses a client's needs?** The client says no, and not why. Each hears one to three counters, as the mentor chooses, and walks away after saying no to the last. So a trainee learns a little about the needs from each yes or no.
-- **Are the needs revealed when a career ends?** No, since classmates may still be playing. The mentor can write a lesson for each offer, which is shown then.
 - **Who may play?** Anyone may join, and play any open series. So a trainee can read every later offer and lesson with a second account, and one mailbox is enough, as ann+2@ is for ann@. Turning joining off in share/joining.stet stops that, and mentors then have to invite everyone.
-- **Are a copy's offers secret from someone who knows the original?** No. Every mentor can read the sample's offers and needs, and then play another mentor's. A trainee can play through one copy of a series to prepare for another.
 - **May a counter pay nothing?** Yes. Any counter to an offer of $1 is rounded down to $0, and the trainee is shown that before they send it. A least fee of $2 would rule it out.
-- **How much may a mentor store?** There's no limit on their series, so mentors are trusted not to fill the server. The largest takes about 170 KB of memory.
-- **Who looks after a series whose mentor has left?** Nobody. If it's open it stays open, and not even an admin can close it, so a mentor should close theirs first.
 
 ## Rules that always hold
 1. An exclusive license never overlaps another in the same career in picture, region, use and year all at once, whichever was signed first.
 2. A refusal names the exact overlap: each earlier contract, and the picture, regions, uses and years that it shares with the deal.
 3. A trainee meets the offers in order, and can't see one before they've settled all those before it.
-4. A trainee never sees a client's hidden needs, beyond what the mentor chooses to write in a pitch, a lesson or a note.
+4. A trainee never sees a client's hidden needs, beyond what the mentor chooses to write in a pitch, a lesson or a note. That holds after their career ends too.
 5. Nobody can undo or change a signed deal, or any other answer, even a counter that was turned down. That includes the mentor and the admins.
 6. A counter asks for nothing that the client didn't, and never pays more than the client offered.
 7. Only a trainee makes the moves in their own career.
-8. Only its mentor changes a series, and its pictures and offers are fixed once anyone has begun it.
-9. A contract has its offer's picture and exclusivity, terms that meet its client's needs, and the fee for those terms.
+8. Only its mentor changes a series, and its pictures and offers are fixed once anyone has begun it. The one exception is that an admin may close an open series, which changes nothing else in it, and no career.
+9. A new contract has its offer's picture and exclusivity, terms that meet its client's needs, and the fee for those terms. Old contracts aren't compared with their offers.
 10. A series has every offer that it lists, and every picture that those ask for.
+11. The server refuses to start on saved data that breaks rule 1 or rule 10.
 
 ## Who may see and do what
 - **A visitor** can join, sign in and reset a password, and sees nothing else.
 - **A trainee** sees the open series, and has one career in each. They see their own income, rights, contracts and blocked offers, and their mentor's note to them. Once they've finished, they see the lessons, and the name, income and share of rights kept of the others who have finished.
-- **A mentor** writes series, and sees every career in their own. In another mentor's series they're a trainee like any other. They can rehearse their own, which saves nothing, but can't have a career in it. They see everyone's name and email address, and can invite trainees and disable any of them.
-- **An admin** is a mentor who also gives out the roles. That shows them nothing more of anyone's series or career.
+- **A mentor** writes series, and sees every career in their own. In another mentor's series they're a trainee like any other. They can rehearse their own, which saves nothing, but can't have a career in it. Mentors are trusted: they have no quota, see everyone's name and email address, and can invite trainees and disable any of them.
+- **An admin** is a mentor who also gives out the roles, and can close any open series. That shows them nothing more of anyone's series or career. "Make admin" asks first, naming the person and warning that they could then demote you.
 
 ## Other rules
 - There are six regions, six uses and ten years. A license runs for consecutive years.
 - Licenses that aren't exclusive may overlap each other. A deal binds only its own career, even where two series have the same picture.
 - A counter leaves out at least one region, use or year, and keeps at least one of each. It can't change the picture or the exclusivity.
 - A client's needs are regions and uses that they must have, a least number of years, and a latest year to start. The offer as it's written always meets them.
-- A counter that meets the needs is signed at once.
+- A counter pays half of the fee, plus the other half in proportion to the rights that are granted, rounded down to a dollar. A right is one region, for one use, for one year.
+- A counter that meets the needs is signed at once. If it misses, the client says no, and not why. Each hears one to three counters, as the mentor chooses, and walks away after saying no to the last.
+- The number of counters left is shown above the button that sends one.
+- On a narrow screen, a compact rights map stays in view above a counter's regions, uses and years.
 - A blocked offer can't be accepted, but it can be declined, or countered with terms that avoid the overlap. A counter that's refused for an overlap doesn't reach the client, and doesn't count as one that they've heard.
 - A trainee still holds a right unless they've licensed it exclusively. The share that's held is rounded down.
 - An offer counts as blocked if it overlapped an earlier contract and wasn't signed. Its whole fee is then counted once in the fees blocked, and against each contract that was in its way.
 - A trainee is told how many offers a series has, and which pictures.
 - A series has up to 8 pictures and 30 offers. An offer's fee is from $1 to $1,000,000, in whole dollars.
 - A series is a draft, open or closed. Only its mentor sees a draft, and only a draft can be edited or deleted. It needs an offer to open, and can go back to being a draft until someone begins it. After that, its mentor can edit a copy.
-- Closing a series stops new careers. Those who have begun can finish.
+- Closing a series stops new careers. Those who have begun can finish, and its mentor can reopen it.
+- An admin closes a series from its card, after a question that names it. Closing a closed one changes nothing, and a draft is refused as though it didn't exist.
 - A picture can't be removed while an offer asks for it, and no two in a series have the same title. Case, extra spaces and invisible characters don't make a title different.
 - A mentor who is made a trainee can no longer see inside their series or change them, and still can't play them.
 - Anyone can change their own name.
+- The app doesn't guess whether two invited addresses are one person, or whether someone knows a series from the sample or a copy.
