@@ -1,7 +1,8 @@
 // Scenes get their users from `joined`, `signed_in` and `join_by_form`, and from people.tests.
-import test_tabs { BrowserTab, open_tab }
+import test_tabs { BrowserTab, css, open_tab }
 import server/scenarios {
-  Checkpoint, Reply, TestClient, anonymous, as_user, becomes_true, checkpoint, last_as_reply,
+  Checkpoint, Reply, TestClient, anonymous, as_user, becomes_true, checkpoint, consistently,
+  last_as_reply,
 }
 import ./main { play }
 import ./people { invited }
@@ -78,6 +79,27 @@ test "nobody joins without the code that was mailed to their address" with scena
     refusal = if anyone_may_join { "That code is wrong" } else { "You need an invitation" }
     expect post_join("bo", code).contains(refusal)
     expect anonymous().send(Server.account.sign_in("bo@example.com", "a-password")) fails _
+  })
+}
+
+test "a trainee can't join again under another address" with scenarios {
+  code: Text? = each(none, some("k7qm-2x9d-ht4b"))
+  play(() => {
+    (_, since) = (joined("ann"), checkpoint())
+    joining = Server.account.join("Ann", "ann+2@example.com", "a-password", code)
+    expect anonymous().send(joining) fails e and e.message == "You need an invitation to join."
+    expect consistently(30s, () => since.outgoing_calls("MAIL").is_empty())
+    expect signed_in("admin").send(Server.people.list()).map(person => person.email)
+      == ["admin@example.com", "ann@example.com"]
+  })
+}
+
+test "the sign-in screen says to ask a mentor, and offers no way to join"
+    with scenarios, test_tabs {
+  play(() => {
+    tab = open_tab("/")
+    expect tab.texts(css(":is(a, button)")) == ["Sign in", "Forgot your password?"]
+    expect tab.is_visible("No account yet? Ask a mentor to invite you.")
   })
 }
 
