@@ -2,10 +2,11 @@
 import test_tabs { BrowserTab, css, open_tab }
 import server/scenarios {
   Checkpoint, Reply, TestClient, anonymous, as_user, becomes_true, checkpoint, consistently,
-  last_as_reply,
+  last_as_reply, served_routes,
 }
 import ./main { play }
 import ./people { invited }
+import ./roles { Role }
 
 // `Server.FILE.NAME(…)` makes the call that the page would. A client's `send` sends it and returns
 // the result, or fails as it would on the page. `post_call` returns the whole reply.
@@ -91,6 +92,32 @@ test "a trainee can't join again under another address" with scenarios {
     expect consistently(30s, () => since.outgoing_calls("MAIL").is_empty())
     expect signed_in("admin").send(Server.people.list()).map(person => person.email)
       == ["admin@example.com", "ann@example.com"]
+  })
+}
+
+// Sends a newcomer's details to every route, and returns whether they got a mail or an account.
+fn lets_someone_in(caller: TestClient) -> Bool {
+  details = [
+    `{"email": "bo@example.com"}`,
+    `{"email": "bo@example.com", "password": "a-password"}`,
+    `{"email": "bo@example.com", "password": "a-password", "name": "Bo"}`,
+    `{"email": "bo@example.com", "role": "trainee", "name": "Bo"}`,
+  ]
+  since = checkpoint()
+  for (method, path) in served_routes() {
+    if method != "POST" or path == "/_calls/sign_out" { continue }
+    for body in details { _ = caller.post(path, body) }
+  }
+
+  becomes_true(30s, () => not since.outgoing_calls("MAIL bo@example.com").is_empty())
+    or signed_in("admin").send(Server.people.list()).any(person => person.email == "bo@example.com")
+}
+
+test "only a mentor or an admin can let someone in, by any route" with scenarios {
+  role: Role? = each(none, some(:trainee), some(:mentor), some(:admin))
+  play(() => {
+    caller = if role is some(given) { invited("ann", given).0 } else { anonymous() }
+    expect lets_someone_in(caller) == (role is some(:mentor | :admin))
   })
 }
 

@@ -10,6 +10,8 @@ import server/compression
 import server/config
 import server/earlier_pages
 import server/http
+import server/members
+import server/password_reset
 import server/private_rows
 import server/saved_state
 import ./access
@@ -35,6 +37,21 @@ claim never uses private_rows.read_as except [
 // A client's yes or no gives away something of their needs. So only the mutation that saves an
 // answer can ask for one, and no query can try a counter out without its being counted.
 claim never uses access.after_move except [careers.answer]
+
+// With a second account, a trainee could read ahead. These are the library's ways to add one. The
+// only two that are used take a mentor or an admin, or the settings that the server starts with.
+claim never uses password_reset.invite except [people.Invitation.save]
+claim never uses members.add_admin_from_env_with except [people.add_first_admin]
+claim never uses password_reset.invite_by_hand
+claim never uses backend.sign_up
+claim never uses backend.sign_up_with_code
+claim never uses members.add_account
+claim never uses members.add_admin_from_env
+claim never uses members.sign_up
+claim never uses members.sign_up_and_log_in
+claim never uses members.sign_up_by_name
+claim never uses members.sign_up_as_guest
+claim never uses members.sign_up_with_identity
 
 fn main() {
   system.private_file_modes()  // so that this machine's other users can't read what it saves
