@@ -2,7 +2,6 @@
 
 ## Open questions
 The brief is silent on these. Each has the answer that the app gives today.
-- **Who may play?** Anyone may join, and play any open series. So a trainee can read every later offer and lesson with a second account, and one mailbox is enough, as ann+2@ is for ann@. Turning joining off in share/joining.stet stops that, and mentors then have to invite everyone.
 - **May a counter pay nothing?** Yes. Any counter to an offer of $1 is rounded down to $0, and the trainee is shown that before they send it. A least fee of $2 would rule it out.
 
 ## Rules that always hold
@@ -17,9 +16,10 @@ The brief is silent on these. Each has the answer that the app gives today.
 9. A new contract has its offer's picture and exclusivity, terms that meet its client's needs, and the fee for those terms. Old contracts aren't compared with their offers.
 10. A series has every offer that it lists, and every picture that those ask for.
 11. The server refuses to start on saved data that breaks rule 1 or rule 10.
+12. Apart from an admin set up at the server's start, nobody gets an account unless a mentor or an admin invited them.
 
 ## Who may see and do what
-- **A visitor** can join, sign in and reset a password, and sees nothing else.
+- **A visitor** can sign in, follow an invitation and reset a password, and sees nothing else. The sign-in screen says to ask a mentor, and a request to join is refused with "You need an invitation to join."
 - **A trainee** sees the open series, and has one career in each. They see their own income, rights, contracts and blocked offers, and their mentor's note to them. Once they've finished, they see the lessons, and the name, income and share of rights kept of the others who have finished.
 - **A mentor** writes series, and sees every career in their own. In another mentor's series they're a trainee like any other. They can rehearse their own, which saves nothing, but can't have a career in it. Mentors are trusted: they have no quota, see everyone's name and email address, and can invite trainees and disable any of them.
 - **An admin** is a mentor who also gives out the roles, and can close any open series. That shows them nothing more of anyone's series or career. "Make admin" asks first, naming the person and warning that they could then demote you.

@@ -21,7 +21,6 @@ h3 { font-size: 1.15rem }
 .sign-in-again[open] { display: grid; gap: 1rem }
 .sign-in-again > .row { order: -1 }
 .sign-in-again::backdrop { background: var(--background) }
-fieldset[name=code] { display: contents }
 
 .account-link { display: flex; align-items: center; gap: 0.5rem; color: inherit; text-decoration: none }
 .account-link .wide-only { max-width: 9rem; overflow: hidden; text-overflow: ellipsis; white-space: nowrap }

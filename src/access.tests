@@ -18,7 +18,7 @@ import ./classroom
 test "each route keeps users apart" with scenarios {
   set_time_limit(5m)
   access_test.run(play, set_up_users, [
-    :shared("/_calls/account/join"),
+    :untested("/_calls/account/join"),  // It refuses everyone, as account.tests shows.
     :shared("/_calls/reset/*"),
     :shared("/_calls/catalog/*"),
     :shared_input("/_calls/careers/*", "series_id"),  // Anyone may play an open series.

@@ -1,6 +1,6 @@
 import test_tabs { css, open_tab }
 import server/scenarios { anonymous }
-import ./account { join_by_form, signed_in }
+import ./account { joined, sign_in_by_form, signed_in }
 import ./careers { make_moves, mixed_career, new_trainee }
 import ./main { play }
 import ./people { invited }
@@ -10,8 +10,8 @@ import ./studio { change_status, new_mentor, open_sample }
 test "a newcomer is told that nothing is open, and a sign-out clears every tab"
     with scenarios, test_tabs {
   play(() => {
-    tab = open_tab("/")
-    join_by_form(tab, "ann")
+    (_, tab) = (joined("ann"), open_tab("/"))
+    sign_in_by_form(tab, "ann", "a-password")
     expect tab.is_visible("No series is open yet. One will appear here when a mentor opens it.")
     open_tab("/").click("Sign out")
     expect tab.is_visible("Sign in")

@@ -1,10 +1,11 @@
 import test_tabs { open_tab }
 import server/scenarios { TestClient, anonymous, checkpoint }
-import ./account { mailed_code, signed_in }
+import ./account { mailed_code, sign_in_by_form, signed_in }
 import ./main { play }
 import ./people
 import ./reset
 import ./roles { Role }
+import ./studio { new_mentor, open_sample }
 
 // Returns someone whom the admin has invited, and their account's id.
 pub fn invited(name: Str, role: Role = :trainee) -> (TestClient, Text) {
@@ -36,6 +37,31 @@ test "an admin invites someone as a mentor, demotes them, and disables them"
     expect ann.send(Server.people.list()) fails e and e.kind is :forbidden
     office.click("Disable ann@example.com")
     expect ann.send(Server.people.list()) fails e and e.kind is :signed_out
+  })
+}
+
+test "a mentor invites a trainee, who follows the link and signs a deal" with scenarios, test_tabs {
+  play(() => {
+    mia = new_mentor()
+    _ = open_sample(mia)
+    (office, since) = (mia.open_tab("/people"), checkpoint())
+    office.type("Their name", "Bo")
+    office.type("Their email", "bo@example.com")
+    office.click("Invite")
+
+    tab = open_tab("/reset#{mailed_code("bo", since)}")
+    tab.type("Password", "a-password")
+    tab.click("Set password")
+    tab.click("Sign in with it")
+    sign_in_by_form(tab, "bo", "a-password")
+    tab.click("Begin Your first ten years")
+    tab.click("Counter")
+    for box in ["North America", "Latin America", "Africa", "Asia", "Oceania"] { tab.click(box) }
+    for box in ["Products", "Digital"] { tab.click(box) }
+    tab.type("Last year", "3")
+    tab.click("Counter for $1,220")
+    tab.click("Send the counter")
+    expect tab.is_visible("You signed with Hollow Oak Press for $1,220.")
   })
 }
 

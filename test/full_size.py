@@ -70,9 +70,7 @@ def with_server(folder, work):
         server.wait()
 
 
-def open_largest_series():
-    mia = Client()
-    mia.call("account/sign_in", email="mia@example.com", password=PASSWORD)
+def open_largest_series(mia):
     series = mia.call("studio/create", heading={"title": "🦊" * 80, "blurb": "🦊" * 400})
     pictures = [mia.call("portfolio/add", series_id=series, art={"title": f"Fox {n}"}) for n in range(8)]
     for n in range(30):
@@ -90,11 +88,13 @@ def open_largest_series():
 
 
 def play(folder, ann):
-    series = open_largest_series()
-    details = {"name": "Ann", "email": "ann@example.com", "password": PASSWORD}
-    ann.call("account/join", **details)
-    mail = wait_for(lambda: re.search(r"mail: +(\w+-\w+-\w+)\n", open(f"{folder}/log").read()))
-    ann.call("account/join", **details, code=mail[1])
+    mia = Client()
+    mia.call("account/sign_in", email="mia@example.com", password=PASSWORD)
+    series = open_largest_series(mia)
+    mia.call("people/invite", name="Ann", email="ann@example.com", role="trainee")
+    link = wait_for(lambda: re.search(r"/reset#([\w-]+)", open(f"{folder}/log").read()))
+    ann.call("reset/set_password", code=link[1], password=PASSWORD)
+    ann.call("account/sign_in", email="ann@example.com", password=PASSWORD)
     ann.call("careers/begin", series_id=series)
     for settled in range(30):
         ann.call("careers/answer", series_id=series, seen={"settled": settled, "counters": 0}, move="accept")

@@ -1,4 +1,4 @@
-// What a visitor sees: what the game is, and the form to sign in or join.
+// What a visitor sees: what the game is, and the form to sign in.
 import /share/pictures { Artwork }
 import ./art { Art }
 import ./sign_in { SignInForm }
