@@ -3,12 +3,13 @@ import calls { Edit, Seen }
 import test_tabs { BrowserTab, css }
 import server/scenarios { TestClient, wait }
 import ../share/career { Move }
-import ../share/rights { Period, Region, scope, Use }
+import ../share/offers { Needs, offer_of, ScriptedOffer }
+import ../share/rights { non_exclusive, Period, Region, scope, Use }
 import ./account { joined }
 import ./careers { make_moves, mixed_career, new_trainee, story_for }
 import ./main { play }
 import ./scripting { book_deal, draft_with_picture }
-import ./studio { new_mentor, open_sample, seen_script }
+import ./studio { change_status, new_mentor, open_sample, seen_script }
 
 with scenarios
 
@@ -175,6 +176,29 @@ test "a counter that's too small is turned down, and the next is signed" with te
     send_counter(tab, "$1,714")
     expect tab.is_visible("You signed with Marigold Tea Company for $1,714.")
     expect totals(tab) == ["$1,714", "99%", "$0"] and tab.is_visible("Accept")
+  })
+}
+
+test "a counter to the smallest offer still pays a dollar" with test_tabs {
+  play(() => {
+    mia = new_mentor()
+    (id, fox) = draft_with_picture(mia)
+    license = non_exclusive(scope([:europe], [:books], 1, 2), fox)
+    for fee in [1, 2, 3] {
+      deal = ScriptedOffer { offer: offer_of(license, fee: fee), needs: Needs {}, lesson: "" }
+      _ = mia.send(Server.scripting.add(id, deal))
+    }
+
+    change_status(mia, id, :open)
+    tab = new_trainee("ann", id).open_tab("/careers/{id}")
+    for paid in ["$1", "$1", "$2"] {
+      tab.click("Counter")
+      tab.type("Last year", "1")
+      send_counter(tab, paid)
+      expect tab.is_visible("You signed with Acme for {paid}.")
+    }
+
+    expect totals(tab)[0] == "$4"
   })
 }
 
