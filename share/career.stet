@@ -153,6 +153,12 @@ pub fn Career.after(self, move: Move, offer: Offer, needs: Needs) -> Career fail
       and (move is not :accept or contract.fee == offer.fee)
   }
 
+  // Whatever the rule for a fee is, nobody signs rights away for nothing, or pays more than they
+  // offered.
+  claim if succeeds and result.turns.get(@turns.size)?.outcome is some(:signed(contract)) {
+    1 <= contract.fee <= offer.fee
+  }
+
   // A counter that misses is counted, and the offer stays on the table just until its client has
   // heard their last. Any other answer settles it.
   spec is_missed = move is :counter(_) and not needs.are_met_by(terms)

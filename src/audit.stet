@@ -33,6 +33,7 @@ fn is_agreed(contract: Contract, scripted: ScriptedOffer) -> Bool {
     and granted.scope.is_within(asked.scope)
     and scripted.needs.are_met_by(granted.scope)
     and contract.fee == scripted.offer.fee_for(granted.scope)
+    and 1 <= contract.fee <= scripted.offer.fee
 }
 
 fn adds_a_miss(earlier: [Scope], misses: [Scope], scripted: ScriptedOffer) -> Bool {
