@@ -1,8 +1,7 @@
 # Notes
 
 ## Open questions
-The brief is silent on these. Each has the answer that the app gives today.
-- **May a counter pay nothing?** Yes. Any counter to an offer of $1 is rounded down to $0, and the trainee is shown that before they send it. A least fee of $2 would rule it out.
+None.
 
 ## Rules that always hold
 1. An exclusive license never overlaps another in the same career in picture, region, use and year all at once, whichever was signed first.
@@ -10,7 +9,7 @@ The brief is silent on these. Each has the answer that the app gives today.
 3. A trainee meets the offers in order, and can't see one before they've settled all those before it.
 4. A trainee never sees a client's hidden needs, beyond what the mentor chooses to write in a pitch, a lesson or a note. That holds after their career ends too.
 5. Nobody can undo or change a signed deal, or any other answer, even a counter that was turned down. That includes the mentor and the admins.
-6. A counter asks for nothing that the client didn't, and never pays more than the client offered.
+6. A counter asks for nothing that the client didn't. Every new contract pays at least $1, and never more than the client offered.
 7. Only a trainee makes the moves in their own career.
 8. Only its mentor changes a series, and its pictures and offers are fixed once anyone has begun it. The one exception is that an admin may close an open series, which changes nothing else in it, and no career.
 9. A new contract has its offer's picture and exclusivity, terms that meet its client's needs, and the fee for those terms. Old contracts aren't compared with their offers.
@@ -29,7 +28,7 @@ The brief is silent on these. Each has the answer that the app gives today.
 - Licenses that aren't exclusive may overlap each other. A deal binds only its own career, even where two series have the same picture.
 - A counter leaves out at least one region, use or year, and keeps at least one of each. It can't change the picture or the exclusivity.
 - A client's needs are regions and uses that they must have, a least number of years, and a latest year to start. The offer as it's written always meets them.
-- A counter pays half of the fee, plus the other half in proportion to the rights that are granted, rounded down to a dollar. A right is one region, for one use, for one year.
+- A counter pays half of the fee, plus the other half in proportion to the rights that are granted, rounded down to a dollar, but at least $1. A right is one region, for one use, for one year. Contracts that were already signed for $0 stay so.
 - A counter that meets the needs is signed at once. If it misses, the client says no, and not why. Each hears one to three counters, as the mentor chooses, and walks away after saying no to the last.
 - The number of counters left is shown above the button that sends one.
 - On a narrow screen, a compact rights map stays in view above a counter's regions, uses and years.

@@ -55,12 +55,14 @@ pub fn Offer.is_narrowed_by(self, scope: Scope) -> Bool {
   scope.is_within(@license.scope) and not @license.scope.is_within(scope)
 }
 
-// Whether this is half of the fee, plus the other half by the share of the rights, rounded down. To
-// stay exact, it counts in parts of a dollar.
+// Whether this is half of the fee, plus the other half by the share of the rights, rounded down, or
+// $1 if that comes to less. To stay exact, it counts in parts of a dollar.
 pub spec fn Offer.pays(self, scope: Scope, dollars: Int) -> Bool {
   (asked, granted) = (@license.scope.right_count(), scope.right_count())
   parts_per_dollar = 2 * asked
-  dollars * parts_per_dollar <= @fee * asked + @fee * granted < (dollars + 1) * parts_per_dollar
+  earned = @fee * asked + @fee * granted
+  if earned < parts_per_dollar { return dollars == 1 }
+  dollars * parts_per_dollar <= earned < (dollars + 1) * parts_per_dollar
 }
 
 // Half of the fee is for the picture itself, and the other half follows the number of rights.
@@ -72,9 +74,10 @@ pub fn Offer.fee_for(self, scope: Scope) -> Int {
 
   proof rights.part_has_no_more_rights(scope, @license.scope)
   asked = @license.scope.right_count()
-  @fee * (asked + scope.right_count()) / (2 * asked)
+  max(1, @fee * (asked + scope.right_count()) / (2 * asked))
 }
 
+// The fee isn't a `Fee`, since earlier releases signed some contracts for $0.
 pub data Contract { license: License, fee: Int }
 
 pub fn Offer.contract_for(self, scope: Scope) -> Contract {
