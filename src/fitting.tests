@@ -3,12 +3,12 @@ import calls { Edit }
 import test_tabs { BrowserTab, css }
 import server/scenarios { TestClient }
 import ./account { UserName }
-import ./careers { make_moves, new_trainee }
+import ./careers { make_moves, mixed_career, new_trainee }
 import ./main { play }
 import ./portfolio { add_picture }
 import ./scripting { book_deal, draft_with_picture }
 import ./state { Heading, Note }
-import ./studio { change_status, new_mentor }
+import ./studio { change_status, new_mentor, open_sample }
 import ./classroom
 
 with scenarios
@@ -27,6 +27,18 @@ test "a refusal can be read on a phone, even if its client's name is one long wo
     tab = ann.open_tab("/careers/{id}")
     tab.resize(360, 800)
     expect not tab.overflows_horizontally(css(".blockers"))
+  })
+}
+
+test "the standings show all three columns on a phone" with test_tabs {
+  play(() => {
+    id = open_sample(new_mentor())
+    ann = new_trainee("ann", id)
+    make_moves(ann, id, mixed_career())
+    tab = ann.open_tab("/careers/{id}")
+    tab.resize(390, 800)
+    expect tab.texts(css("td")) == ["ann (you)", "$11,408", "79%"]
+    expect not tab.overflows_horizontally(css(":has(> table)"))
   })
 }
 
