@@ -2,6 +2,8 @@
 import calls { Edit }
 import test_tabs { BrowserTab, css }
 import server/scenarios { TestClient }
+import ../share/career { Move }
+import ../share/offers { max_offers }
 import ./account { UserName }
 import ./careers { make_moves, mixed_career, new_trainee }
 import ./main { play }
@@ -64,8 +66,8 @@ fn check_fits(tab: BrowserTab) {
       expect tab.count(css(part)) == 0 or not tab.overflows_horizontally(css(part))
     }
 
-    // On a narrower screen a table scrolls sideways, whatever is in it.
-    if width == 1_280 and tab.count(css("table")) > 0 {
+    // Between a phone's width and a laptop's, the mentor's table of six columns may scroll.
+    if width != 800 and tab.count(css("table")) > 0 {
       expect not tab.overflows_horizontally(css(":has(> table)"))
     }
 
@@ -103,6 +105,45 @@ test "nothing spills out of any screen, however long its names and texts are" wi
       "/studio/{id}/rehearsal",
     ] {
       check_fits(mia.open_tab(address))
+    }
+  })
+}
+
+// Returns an open series in which a trainee who accepts everything earns the most that's possible.
+fn richest_series(mentor: TestClient) -> Text {
+  (id, fox) = draft_with_picture(mentor)
+  var deal = book_deal(fox)
+  deal.offer.fee = 1_000_000
+  deal.offer.license.is_exclusive = false
+  for _ in 0..max_offers { _ = mentor.send(Server.scripting.add(id, deal)) }
+  change_status(mentor, id, :open)
+  id
+}
+
+fn rename(person: TestClient, name: UserName) {
+  _ = person.send(Server.account.rename(Edit.of(person.send(Server.account.my_name()), name)))
+}
+
+test "the standings fit at any width, and cut short nothing but a classmate's name" with test_tabs {
+  set_time_limit(5m)
+  play(() => {
+    id = richest_series(new_mentor())
+    (ann, bo) = (new_trainee("ann", id), new_trainee("bo", id))
+    make_moves(ann, id, List.filled(max_offers, Move.decline))
+    make_moves(bo, id, List.filled(max_offers, Move.accept))
+    rename(bo, word(100))
+    tab = ann.open_tab("/careers/{id}")
+    for name in [Text("Ann"), "Annabelle Featherstonehaugh-Cholmondeley", word(100)] {
+      rename(ann, name)
+      tab.reload()
+      for width in [360, 390, 600, 800, 1_000, 1_280] {
+        tab.resize(width, 800)
+        expect tab.texts(css("td"))
+          == [word(100), "$30,000,000", "100%", "{name} (you)", "$0", "100%"]
+        for part in ["html", ":has(> table)", "th", "th *", "td:has(strong)", "td + td"] {
+          expect not tab.overflows_horizontally(css(part))
+        }
+      }
     }
   })
 }
