@@ -42,5 +42,6 @@ None.
 - An admin closes a series from its card, after a question that names it. Closing a closed one changes nothing, and a draft is refused as though it didn't exist.
 - A picture can't be removed while an offer asks for it, and no two in a series have the same title. Case, extra spaces and invisible characters don't make a title different.
 - A mentor who is made a trainee can no longer see inside their series or change them, and still can't play them.
+- The standings never scroll sideways. A classmate's long name is cut short, and the reader's own wraps.
 - Anyone can change their own name.
 - The app doesn't guess whether two invited addresses are one person, or whether someone knows a series from the sample or a copy.

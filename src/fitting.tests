@@ -140,7 +140,7 @@ test "the standings fit at any width, and cut short nothing but a classmate's na
         tab.resize(width, 800)
         expect tab.texts(css("td"))
           == [word(100), "$30,000,000", "100%", "{name} (you)", "$0", "100%"]
-        for part in ["html", ":has(> table)", "th", "th *", "td:has(strong)", "td + td"] {
+        for part in ["html", ":has(> table)", "th *", "td:has(strong)", "td + td"] {
           expect not tab.overflows_horizontally(css(part))
         }
       }

@@ -45,7 +45,7 @@ pub view Standings(standings: List<Standing>) {
     is_paged: false,
   )
 
-  <div class="card stack">
+  <div class="card stack standings">
     <h2>"Everyone who has finished"</h2>
     <data_table.Table table={@table} label="Standings" cards={false} style.max-height="20rem">
       view cell(standing, field) {
