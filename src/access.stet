@@ -75,6 +75,22 @@ pub fn trainee_ids(db: State, user: User, series_id: Str) -> List<Text> {
   db.careers.all().under(series_id).keys().map(key => key.1)
 }
 
+// ## An admin's say in anyone's series
+
+fn is_admin(user: User) -> Bool { user.role >= Role.admin.rank() }
+
+pub fn may_close(user: User, series: Series) -> Bool { is_admin(user) and series.status is :open }
+
+// The role is tested first, so that nobody else learns whether the series exists.
+pub fn series_to_close(db: State, user: User, id: Str) -> Series {
+  if not is_admin(user) {
+    fail calls.forbidden("Only an admin can close a series from its card.")
+  }
+
+  if db.series.get(id) is some(series) and series.status is not :draft { return series }
+  fail calls.not_found(no_such_series)
+}
+
 // ## Careers
 
 pub fn check_may_begin(db: State, user: User, series_id: Str) {

@@ -20,7 +20,7 @@ test "each route keeps users apart" with scenarios {
   access_test.run(play, set_up_users, [
     :untested("/_calls/account/join"),  // It refuses everyone, as account.tests shows.
     :shared("/_calls/reset/*"),
-    :shared("/_calls/catalog/*"),
+    :shared("/_calls/catalog/list /_calls/catalog/one"),
     :shared_input("/_calls/careers/*", "series_id"),  // Anyone may play an open series.
     :shared("/_calls/standings/list"),  // The last test below shows that it waits for the finish.
   ])
@@ -173,8 +173,8 @@ test "a trainee can't tell what another has signed" with scenarios {
 
 // List what a lower role may use after `except`, so that a route that's added later is refused too.
 const only_for_admins = """
-  /_calls/people/* except /_calls/people/list /_calls/people/invite /_calls/people/withdraw
-  /_calls/people/set_disabled
+  /_calls/catalog/close /_calls/people/* except /_calls/people/list /_calls/people/invite
+  /_calls/people/withdraw /_calls/people/set_disabled
   """
 
 // This is called for each of two users, on one server. If the test can't make an export work, it
@@ -190,7 +190,7 @@ fn set_up_users(name: Str) -> Customer {
     staff: [copy admin, copy clerk],  // They may see every user's data.
     staff_only: [
       "/_calls/people/*", "/_calls/classroom/*", "/_calls/portfolio/*", "/_calls/scripting/*",
-      "/_calls/studio/*",
+      "/_calls/studio/*", "/_calls/catalog/close",
     ],
     refused: [(signed_out, "/_calls/account/my_name"), (clerk, only_for_admins)],
     leavers: [(leaver, admin.new_call(Server.people.set_disabled(leaver_id, true)))],

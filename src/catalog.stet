@@ -3,7 +3,8 @@ import server/backend { User }
 import ../share/pictures { Picture }
 import ./access
 import ./account
-import ./state { Heading, State }
+import ./roles { Role }
+import ./state { Heading, Series, State }
 
 // Where the user stands in a series. A former author has been made a trainee since they wrote it.
 pub type Stage = author | former_author | new | playing(offer_number: Int) | finished
@@ -16,6 +17,7 @@ pub data Listing {
   offer_count: Int,
   stage: Stage,
   income: Int,
+  may_close: Bool,
 }
 
 export query list(user: User, db: State) -> List<Listing> {
@@ -41,5 +43,22 @@ export query one(user: User, db: State, id: Text) -> Listing {
       }
     },
     income: career?.income() else 0,
+    may_close: access.may_close(user, series),
   }
+}
+
+// For an admin, as when a series' mentor has left. Its mentor can reopen it.
+export mutation close(user: User, edit db: State, id: Text) {
+  claim succeeds
+    == (user.role >= Role.admin.rank() and (old db).series.row(id)?.status is some(:open | :closed))
+  claim if succeeds {
+    (old db).series.row(id) is some(was) and db.series.row(id) == Series { ..was, status: :closed }
+  }
+
+  // No other series changes, and nor does any career, offer or note.
+  claim db.series.differs_only_at((old db).series, id)
+  claim identical(db, State { ..old db, series: db.series })
+
+  series = access.series_to_close(db, user, id)
+  db.series.put(id, Series { ..series, status: :closed })
 }

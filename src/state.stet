@@ -98,9 +98,16 @@ pub State is saved_state.Stored {
       only_own_name or tx.role >= Role.mentor.rank(),
     )
 
-    only_own_series = series.all_old_rows(before.series, row => row.mentor_id == tx.user_id)
-      and series.all_new_values(before.series, row => row.mentor_id, id => id == tx.user_id)
-    kept_own_series = tx.keeps_rule("only its mentor changes a series", only_own_series)
+    only_own_series = series.all_changes(before.series, (_, old_row, new_row) => {
+      was = old_row else return new_row?.mentor_id == tx.user_id
+      if was.mentor_id == tx.user_id { return new_row is none or new_row?.mentor_id == tx.user_id }
+      tx.role >= Role.admin.rank()
+        and was.status is :open
+        and new_row == Series { ..was, status: :closed }
+    })
+
+    kept_own_series =
+      tx.keeps_rule("only its mentor changes a series, but an admin may close it", only_own_series)
     proved require kept_own_series
 
     only_own_offers = offers.all_changes(before.offers, (key, _, _) => {

@@ -80,13 +80,33 @@ test "only a mentor can set someone else's name" {
   expect refusal("bo", Role.mentor.rank(), current => current.names.put("ann", "Ann")) is none
 }
 
+const only_its_mentor = "only its mentor changes a series, but an admin may close it"
+
 test "only its mentor changes a series" {
-  rule = "only its mentor changes a series"
+  rule = only_its_mentor
   expect refusal("mia", current => current.series.put("new", series_by("mia"))) is none
   expect refusal("mia", current => current.series.remove("draft")) is none
   expect refusal("bo", current => current.series.put("new", series_by("mia"))) == rule
   expect refusal("bo", current => current.series.put("draft", series_by("bo"))) == rule
   expect refusal("bo", Role.admin.rank(), current => current.series.remove("draft")) == rule
+  expect series_refusal("draft", it => { it.mentor_id = "bo" }) == rule
+}
+
+test "all that an admin can do to another's series is close it, if it's open" {
+  (role, was, now) = (each(Role.all), each(Status.all), each(Status.all))
+  is_renamed = each(false, true)
+  var before = State {}, tx = saved_state.fake_tx("bo", Moment.epoch(), role.rank())
+  series = Series { ..series_by("mia"), status: was, offer_ids: ["1"] }
+  before.series.insert("id", series)
+  before.offers.insert(("id", "1"), offer_row(first_terms))
+  var after = copy before
+  heading = if is_renamed { Heading { title: "Mine", blurb: "" } } else { series.heading }
+  after.series.put("id", Series { ..series, status: now, heading })
+  saved_state.run_rules(before, after, edit tx)
+  is_allowed =
+    not is_renamed and (was == now or (role is :admin and was is :open and now is :closed))
+  expect tx.broken_rule.map(rule => "{rule}")
+    == if is_allowed { none } else { some(only_its_mentor) }
 }
 
 test "offers only change in their mentor's draft" {

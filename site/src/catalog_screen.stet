@@ -1,6 +1,7 @@
 // The first screen: the series that someone can play, with those that they're partway through
 // first.
 import router
+import widgets/dialog
 import /share/wording { dollars }
 import /src/careers
 import /src/catalog { Listing }
@@ -30,6 +31,16 @@ view CatalogScreen() at "/" in Shell {
 
 view ListingCard(listing: Listing) {
   live title = listing.heading.title
+
+  action close() {
+    skip if running
+
+    question = "Close “{@title}” to new trainees?"
+    detail = "Those who have begun it can finish, and {listing.mentor} can reopen it."
+    if await dialog.confirm(question, detail, accept: "Close it") {
+      await Server.catalog.close(listing.id)
+    }
+  }
 
   <div class="card tile">
     <Cover pictures={listing.pictures}/>
@@ -66,6 +77,9 @@ view ListingCard(listing: Listing) {
           </a>
           <span class="muted">"Finished with {dollars(listing.income)}"</span>
         }
+      }
+      if listing.may_close {
+        <button class="ghost end" aria-label="Close {@title}" on.click={close()}>"Close"</button>
       }
     </footer>
   </div>
