@@ -4,7 +4,7 @@ import test_tabs { BrowserTab, css }
 import server/scenarios { TestClient }
 import ../share/career { Move }
 import ../share/offers { max_offers }
-import ./account { UserName }
+import ./account { signed_in, UserName }
 import ./careers { make_moves, mixed_career, new_trainee }
 import ./main { play }
 import ./portfolio { add_picture }
@@ -62,7 +62,7 @@ fn widest_series(mentor: TestClient) -> Text {
 fn check_fits(tab: BrowserTab) {
   for width in [360, 800, 1_280] {
     tab.resize(width, 800)
-    for part in ["html", ".card", ".blockers", ".note", ".episode", ".offer-row"] {
+    for part in ["html", ".card", ".blockers", ".note", ".episode", ".offer-row", "dialog"] {
       expect tab.count(css(part)) == 0 or not tab.overflows_horizontally(css(part))
     }
 
@@ -105,6 +105,15 @@ test "nothing spills out of any screen, however long its names and texts are" wi
       "/studio/{id}/rehearsal",
     ] {
       check_fits(mia.open_tab(address))
+    }
+
+    for (address, button) in [
+      ("/", "Close {word(80)}"),
+      ("/people", "Make mia@example.com admin"),
+    ] {
+      tab = signed_in("admin").open_tab(address)
+      tab.click(button)
+      check_fits(tab)
     }
   })
 }

@@ -65,6 +65,22 @@ test "a mentor invites a trainee, who follows the link and signs a deal" with sc
   })
 }
 
+test "making someone an admin asks first" with scenarios, test_tabs {
+  play(() => {
+    ((mia, _), (max, _)) = (invited("mia", :admin), invited("max", :mentor))
+    tab = mia.open_tab("/people")
+    tab.click("Make max@example.com admin")
+    expect tab.is_visible("Make max an admin?")
+    expect tab.is_visible("max@example.com could then demote you, or disable your account.")
+    tab.click("Cancel")
+    expect max.send(Server.account.is_mentor()) and not max.send(Server.account.is_admin())
+
+    tab.click("Make max@example.com admin")
+    tab.click("Make them an admin")
+    expect signed_in("max").send(Server.account.is_admin())
+  })
+}
+
 test "mentors can't give a role, or change their equals or an admin" with scenarios {
   play(() => {
     ((ann, _), _) = (invited("ann", :mentor), invited("bo", :mentor))

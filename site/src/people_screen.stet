@@ -1,4 +1,5 @@
 // The mentors' list of accounts. For anyone else the query is refused, and they get the error page.
+import widgets/dialog
 import ../../src/account
 import ../../src/people { Person }
 import ../../src/roles { Role }
@@ -41,6 +42,19 @@ view PeopleScreen() at "/people" in Shell {
 }
 
 view PersonRow(person: Person, is_admin: Bool) {
+  // Making someone an admin is the one change that they could keep you from undoing.
+  action give_role(role: Role) {
+    skip if running
+
+    question = "Make {person.name} an admin?"
+    detail = "{person.email} could then demote you, or disable your account."
+    if role is :admin and not await dialog.confirm(question, detail, accept: "Make them an admin") {
+      return
+    }
+
+    await Server.people.set_role(person.id, role)
+  }
+
   <li tabindex="-1">
     <div>
       "{person.name} ({person.email})"
@@ -51,10 +65,7 @@ view PersonRow(person: Person, is_admin: Bool) {
     </div>
     if person.may_change {
       for role in Role.all.filter(it => is_admin and it != person.role) key role {
-        <button
-          aria-label="Make {person.email} {role.name}"
-          on.click={await Server.people.set_role(person.id, role)}
-        >
+        <button aria-label="Make {person.email} {role.name}" on.click={give_role(role)}>
           "Make {role.name}"
         </button>
       }
