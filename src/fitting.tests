@@ -44,6 +44,19 @@ test "the standings show all three columns on a phone" with test_tabs {
   })
 }
 
+test "the counters that are left are above the button, and both are on a laptop's screen"
+    with test_tabs {
+  play(() => {
+    id = open_sample(new_mentor())
+    tab = new_trainee("ann", id).open_tab("/careers/{id}")
+    tab.click("Counter")
+    tab.click("Asia")
+    note = tab.bounding_box(css(".patience", showing: "You have 2 counters left."))
+    button = tab.bounding_box("Counter for $2,200")
+    expect note.y + note.height <= button.y and button.y + button.height <= 800.0
+  })
+}
+
 // The widest text of this length, with nowhere to break it.
 fn word(length: Int) -> Text { "W".repeat(length) }
 

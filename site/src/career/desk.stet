@@ -78,7 +78,8 @@ view Negotiation(story: Story, offer: Offer, on.answer: Move) {
         <Terms license={offer.license}/>
       }
       <Blockers story={story} blockers={@in_the_way}/>
-      <div class="row">
+      <div class="row answers">
+        <small class="muted patience">{patience_note(story, offer)}</small>
         if @is_countering {
           <CounterButton
             offer={offer}
@@ -101,7 +102,6 @@ view Negotiation(story: Story, offer: Offer, on.answer: Move) {
           <button class="ghost end" on.click={answer(:decline)}>"Decline"</button>
         }
       </div>
-      <small class="muted">{patience_note(story, offer)}</small>
     </div>
     <RightsMap story={story} picture_id={offer.license.picture_id} proposed={@proposed}/>
   </div>
