@@ -4,6 +4,7 @@ import test_tabs { BrowserTab, css }
 import server/scenarios { TestClient }
 import ../share/career { Move }
 import ../share/offers { max_offers }
+import ../share/rights { Region, Use }
 import ./account { signed_in, UserName }
 import ./careers { make_moves, mixed_career, new_trainee }
 import ./main { play }
@@ -54,6 +55,71 @@ test "the counters that are left are above the button, and both are on a laptop'
     note = tab.bounding_box(css(".patience", showing: "You have 2 counters left."))
     button = tab.bounding_box("Counter for $2,200")
     expect note.y + note.height <= button.y and button.y + button.height <= 800.0
+  })
+}
+
+// Whether the whole compact map is between the page's bars, with this control clear below it.
+fn shows_map_above(tab: BrowserTab, control: Str, height: Int) -> Bool {
+  (map, field) = (tab.bounding_box(css(".pinned")), tab.bounding_box(control))
+  (top_bar, nav) = (tab.bounding_box(css(".shell > header")), tab.bounding_box(css("nav")))
+  foot = if nav.y > top_bar.height { nav.y } else { F64(height) }
+  top_bar.height <= map.y and map.y + map.height <= field.y and field.y + field.height <= foot
+}
+
+test "a phone shows the map change, beside each control that cuts an offer down" with test_tabs {
+  play(() => {
+    id = open_sample(new_mentor())
+    tab = new_trainee("ann", id).open_tab("/careers/{id}")
+    tab.resize(390, 800)
+    tab.click("Counter")
+    asked = css(".compact-map .asked")
+    expect tab.count(asked) == 6 * 3 * 10
+    controls: [Str] = ["North America", "Asia", "Digital", "Last year"]
+    expect controls.all(control => shows_map_above(tab, control, 800))
+
+    tab.click("Asia")
+    expect tab.count(asked) == 5 * 3 * 10 and shows_map_above(tab, "Asia", 800)
+    tab.click("Digital")
+    expect tab.count(asked) == 5 * 2 * 10 and shows_map_above(tab, "Digital", 800)
+    tab.type("Last year", "3")
+    expect tab.count(asked) == 5 * 2 * 3 and shows_map_above(tab, "Last year", 800)
+
+    tab.resize(1_280, 800)
+    expect not tab.is_visible(css(".compact-map"))
+  })
+}
+
+test "every control can be used with the map in view, on any narrow screen" with test_tabs {
+  set_time_limit(2m)
+  (width, height) = each((390, 800), (360, 560), (844, 390))
+  play(() => {
+    id = open_sample(new_mentor())
+    ann = new_trainee("ann", id)
+
+    // Stockpile asks for every region and use, and can share some with Tidewater.
+    make_moves(ann, id, [:accept, :accept, :accept, :decline])
+    tab = ann.open_tab("/careers/{id}")
+    tab.resize(width, height)
+    tab.click("Counter")
+    expect tab.count(css(".compact-map .shared")) == 2 * 3 * 2
+    controls: List<Text> = Region.all.map(it => Text(it.label))
+      + Use.all.map(it => Text(it.label))
+      + ["First year", "Last year"]
+    for control in controls {
+      for _ in 0..10 {
+        if shows_map_above(tab, control, height) { break }
+        tab.scroll_by(css(".pinned"), 0.0, 40.0)
+      }
+
+      expect shows_map_above(tab, control, height)
+    }
+
+    // Going back up by the keyboard doesn't leave the focus under the map.
+    tab.focus("Last year")
+    for control in controls.reversed()[1..] {
+      tab.press("shift+tab")
+      expect tab.is_focused(control) and shows_map_above(tab, control, height)
+    }
   })
 }
 

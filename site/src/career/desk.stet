@@ -9,7 +9,7 @@ import /share/story { Story }
 import /share/wording
 import ./counter { Choice, CounterFields }
 import ./letter { Blockers, Letter, Terms }
-import ./rights_map { RightsMap }
+import ./rights_map { CompactMap, RightsMap }
 
 pub view Desk(story: Story, on.answer: Move) {
   <div id="news" class="news" role="status" tabindex="-1"><LastOutcome story={story}/></div>
@@ -73,7 +73,12 @@ view Negotiation(story: Story, offer: Offer, on.answer: Move) {
     <div class="card stack" tabindex="-1">
       <Letter story={story} offer={offer}/>
       if @is_countering {
-        <CounterFields asked={offer.license.scope} choice={edit @choice}/>
+        <div id="cutting" class="cutting">
+          <div class="pinned">
+            <CompactMap story={story} picture_id={offer.license.picture_id} proposed={@proposed}/>
+          </div>
+          <CounterFields asked={offer.license.scope} choice={edit @choice}/>
+        </div>
       } else {
         <Terms license={offer.license}/>
       }
@@ -96,7 +101,13 @@ view Negotiation(story: Story, offer: Offer, on.answer: Move) {
           >
             <Icon name={icons.signature}/>"Accept"
           </button>
-          <button class.primary={not @in_the_way.is_empty()} on.click={@is_countering = true}>
+          <button
+            class.primary={not @in_the_way.is_empty()}
+            on.click={
+              @is_countering = true
+              Window.scroll_into_view("cutting")
+            }
+          >
             <Icon name={icons.scissors}/>"Counter"
           </button>
           <button class="ghost end" on.click={answer(:decline)}>"Decline"</button>

@@ -8,6 +8,10 @@ h3, .held { margin: 0 }
 .cell { display: grid; grid-template-columns: repeat(10, 1fr); gap: 1px; height: 2.2rem; overflow: hidden; border-radius: 4px }
 .cell:hover { outline: 2px solid var(--foreground) }
 
+.compact-map { display: grid; grid-template-columns: auto repeat(6, minmax(0, 1fr)); align-items: center; gap: 2px 3px; font-size: 0.62rem; line-height: 1.3 }
+.compact-map span { overflow: hidden; text-overflow: ellipsis; white-space: nowrap }
+.strip { display: grid; grid-template-columns: repeat(10, 1fr); gap: 1px; height: 0.9rem; overflow: hidden; border-radius: 2px }
+
 i { print-color-adjust: exact; transition: background-color 150ms }
 .free { background: light-dark(#ebe7de, #33312d) }
 .shared { background: light-dark(#a5b4ee, #4d5a9c) }

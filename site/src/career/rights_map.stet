@@ -1,6 +1,6 @@
 // A drawing of every right to one picture. Regions go down, uses go across, and each cell has a bar
 // for each year.
-import /share/holdings
+import /share/holdings { Licensee }
 import /share/ledger
 import /share/pictures { art_of }
 import /share/rights { final_year, License, Region, rights_per_picture, Use }
@@ -41,20 +41,47 @@ pub view RightsMap(story: Story, picture_id: Str, proposed: License? = none) {
   </figure>
 }
 
+// Just the grid, small enough to share a phone's screen with a counter's fields. A screen reader
+// has the full map instead.
+pub view CompactMap(story: Story, picture_id: Str, proposed: License?) {
+  <div class="compact-map" aria-hidden="true">
+    <span></span>
+    for use in Use.all { <span>{use.label}</span> }
+    for region in Region.all {
+      <span>{region.label}</span>
+      for use in Use.all {
+        <div class="strip">
+          <Bars
+            holders={holdings.licensees(story, picture_id, region, use)}
+            picture_id={picture_id}
+            region={region}
+            use={use}
+            proposed={proposed}
+          />
+        </div>
+      }
+    }
+  </div>
+}
+
 view Cell(story: Story, picture_id: Str, region: Region, use: Use, proposed: License?) {
   live holders = holdings.licensees(story, picture_id, region, use)
   live summary = "{use.label} in {region.label}: {holdings.describe(@holders)}"
 
   <div class="cell" role="img" aria-label={@summary} data-tip={@summary}>
-    for year in 1..=final_year {
-      holding = holdings.holding(@holders, year)
-      if proposed is some(license) and license.grants(picture_id, region, use, year) {
-        <i class={if holding.allows(license) { "asked" } else { "overlap" }}></i>
-      } else {
-        <i class={holding.name}></i>
-      }
-    }
+    <Bars holders={@holders} picture_id={picture_id} region={region} use={use} proposed={proposed}/>
   </div>
+}
+
+view Bars(holders: [Licensee], picture_id: Str, region: Region, use: Use, proposed: License?) {
+  for year in 1..=final_year {
+    holding = holdings.holding(holders, year)
+    if proposed is some(license) and license.grants(picture_id, region, use, year) {
+      <i class={if holding.allows(license) { "asked" } else { "overlap" }}></i>
+    } else {
+      <i class={holding.name}></i>
+    }
+  }
 }
 
 view Legend(has_proposal: Bool) {
