@@ -79,7 +79,7 @@ test "whatever a series' card offers works, in any role" with scenarios, test_ta
 // ## Closing
 
 fn close_by_card(tab: BrowserTab) {
-  tab.click("Close Your first ten years")
+  tab.click("Close Your first ten years to new trainees")
   tab.click("Close it")
 }
 
@@ -94,7 +94,7 @@ test "an admin closes a departed mentor's series, and can do nothing more to it"
     mia.send(Server.people.set_disabled(max_id, true))
 
     tab = mia.open_tab("/")
-    tab.click("Close Your first ten years")
+    tab.click("Close Your first ten years to new trainees")
     expect tab.is_visible("Close “Your first ten years” to new trainees?")
     tab.click("Cancel")
     expect bo.send(Server.catalog.list()).size == 1

@@ -187,7 +187,7 @@ test "nothing spills out of any screen, however long its names and texts are" wi
     }
 
     for (address, button) in [
-      ("/", "Close {word(80)}"),
+      ("/", "Close {word(80)} to new trainees"),
       ("/people", "Make mia@example.com admin"),
     ] {
       tab = signed_in("admin").open_tab(address)

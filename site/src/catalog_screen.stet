@@ -79,7 +79,9 @@ view ListingCard(listing: Listing) {
         }
       }
       if listing.may_close {
-        <button class="ghost end" aria-label="Close {@title}" on.click={close()}>"Close"</button>
+        <button class="ghost end" aria-label="Close {@title} to new trainees" on.click={close()}>
+          "Close to new trainees"
+        </button>
       }
     </footer>
   </div>
