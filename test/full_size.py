@@ -1,6 +1,7 @@
 #!/usr/bin/env python3
-"""Plays the largest series that's allowed on the built server, kills the server, and checks that
-the career is still there. It also checks that the page's files don't give away the sample."""
+"""Begins, closes and plays the largest series that's allowed on the built server, kills the server,
+and checks that the career is still there. It also checks that the page's files don't give away the
+sample."""
 import json
 import os
 import re
@@ -96,6 +97,8 @@ def play(folder, ann):
     ann.call("reset/set_password", code=link[1], password=PASSWORD)
     ann.call("account/sign_in", email="ann@example.com", password=PASSWORD)
     ann.call("careers/begin", series_id=series)
+    mia.call("catalog/close", id=series)
+    assert mia.call("catalog/list") == [], "the series is still open"
     for settled in range(30):
         ann.call("careers/answer", series_id=series, seen={"settled": settled, "counters": 0}, move="accept")
 
