@@ -16,12 +16,16 @@ None.
 10. A series has every offer that it lists, and every picture that those ask for.
 11. The server refuses to start on saved data that breaks rule 1 or rule 10.
 12. Apart from an admin set up at the server's start, nobody gets an account unless a mentor or an admin invited them.
+13. Nobody sees or answers an offer that hasn't been released to their career's class.
+14. Only a member of a class that has been given a series for classes can begin it, and the career belongs to that class for good.
+15. Nothing done to a class or a release changes an answer, or takes away an offer that a trainee has reached.
+16. Only its mentor sees or changes a class's list, gives it a series or releases an offer to it. The one exception is that withdrawing an invitation takes it off every class.
 
 ## Who may see and do what
 - **A visitor** can sign in, follow an invitation and reset a password, and sees nothing else. The sign-in screen says to ask a mentor, and a request to join is refused with "You need an invitation to join."
-- **A trainee** sees the open series, and has one career in each. They see their own income, rights, contracts and blocked offers, and their mentor's note to them. Once they've finished, they see the lessons, and the name, income and share of rights kept of the others who have finished.
-- **A mentor** writes series, and sees every career in their own. In another mentor's series they're a trainee like any other. They can rehearse their own, which saves nothing, but can't have a career in it. Mentors are trusted: they have no quota, see everyone's name and email address, and can invite trainees and disable any of them.
-- **An admin** is a mentor who also gives out the roles, and can close any open series. That shows them nothing more of anyone's series or career. "Make admin" asks first, naming the person and warning that they could then demote you.
+- **A trainee** sees the open series that are for everyone or have been given to a class of theirs, and has one career in each. Any other series for classes is as though it didn't exist. They see their own income, rights, contracts and blocked offers, their career's class, and their mentor's note to them. Once they've finished, they see the lessons, and the name, income and share of rights kept of the others who have finished. In a series for classes, that's only those in their career's class.
+- **A mentor** writes series, makes classes, and sees every career in their own series. In another mentor's series they're a trainee like any other. They can rehearse their own, which saves nothing, but can't have a career in it. Mentors are trusted: they have no quota, see everyone's name and email address, and can invite trainees and disable any of them.
+- **An admin** is a mentor who also gives out the roles, and can close any open series. For that they see the card of a series for classes, which they can only begin as a member. That shows them nothing more of anyone's series, class or career. "Make admin" asks first, naming the person and warning that they could then demote you.
 
 ## Other rules
 - There are six regions, six uses and ten years. A license runs for consecutive years.
@@ -31,7 +35,7 @@ None.
 - A counter pays half of the fee, plus the other half in proportion to the rights that are granted, rounded down to a dollar, but at least $1. A right is one region, for one use, for one year. Contracts that were already signed for $0 stay so.
 - A counter that meets the needs is signed at once. If it misses, the client says no, and not why. Each hears one to three counters, as the mentor chooses, and walks away after saying no to the last.
 - The number of counters left is shown above the button that sends one.
-- On a narrow screen, a compact rights map stays in view above a counter's regions, uses and years.
+- On a narrow screen, a compact rights map stays in view above a counter's regions, uses and years, with each use's whole name.
 - A blocked offer can't be accepted, but it can be declined, or countered with terms that avoid the overlap. A counter that's refused for an overlap doesn't reach the client, and doesn't count as one that they've heard.
 - A trainee still holds a right unless they've licensed it exclusively. The share that's held is rounded down.
 - An offer counts as blocked if it overlapped an earlier contract and wasn't signed. Its whole fee is then counted once in the fees blocked, and against each contract that was in its way.
@@ -41,7 +45,27 @@ None.
 - Closing a series stops new careers. Those who have begun can finish, and its mentor can reopen it.
 - An admin closes a series from its card, after a question that names it. Closing a closed one changes nothing, and a draft is refused as though it didn't exist.
 - A picture can't be removed while an offer asks for it, and no two in a series have the same title. Case, extra spaces and invisible characters don't make a title different.
-- A mentor who is made a trainee can no longer see inside their series or change them, and still can't play them.
+- A mentor who is made a trainee can no longer see inside their series and classes or change them, and still can't play them.
 - The standings never scroll sideways. A classmate's long name is cut short, and the reader's own wraps.
 - Anyone can change their own name.
 - The app doesn't guess whether two invited addresses are one person, or whether someone knows a series from the sample or a copy.
+
+### Classes
+- A class has a name of up to 60 characters, which needn't be unique, and up to 100 members. Someone may be in several.
+- Members are added by pasting lines, each a name and then an address, split at the last comma or tab. Spaces and tabs at the ends of a line don't count. Blank lines and repeated addresses are skipped, whatever their case.
+- An existing account is added as it is, with no mail, even if it's a mentor's, is disabled or is still only invited. A new address is invited as a trainee. To send a new link, invite them again under People.
+- A line is bad unless it has a name of up to 100 characters and an address, even if that address is repeated or has an account. A bad line, the mentor's own address or a 101st member refuses the whole paste, naming the first such line. Blank lines count in that number. Nothing is saved or mailed, and the text stays.
+- Removing a member stops them beginning anything through that class. Their careers stay in it, at its pace.
+- A class can be deleted, after a question, until it has a career in any series. Its members keep their accounts.
+
+### Who may play
+- A series is for everyone, as a new one is, or for classes. Its mentor can switch until someone begins it. Making it one for everyone asks first, and takes it back from its classes. A copy keeps the choice, with no classes.
+- A mentor gives a series for classes to any of their own, whether it's a draft, open or closed. It can be taken back until that class has a career in it. If it's given again, it starts at offer 1, and counts as given last.
+- If several of a trainee's classes have the series, their career begins in the one that was given it first.
+
+### Pace
+- Each class has a series released up to some offer, at first offer 1. Once it's out of draft, its mentor can release the next, up to any offer, or all, after a question. Becoming a draft again puts every class back to 1.
+- A release can be lowered, but never below an offer that someone in the class has reached. A trainee reaches an offer as soon as it's released and they've settled those before it, whether or not they've looked.
+- A trainee who has settled all that's released, with more to come, sees "Waiting for your mentor to release offer 4.", and any answer is refused in those words. They keep their figures, maps and history, and get no lessons and no standings. The offer appears without a reload.
+- Closing a series releases nothing, and its mentor can still release offers. If the mentor leaves, the class waits. A series for everyone, and a rehearsal, never wait.
+- A mentor sees a series' trainees and "How each offer went" for one class or all. For one, they also see how many are waiting, and which members haven't begun or are still only invited. A member who began in another class has begun.
