@@ -11,7 +11,10 @@ type Serving {}
 // Returns the server's log if it refuses to start. Otherwise it's stopped once it's serving.
 fn refusal() -> Text? {
   program = settings.text("PROGRAM") else panic("PROGRAM isn't set")
-  ended = exec.run_streaming("{program}", timeout: 30s, output => {
+
+  // By default only the log's last 1,000 bytes are kept, which may begin after the rule's name.
+  stop = exec.StopOptions { error_bytes: 100_000 }
+  ended = exec.run_streaming("{program}", timeout: 30s, stop: stop, output => {
     if output.contains("ready") { fail Serving {} }
   }) catch Serving(_) {
     return none
