@@ -8,9 +8,10 @@ import ../share/offers { ScriptedOffer }
 import ../share/story { Story }
 import ./audit
 import ./roles { Role }
-import ./state { Note, SavedCareer, Series, State }
+import ./state { Class, Note, SavedCareer, Series, State }
 
 const no_such_series = "That series doesn't exist, or isn't one that you can see."
+const no_such_class = "That class doesn't exist, or isn't one that you can see."
 const no_such_career = "That career hasn't been begun, or isn't one that you can see."
 
 // ## Series
@@ -73,6 +74,21 @@ pub fn own_offer(db: State, user: User, series_id: Str, id: Str) -> ScriptedOffe
 pub fn trainee_ids(db: State, user: User, series_id: Str) -> List<Text> {
   _ = own_series(db, user, series_id)
   db.careers.all().under(series_id).keys().map(key => key.1)
+}
+
+// ## A mentor's own classes
+
+pub fn own_class_ids(db: State, user: User) -> List<Text> {
+  check_mentor(user)
+  db.classes.all_with_key(it => it.mentor, user.id).keys()
+}
+
+pub fn own_class(db: State, user: User, id: Str) -> Class {
+  claim if succeeds { result.mentor_id == user.id }
+
+  check_mentor(user)
+  if db.classes.get(id) is some(class) and class.mentor_id == user.id { return class }
+  fail calls.not_found(no_such_class)
 }
 
 // ## An admin's say in anyone's series

@@ -5,6 +5,7 @@ import ./account
 import ./account_mail
 import ./careers
 import ./catalog
+import ./classes
 import ./classroom
 import ./people
 import ./portfolio
@@ -26,6 +27,7 @@ pub fn add(edit router: backend.Router) {
   account.add_routes(edit router)
   careers.add_routes(edit router)
   catalog.add_routes(edit router)
+  classes.add_routes(edit router)
   classroom.add_routes(edit router)
   people.add_routes(edit router)
   portfolio.add_routes(edit router)

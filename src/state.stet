@@ -23,6 +23,9 @@ pub type Blurb = Text where it.char_count() <= 400, "Keep the introduction to 40
 
 pub type Note = Text where it.char_count() <= 2_000, "Keep the note to 2,000 characters."
 
+pub type ClassName = Text
+  where not it.is_blank() and it.char_count() <= 60, "Enter a name of up to 60 characters."
+
 pub data Heading { title: Title, blurb: Blurb }
 
 pub type Status = draft | open | closed
@@ -47,6 +50,17 @@ pub SeriesIndexes is store.Indexes<Text, Series> {
   fn add_keys(edit self, _id: Text, series: Series) { @mentor.add(series.mentor_id) }
 }
 
+pub const max_members = 100
+
+pub data Class { mentor_id: Text, name: ClassName, member_ids: List<Text> = [] }
+  where member_ids.size <= max_members
+
+pub data ClassIndexes { mentor: store.Index<Text> }
+
+pub ClassIndexes is store.Indexes<Text, Class> {
+  fn add_keys(edit self, _id: Text, class: Class) { @mentor.add(class.mentor_id) }
+}
+
 pub data SavedOffer { scripted: ScriptedOffer }
 pub data SavedCareer { career: Career, last_played: Moment }
 
@@ -64,6 +78,8 @@ pub type State {
 
   // What a mentor has written to a trainee, with the same key and owner as their career.
   pub notes: store.Table<(Text, Text), Private<Note>> = store.Table(),
+
+  pub classes: store.Table<Text, Class, store.InMemory, ClassIndexes> = store.Table(),  // by id
 }
 
 pub State is store.Tables
@@ -90,7 +106,7 @@ pub State is saved_state.Stored {
   // nothing is saved. Each `proved require` shows that no mutation can break its rule.
   fn rules(before: State, after: State, edit tx: saved_state.Tx) {
     // A new table won't compile until it's listed here. Give it a rule, or write `name: _`.
-    State { names, series, offers, careers, notes } = after
+    State { names, series, offers, careers, notes, classes } = after
 
     only_own_name = names.all_changes(before.names, (member_id, _, _) => member_id == tx.user_id)
     tx.guard_rule(
@@ -161,6 +177,14 @@ pub State is saved_state.Stored {
       notes.all_changes(before.notes, (key, _, _) => series.get(key.0)?.mentor_id == tx.user_id)
     kept_notes = tx.keeps_rule("only a series' mentor writes its notes", only_mentors_notes)
     proved require kept_notes
+
+    only_own_classes = classes.all_changes(before.classes, (_, old_row, new_row) => {
+      was = old_row else return new_row?.mentor_id == tx.user_id
+      was.mentor_id == tx.user_id and (new_row is none or new_row?.mentor_id == tx.user_id)
+    })
+
+    kept_own_classes = tx.keeps_rule("only its mentor changes a class", only_own_classes)
+    proved require kept_own_classes
 
     // No mutation can break a reference, so none is ever refused by the guards in `invariants`.
     if not tx.skips_proof {

@@ -26,6 +26,10 @@ fn series_by(mentor_id: Str) -> Series {
   Series { mentor_id, heading: Heading { title: "First year", blurb: "" }, pictures: [fox, whale] }
 }
 
+fn class_by(mentor_id: Str) -> Class {
+  Class { mentor_id, name: "Tuesday", member_ids: ["ann", "cy"] }
+}
+
 fn one_deal() -> Career { career_with([first_terms]) }
 
 fn put_career(edit current: State, trainee_id: Str, career: Career, series_id: Str = "open") {
@@ -54,6 +58,7 @@ fn refusal(
     }
   }
 
+  before.classes.insert("tuesday", class_by("mia"))
   put_career(edit before, "ann", played)
   var after = copy before, tx = saved_state.fake_tx(user_id, Moment.epoch(), role)
   make_edit(edit after)
@@ -130,6 +135,20 @@ test "only a series' mentor writes its notes" {
   note = Private<Note>("ann", "Top marks")
   expect refusal(writer, Role.admin.rank(), current => current.notes.put(("open", "ann"), note))
     == if writer == "mia" { none } else { some("only a series' mentor writes its notes") }
+}
+
+// ## Classes
+
+const only_own_classes = "only its mentor changes a class"
+
+test "only its mentor changes a class" {
+  (rule, admin) = (only_own_classes, Role.admin.rank())
+  expect refusal("mia", current => current.classes.put("new", class_by("mia"))) is none
+  expect refusal("mia", current => current.classes.remove("tuesday")) is none
+  expect refusal("mia", current => current.classes.put("tuesday", class_by("bo"))) == rule
+  expect refusal("bo", admin, current => current.classes.put("new", class_by("mia"))) == rule
+  expect refusal("bo", admin, current => current.classes.put("tuesday", class_by("bo"))) == rule
+  expect refusal("bo", admin, current => current.classes.remove("tuesday")) == rule
 }
 
 // ## Careers

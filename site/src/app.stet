@@ -8,6 +8,7 @@ import ./career/career_screen
 import ./catalog_screen
 import ./people_screen
 import ./reset_screens
+import ./studio/class_screen
 import ./studio/offer_screen
 import ./studio/rehearsal_screen
 import ./studio/review_screen

@@ -1,14 +1,17 @@
 // A mentor's list of their own series.
 import icons { Icon }
 import router
+import /src/classes
 import /src/studio { Summary }
 import ../art { Cover }
 import ../layout { Shell }
+import ./classes_section { ClassList }
 import ./heading_forms { NewSeriesDialog }
 import ./series_screen { StatusBadge }
 
 view StudioScreen() at "/studio" in Shell {
   live summaries = await Server.studio.list()
+  live own_classes = await Server.classes.list()
   var is_adding = false
 
   <title>"Studio"</title>
@@ -38,6 +41,7 @@ view StudioScreen() at "/studio" in Shell {
     <div class="tiles">
       for summary in @summaries { <SummaryCard summary={summary}/> }
     </div>
+    <ClassList summaries={@own_classes}/>
     if @is_adding { <NewSeriesDialog on.close={@is_adding = false}/> }
   </main>
 }
