@@ -2,7 +2,8 @@
 import calls { Edit, Seen }
 import server/backend { Tx, User }
 import ./access
-import ./state { Class, ClassName, State }
+import ./account
+import ./state { Class, ClassName, database, State }
 
 pub data ClassSummary { key id: Text, name: ClassName, member_count: Int }
 
@@ -13,6 +14,18 @@ export query list(user: User, db: State) -> List<ClassSummary> {
 export query one(user: User, db: State, id: Text) -> ClassSummary {
   class = access.own_class(db, user, id)
   ClassSummary { id, name: class.name, member_count: class.member_ids.size }
+}
+
+pub data Member { key id: Text, name: Text, email: Text, is_invited: Bool }
+
+// Reading the accounts needs a port, so this can't take the State.
+export query members(user: User, id: Text) -> List<Member> {
+  db = database.state()
+  access.own_class(db, user, id).member_ids.filter_map(member_id => {
+    found = try database.members().get(member_id)  // They may have been withdrawn just now.
+    name = account.name_of(db, member_id)
+    Member { id: member_id, name, email: found.name, is_invited: found.invited }
+  })
 }
 
 export mutation create(user: User, edit db: State, edit tx: Tx, name: ClassName) -> Text {

@@ -40,7 +40,7 @@ claim never uses access.after_move except [careers.answer]
 
 // With a second account, a trainee could read ahead. These are the library's ways to add one. The
 // only two that are used take a mentor or an admin, or the settings that the server starts with.
-claim never uses password_reset.invite except [people.Invitation.save]
+claim never uses password_reset.invite except [people.add_invitee]
 claim never uses members.add_admin_from_env_with except [people.add_first_admin]
 claim never uses password_reset.invite_by_hand
 claim never uses backend.sign_up

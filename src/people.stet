@@ -62,16 +62,26 @@ data Invitation { name: UserName, email: Text, role: Role }
 Invitation is backend.Change {
   fn save(self, staff: Staff, edit db: State, edit tx: Tx) {
     if @role is not :trainee { roles.check_at_least(staff.role, :admin) }
-    member = password_reset.invite(edit tx, @email, members.as_staff(staff), database)
-    members.set_role(edit tx, member.id, @role.rank(), members.as_staff(staff), database)
-    db.names.put(member.id, @name)
+    id = add_invitee(staff, edit db, edit tx, @name, @email)
+    members.set_role(edit tx, id, @role.rank(), members.as_staff(staff), database)
   }
 }
 
-// Removes someone who hasn't accepted, which ends their link and frees their address.
+// Queues their mail, and returns their id. A new account is a trainee's.
+pub fn add_invitee(staff: Staff, edit db: State, edit tx: Tx, name: UserName, email: Str) -> Text {
+  member = password_reset.invite(edit tx, email, members.as_staff(staff), database)
+  db.names.put(member.id, name)
+  member.id
+}
+
+// Removes someone who hasn't accepted, which ends their link, frees their address and takes them
+// off every class.
 export mutation withdraw(staff: Staff, edit db: State, edit tx: Tx, id: Text) {
   members.withdraw_invitation(edit tx, id, members.as_staff(staff), database)
   db.names.remove(id)
+  for (class_id, class) in db.classes.all().to_list() {
+    if class.member_ids.has(id) { db.classes.put(class_id, class.without(id)) }
+  }
 }
 
 export mutation set_role(staff: Staff, edit _db: State, edit tx: Tx, id: Text, role: Role) {

@@ -7,6 +7,7 @@ import ./careers
 import ./catalog
 import ./classes
 import ./classroom
+import ./enrolling
 import ./people
 import ./portfolio
 import ./reset
@@ -29,6 +30,7 @@ pub fn add(edit router: backend.Router) {
   catalog.add_routes(edit router)
   classes.add_routes(edit router)
   classroom.add_routes(edit router)
+  enrolling.add_routes(edit router)
   people.add_routes(edit router)
   portfolio.add_routes(edit router)
   reset.add_routes(edit router)

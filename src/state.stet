@@ -55,6 +55,10 @@ pub const max_members = 100
 pub data Class { mentor_id: Text, name: ClassName, member_ids: List<Text> = [] }
   where member_ids.size <= max_members
 
+pub fn Class.without(self, member_id: Str) -> Class {
+  Class { ..self, member_ids: @member_ids.filter(id => id != member_id) }
+}
+
 pub data ClassIndexes { mentor: store.Index<Text> }
 
 pub ClassIndexes is store.Indexes<Text, Class> {
@@ -180,10 +184,20 @@ pub State is saved_state.Stored {
 
     only_own_classes = classes.all_changes(before.classes, (_, old_row, new_row) => {
       was = old_row else return new_row?.mentor_id == tx.user_id
-      was.mentor_id == tx.user_id and (new_row is none or new_row?.mentor_id == tx.user_id)
+      if was.mentor_id == tx.user_id { return new_row is none or new_row?.mentor_id == tx.user_id }
+
+      // An account loses its name only when its invitation is withdrawn.
+      now = new_row else return false
+      now.mentor_id == was.mentor_id
+        and now.name == was.name
+        and now.member_ids.all(id => was.member_ids.has(id))
+        and was.member_ids.all(id => now.member_ids.has(id) or not names.has(id))
     })
 
-    kept_own_classes = tx.keeps_rule("only its mentor changes a class", only_own_classes)
+    kept_own_classes = tx.keeps_rule(
+      "only its mentor changes a class, but a withdrawn invitation leaves it",
+      only_own_classes,
+    )
     proved require kept_own_classes
 
     // No mutation can break a reference, so none is ever refused by the guards in `invariants`.

@@ -58,6 +58,7 @@ fn refusal(
     }
   }
 
+  for name in ["ann", "cy"] { before.names.insert(name, "Someone") }
   before.classes.insert("tuesday", class_by("mia"))
   put_career(edit before, "ann", played)
   var after = copy before, tx = saved_state.fake_tx(user_id, Moment.epoch(), role)
@@ -139,7 +140,7 @@ test "only a series' mentor writes its notes" {
 
 // ## Classes
 
-const only_own_classes = "only its mentor changes a class"
+const only_own_classes = "only its mentor changes a class, but a withdrawn invitation leaves it"
 
 test "only its mentor changes a class" {
   (rule, admin) = (only_own_classes, Role.admin.rank())
@@ -149,6 +150,26 @@ test "only its mentor changes a class" {
   expect refusal("bo", admin, current => current.classes.put("new", class_by("mia"))) == rule
   expect refusal("bo", admin, current => current.classes.put("tuesday", class_by("bo"))) == rule
   expect refusal("bo", admin, current => current.classes.remove("tuesday")) == rule
+}
+
+test "someone else can only take an account that's gone off a class" {
+  (gone, now) = (
+    each("ann", "cy"),
+    each(
+      class_by("mia").without("cy"),
+      Class { ..class_by("mia"), member_ids: [] },
+      Class { ..class_by("mia"), member_ids: ["ann", "bo"] },
+      Class { ..class_by("mia").without("cy"), name: "Mine" },
+      class_by("bo").without("cy"),
+    ),
+  )
+  broken = refusal("bo", Role.mentor.rank(), current => {
+    current.names.remove(gone)
+    current.classes.put("tuesday", now)
+  })
+
+  is_allowed = gone == "cy" and now == class_by("mia").without("cy")
+  expect broken == if is_allowed { none } else { some(only_own_classes) }
 }
 
 // ## Careers

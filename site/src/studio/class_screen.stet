@@ -3,11 +3,13 @@ import calls
 import editing { Draft }
 import router
 import widgets/dialog { AlertDialog }
-import /src/classes { ClassSummary }
+import /src/classes { ClassSummary, Member }
+import /src/enrolling
 import ../layout { BackLink, Field, Shell }
 
 view ClassScreen(id: Text) at "/studio/classes/{id}" in Shell {
   live summary = await Server.classes.one(id)
+  live members = await Server.classes.members(id)
 
   <title>{@summary.name}</title>
   <main class="flow narrow">
@@ -19,7 +21,62 @@ view ClassScreen(id: Text) at "/studio/classes/{id}" in Shell {
       </hgroup>
       <ClassActions summary={@summary}/>
     </header>
+    if @members.is_empty() {
+      <p class="empty">"This class has no members yet."</p>
+    } else {
+      <ul class="list">
+        for member in @members { <MemberRow class_id={id} member={member}/> }
+      </ul>
+    }
+    <h2>"Add members"</h2>
+    <PasteForm class_id={id}/>
   </main>
+}
+
+view MemberRow(class_id: Str, member: Member) {
+  <li tabindex="-1">
+    <div>
+      <span class="name">{member.name}</span>
+      <small>
+        {member.email}
+        if member.is_invited { ", invited" }
+      </small>
+    </div>
+    <button
+      aria-label="Remove {member.email}"
+      on.click={await Server.enrolling.remove(class_id, member.id)}
+    >
+      "Remove"
+    </button>
+  </li>
+}
+
+view PasteForm(class_id: Str) {
+  <form
+    class="card"
+    on.submit={
+      await Server.enrolling.paste(class_id, form)
+      form.reset()
+    }
+  >
+    <div>
+      <label>
+        "Names and addresses"
+        <textarea
+          name="lines"
+          rows="4"
+          required
+          spellcheck="false"
+          autocapitalize="off"
+          placeholder="Ann Lee, ann@example.com"
+        ></textarea>
+      </label>
+    </div>
+    <p class="muted">
+      "Put each person on a line, with a comma or a tab before their address. Anyone who has no account is invited as a trainee."
+    </p>
+    <button class="primary">"Add them"</button>
+  </form>
 }
 
 view ClassActions(summary: ClassSummary) {
