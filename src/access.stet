@@ -18,7 +18,8 @@ const no_such_career = "That career hasn't been begun, or isn't one that you can
 
 pub fn is_author(user: User, series: Series) -> Bool { series.mentor_id == user.id }
 
-// Everyone sees an open series, and those who have begun one still see it once it's closed.
+// An open series is seen by its audience, its author and the admins. Those who have begun one still
+// see it once it's closed, or they've left their class.
 pub fn listed_series_ids(db: State, user: User) -> List<Text> {
   db.series.all().reversed().keys().filter(id => is_listed(db, user, id))
 }
@@ -29,7 +30,21 @@ pub fn listed_series(db: State, user: User, id: Str) -> Series {
 }
 
 fn is_listed(db: State, user: User, id: Str) -> Bool {
-  db.series.get(id)?.status == :open or db.careers.has((id, user.id))
+  if db.careers.has((id, user.id)) { return true }
+  db.series.get(id) is some(series)
+    and series.status is :open
+    and (is_author(user, series) or is_admin(user) or is_in_audience(db, user, id, series))
+}
+
+pub fn is_in_audience(db: State, user: User, id: Str, series: Series) -> Bool {
+  series.audience is :everyone or first_class_id(db, user, id) is not none
+}
+
+// Of the user's classes, the one that was given this series first.
+fn first_class_id(db: State, user: User, series_id: Str) -> Text? {
+  given = db.releases.all().under(series_id).to_list()
+  joined = given.filter(((key, _)) => db.classes.get(key.1)?.member_ids.has(user.id) == true)
+  joined.min_by(((_, release)) => release.order)?.0.1
 }
 
 // ## A mentor's own series
@@ -91,6 +106,14 @@ pub fn own_class(db: State, user: User, id: Str) -> Class {
   fail calls.not_found(no_such_class)
 }
 
+// Whether anyone has begun the user's series in this class.
+pub fn has_careers(db: State, user: User, series_id: Str, class_id: Str) -> Bool {
+  trainee_ids(db, user, series_id).any(id => {
+    saved = saved_career(db, user, series_id, id) else panic("a mentor sees each of their trainees")
+    saved.class_id == class_id
+  })
+}
+
 // ## An admin's say in anyone's series
 
 fn is_admin(user: User) -> Bool { user.role >= Role.admin.rank() }
@@ -109,16 +132,18 @@ pub fn series_to_close(db: State, user: User, id: Str) -> Series {
 
 // ## Careers
 
-pub fn check_may_begin(db: State, user: User, series_id: Str) {
+// Returns none for a series that's for everyone, and fails if the user may not begin it.
+pub fn class_to_begin_in(db: State, user: User, series_id: Str) -> Text? {
   series = db.series.get(series_id) else fail calls.not_found(no_such_series)
   if is_author(user, series) {
     fail calls.forbidden("You know this series' secrets, so you can only rehearse it.")
   }
 
+  if not is_in_audience(db, user, series_id, series) { fail calls.not_found(no_such_series) }
   match series.status {
     :draft => fail calls.not_found(no_such_series)
     :closed => fail calls.forbidden("This series has been closed to new trainees.")
-    :open => {}
+    :open => if series.audience is :classes { first_class_id(db, user, series_id) } else { none }
   }
 }
 
@@ -135,6 +160,12 @@ pub fn saved_career(db: State, user: User, series_id: Str, trainee_id: Str) -> S
   if not may_follow(db, user, series_id, trainee_id) { return none }
   stored = try db.careers.get((series_id, trainee_id))
   stored.read(private_rows.read_as(trainee_id))
+}
+
+// The name is all that a trainee is told of their career's class.
+pub fn career_class_name(db: State, user: User, series_id: Str) -> Text? {
+  class_id = try saved_career(db, user, series_id, user.id)?.class_id
+  db.classes.get(class_id)?.name else panic("a class stays once it has a career")
 }
 
 // Returns "" if there's no note, or the user may not see it.

@@ -18,8 +18,8 @@ export query mentors_note(user: User, db: State, series_id: Text) -> Text {
 // Beginning again does nothing, since a fresh start would undo the signed deals.
 export mutation begin(user: User, edit db: State, edit tx: Tx, series_id: Text) {
   if db.careers.has((series_id, user.id)) { return }
-  access.check_may_begin(db, user, series_id)
-  save(user, edit db, series_id, Career {}, tx.now)
+  class_id = access.class_to_begin_in(db, user, series_id)
+  save(user, edit db, series_id, SavedCareer { career: Career {}, last_played: tx.now, class_id })
 }
 
 // `seen` keeps a screen that's behind from answering an offer that it hasn't shown.
@@ -40,9 +40,10 @@ export mutation answer(
     fail calls.invalid(so_far.explain(refusal))
   }
 
-  save(user, edit db, series_id, next, tx.now)
+  saved = access.saved_career(db, user, series_id, user.id) else panic("they've begun it")
+  save(user, edit db, series_id, SavedCareer { ..saved, career: next, last_played: tx.now })
 }
 
-fn save(user: User, edit db: State, series_id: Str, career: Career, now: Moment) {
-  db.careers.put((series_id, user.id), Private(user.id, SavedCareer { career, last_played: now }))
+fn save(user: User, edit db: State, series_id: Str, take saved: SavedCareer) {
+  db.careers.put((series_id, user.id), Private(user.id, saved))
 }

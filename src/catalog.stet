@@ -7,7 +7,8 @@ import ./roles { Role }
 import ./state { Heading, Series, State }
 
 // Where the user stands in a series. A former author has been made a trainee since they wrote it.
-pub type Stage = author | former_author | new | playing(offer_number: Int) | finished
+// An outsider is an admin who is in none of its classes.
+pub type Stage = author | former_author | outsider | new | playing(offer_number: Int) | finished
 
 pub data Listing {
   key id: Text,
@@ -16,6 +17,7 @@ pub data Listing {
   pictures: List<Picture>,
   offer_count: Int,
   stage: Stage,
+  class_name: Text?,
   income: Int,
   may_close: Bool,
 }
@@ -34,14 +36,15 @@ export query one(user: User, db: State, id: Text) -> Listing {
     pictures: series.pictures,
     offer_count: series.offer_ids.size,
     stage: match career {
-      none if not access.is_author(user, series) => :new
-      none => if access.is_mentor(user) { :author } else { :former_author }
+      none if access.is_author(user, series) => if access.is_mentor(user) { :author } else { :former_author }
+      none => if access.is_in_audience(db, user, id, series) { :new } else { :outsider }
       some(played) => if series.is_finished_by(played) {
         :finished
       } else {
         :playing(played.turns.size + 1)
       }
     },
+    class_name: access.career_class_name(db, user, id),
     income: career?.income() else 0,
     may_close: access.may_close(user, series),
   }

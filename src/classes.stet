@@ -45,5 +45,11 @@ export mutation rename(user: User, edit db: State, id: Text, change: Edit<ClassN
 export mutation delete(user: User, edit db: State, seen: Seen<ClassSummary>) {
   id = seen.value.id
   seen.check_unchanged(one(user, db, id))
+  given = db.releases.all().keys().filter(key => key.1 == id)
+  if given.any(key => access.has_careers(db, user, key.0, id)) {
+    fail calls.invalid("A trainee has begun a series in this class, so it can't be deleted.")
+  }
+
+  for key in given { db.releases.remove(key) }
   db.classes.remove(id)
 }

@@ -8,6 +8,7 @@ import ./catalog
 import ./classes
 import ./classroom
 import ./enrolling
+import ./giving
 import ./people
 import ./portfolio
 import ./reset
@@ -31,6 +32,7 @@ pub fn add(edit router: backend.Router) {
   classes.add_routes(edit router)
   classroom.add_routes(edit router)
   enrolling.add_routes(edit router)
+  giving.add_routes(edit router)
   people.add_routes(edit router)
   portfolio.add_routes(edit router)
   reset.add_routes(edit router)

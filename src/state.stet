@@ -30,13 +30,16 @@ pub data Heading { title: Title, blurb: Blurb }
 
 pub type Status = draft | open | closed
 
-// The part of a series that everyone may see once it's open.
+pub type Audience = everyone | classes
+
+// The part of a series that its audience may see once it's open.
 pub data Series {
   mentor_id: Text,
   heading: Heading,
   status: Status = :draft,
   pictures: List<Picture> = [],
   offer_ids: List<Text> = [],  // in the order that trainees meet them
+  audience: Audience = :everyone,
 }
   where pictures.size <= max_pictures
     and offer_ids.size <= max_offers
@@ -66,7 +69,12 @@ pub ClassIndexes is store.Indexes<Text, Class> {
 }
 
 pub data SavedOffer { scripted: ScriptedOffer }
-pub data SavedCareer { career: Career, last_played: Moment }
+
+// A career has no class if its series is for everyone.
+pub data SavedCareer { career: Career, last_played: Moment, class_id: Text? = none }
+
+// Says that a class has been given a series. One that was given it earlier has a lower `order`.
+pub data Release { order: Int }
 
 pub type State {
   // By user id. Show these to others, and not email addresses.
@@ -84,6 +92,7 @@ pub type State {
   pub notes: store.Table<(Text, Text), Private<Note>> = store.Table(),
 
   pub classes: store.Table<Text, Class, store.InMemory, ClassIndexes> = store.Table(),  // by id
+  pub releases: store.Table<(Text, Text), Release> = store.Table(),  // by series id and class id
 }
 
 pub State is store.Tables
@@ -110,7 +119,7 @@ pub State is saved_state.Stored {
   // nothing is saved. Each `proved require` shows that no mutation can break its rule.
   fn rules(before: State, after: State, edit tx: saved_state.Tx) {
     // A new table won't compile until it's listed here. Give it a rule, or write `name: _`.
-    State { names, series, offers, careers, notes, classes } = after
+    State { names, series, offers, careers, notes, classes, releases } = after
 
     only_own_name = names.all_changes(before.names, (member_id, _, _) => member_id == tx.user_id)
     tx.guard_rule(
@@ -144,7 +153,8 @@ pub State is saved_state.Stored {
       now = new_row else return false
       now.offer_ids == was.offer_ids
         and now.pictures == was.pictures
-        and (now.status is not :draft or careers.count_under(id) == 0)
+        and ((now.status is not :draft and now.audience == was.audience)
+          or careers.count_under(id) == 0)
     })
 
     kept_fixed = tx.keeps_rule("a series is fixed once anyone has begun it", is_fixed)
@@ -200,6 +210,35 @@ pub State is saved_state.Stored {
     )
     proved require kept_own_classes
 
+    only_own_releases = releases.all_changes(before.releases, (key, _, row) => {
+      before.series.get(key.0)?.mentor_id == tx.user_id
+        and (row is none or classes.get(key.1)?.mentor_id == tx.user_id)
+    })
+
+    kept_own_releases =
+      tx.keeps_rule("only its mentor gives out a series, to their own classes", only_own_releases)
+    proved require kept_own_releases
+
+    only_members_begin = careers.all_changes(before.careers, (key, old_row, new_row) => {
+      class_id = class_in(new_row else return true)
+      if old_row is some(was) { return class_id == class_in(was) }
+      before.lets_in(key.0, key.1, class_id)
+    })
+
+    kept_members = tx.keeps_rule(
+      "a career begins in a class of its trainee's, and stays there",
+      only_members_begin,
+    )
+    proved require kept_members
+
+    takes_nothing_away = releases.all_changes(before.releases, (key, _, new_row) => {
+      new_row is not none or careers.all().under(key.0).values().all(row => class_in(row) != key.1)
+    })
+
+    kept_reached =
+      tx.keeps_rule("a trainee keeps every offer that they've reached", takes_nothing_away)
+    proved require kept_reached
+
     // No mutation can break a reference, so none is ever refused by the guards in `invariants`.
     if not tx.skips_proof {
       proved require if before.is_whole() { after.is_whole() }
@@ -248,9 +287,22 @@ fn State.is_open_to(self, series_id: Str, trainee_id: Str) -> Bool {
     and series.status is :open
 }
 
-// main.stet lets only the rules call these two.
+fn State.lets_in(self, series_id: Str, trainee_id: Str, class_id: Text?) -> Bool {
+  audience = @series.get(series_id)?.audience
+  id = class_id else return audience == :everyone
+  audience == :classes
+    and @releases.has((series_id, id))
+    and @classes.get(id) is some(class)
+    and class.member_ids.has(trainee_id)
+}
+
+// main.stet lets only the rules call these three.
 fn career_in(row: Private<SavedCareer>) -> Career {
   row.read(private_rows.read_as(row.owner))?.career else never
+}
+
+fn class_in(row: Private<SavedCareer>) -> Text? {
+  (row.read(private_rows.read_as(row.owner)) else never).class_id
 }
 
 fn offer_in(row: Private<SavedOffer>) -> ScriptedOffer {

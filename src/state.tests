@@ -32,13 +32,20 @@ fn class_by(mentor_id: Str) -> Class {
 
 fn one_deal() -> Career { career_with([first_terms]) }
 
-fn put_career(edit current: State, trainee_id: Str, career: Career, series_id: Str = "open") {
-  saved = SavedCareer { career, last_played: Moment.epoch() }
+fn put_career(
+  edit current: State,
+  trainee_id: Str,
+  career: Career,
+  series_id: Str = "open",
+  class_id: Text? = none,
+) {
+  saved = SavedCareer { career, last_played: Moment.epoch(), class_id }
   current.careers.put((series_id, trainee_id), Private(trainee_id, saved))
 }
 
 // Returns the rule that keeps `user_id` from making this edit, if any does. It starts from a State
-// in which Mia has a draft and an open series of three offers each, and `played` is Ann's career.
+// in which Mia has a draft, an open series, and one that she has given to Tuesday and Friday. Each
+// has three offers, and `played` is Ann's career in the last two. Ann and Cy are in every class.
 fn refusal(
   user_id: Str,
   role: Int = 0,
@@ -46,20 +53,27 @@ fn refusal(
   make_edit: fn(edit State),
 ) -> Text? {
   var before = State {}
-  for status in [Status.draft, :open] {
-    before.series.insert(status.name, Series {
+  for id in ["draft", "open", "paced"] {
+    before.series.insert(id, Series {
       ..series_by("mia"),
-      status,
+      status: if id == "draft" { :draft } else { :open },
+      audience: if id == "paced" { :classes } else { :everyone },
       offer_ids: ["1", "2", "3"],
     })
 
     for i, license in [first_terms, later_terms, later_terms] {
-      before.offers.insert((status.name, "{i + 1}"), offer_row(license))
+      before.offers.insert((id, "{i + 1}"), offer_row(license))
     }
   }
 
   for name in ["ann", "cy"] { before.names.insert(name, "Someone") }
-  before.classes.insert("tuesday", class_by("mia"))
+  for id in ["monday", "tuesday", "friday"] { before.classes.insert(id, class_by("mia")) }
+  before.classes.insert("bo's", class_by("bo"))
+  for order, id in ["tuesday", "friday"] {
+    before.releases.insert(("paced", id), Release { order })
+  }
+
+  put_career(edit before, "ann", played, "paced", "tuesday")
   put_career(edit before, "ann", played)
   var after = copy before, tx = saved_state.fake_tx(user_id, Moment.epoch(), role)
   make_edit(edit after)
@@ -128,6 +142,7 @@ test "a series is fixed once anyone has begun it" {
   expect series_refusal("open", it => { it.status = :draft }) == rule
   expect series_refusal("open", it => { it.offer_ids = ["3", "2", "1"] }) == rule
   expect series_refusal("open", it => { it.pictures = [fox] }) == rule
+  expect series_refusal("open", it => { it.audience = :classes }) == rule
   expect refusal("mia", current => current.series.remove("open")) == rule
 }
 
@@ -145,7 +160,7 @@ const only_own_classes = "only its mentor changes a class, but a withdrawn invit
 test "only its mentor changes a class" {
   (rule, admin) = (only_own_classes, Role.admin.rank())
   expect refusal("mia", current => current.classes.put("new", class_by("mia"))) is none
-  expect refusal("mia", current => current.classes.remove("tuesday")) is none
+  expect refusal("mia", current => current.classes.remove("monday")) is none
   expect refusal("mia", current => current.classes.put("tuesday", class_by("bo"))) == rule
   expect refusal("bo", admin, current => current.classes.put("new", class_by("mia"))) == rule
   expect refusal("bo", admin, current => current.classes.put("tuesday", class_by("bo"))) == rule
@@ -170,6 +185,45 @@ test "someone else can only take an account that's gone off a class" {
 
   is_allowed = gone == "cy" and now == class_by("mia").without("cy")
   expect broken == if is_allowed { none } else { some(only_own_classes) }
+}
+
+test "only its mentor gives out a series, to their own classes" {
+  (rule, row) = ("only its mentor gives out a series, to their own classes", Release { order: 2 })
+  expect refusal("mia", current => current.releases.put(("paced", "monday"), row)) is none
+  expect refusal("mia", current => current.releases.put(("paced", "bo's"), row)) == rule
+  admin = Role.admin.rank()
+  expect refusal("bo", admin, current => current.releases.put(("paced", "bo's"), row)) == rule
+  expect refusal("bo", admin, current => current.releases.remove(("paced", "friday"))) == rule
+}
+
+const only_members = "a career begins in a class of its trainee's, and stays there"
+
+test "only a member of a class that has been given a series for classes begins it" {
+  (trainee, series_id) = (each("cy", "zed"), each("open", "paced"))
+  class_id: Text? = each(none, some("monday"), some("friday"), some("missing"))
+  is_allowed = if series_id == "open" {
+    class_id is none
+  } else {
+    trainee == "cy" and class_id == "friday"
+  }
+
+  expect refusal(
+    trainee,
+    current => put_career(edit current, trainee, Career {}, series_id, class_id),
+  ) == if is_allowed { none } else { some(only_members) }
+}
+
+test "a career stays in its class" {
+  class_id: Text? = each(none, some("friday"))
+  expect refusal("ann", current => put_career(edit current, "ann", one_deal(), "paced", class_id))
+    == only_members
+}
+
+const keeps_reached = "a trainee keeps every offer that they've reached"
+
+test "a series isn't taken back from a class that has a career in it" {
+  expect refusal("mia", current => current.releases.remove(("paced", "friday"))) is none
+  expect refusal("mia", current => current.releases.remove(("paced", "tuesday"))) == keeps_reached
 }
 
 // ## Careers

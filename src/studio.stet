@@ -6,7 +6,7 @@ import ../share/offers { ScriptedOffer }
 import ../share/pictures { Picture }
 import ./access
 import ./sample
-import ./state { Heading, SavedOffer, Series, State, Status }
+import ./state { Audience, Heading, SavedOffer, Series, State, Status }
 
 pub data Summary {
   key id: Text,
@@ -26,6 +26,7 @@ pub data Script {
   status: Status,
   pictures: List<Picture>,
   entries: List<Entry>,
+  audience: Audience,
 }
 
 export query list(user: User, db: State) -> List<Summary> {
@@ -37,13 +38,13 @@ export query list(user: User, db: State) -> List<Summary> {
 }
 
 export query script(user: User, db: State, id: Text) -> Script {
-  Series { heading, status, pictures, offer_ids, .. } = access.own_series(db, user, id)
+  Series { heading, status, pictures, offer_ids, audience, .. } = access.own_series(db, user, id)
   entries = offer_ids.map(offer_id => Entry {
     id: offer_id,
     scripted: access.own_offer(db, user, id, offer_id),
   })
 
-  Script { id, heading, status, pictures, entries }
+  Script { id, heading, status, pictures, entries, audience }
 }
 
 export mutation create(user: User, edit db: State, edit tx: Tx, heading: Heading) -> Text {
@@ -55,7 +56,7 @@ export mutation add_sample(user: User, edit db: State, edit tx: Tx) -> Text {
 }
 
 export mutation duplicate(user: User, edit db: State, edit tx: Tx, id: Text) -> Text {
-  Script { heading, pictures, entries, .. } = script(user, db, id)
+  Script { heading, pictures, entries, audience, .. } = script(user, db, id)
   title = state.Title.of("{heading.title} (copy)") else heading.title
   add_draft(
     user,
@@ -64,6 +65,7 @@ export mutation duplicate(user: User, edit db: State, edit tx: Tx, id: Text) -> 
     Heading { ..heading, title },
     pictures,
     entries.map(entry => entry.scripted),
+    audience: audience,
   )
 }
 
@@ -75,6 +77,7 @@ fn add_draft(
   heading: Heading,
   pictures: [Picture],
   offers: [ScriptedOffer],
+  audience: Audience = :everyone,
 ) -> Text {
   access.check_mentor(user)
   id = tx.new_id()
@@ -90,7 +93,7 @@ fn add_draft(
     offer_ids.push(offer_id)
   }
 
-  db.series.insert(id, Series { mentor_id: user.id, heading, pictures, offer_ids })
+  db.series.insert(id, Series { mentor_id: user.id, heading, pictures, offer_ids, audience })
   id
 }
 
@@ -121,5 +124,6 @@ export mutation delete(user: User, edit db: State, seen: Seen<Script>) {
   series = access.own_draft(db, user, id)
   seen.check_unchanged(script(user, db, id))
   for offer_id in series.offer_ids { db.offers.remove((id, offer_id)) }
+  for key in db.releases.all().under(id).keys() { db.releases.remove(key) }
   db.series.remove(id)
 }

@@ -48,6 +48,7 @@ view ListingCard(listing: Listing) {
       <h2>{@title}</h2>
       <small class="muted">
         "{listing.offer_count.with_noun("offer", "offers")}, written by {listing.mentor}"
+        if listing.class_name is some(name) { ". Your class: {name}" }
       </small>
     </div>
     <p>{listing.heading.blurb}</p>
@@ -55,6 +56,7 @@ view ListingCard(listing: Listing) {
       match listing.stage {
         :author => <a class="button" href="/studio/{listing.id}">"Open it in your studio"</a>
         :former_author => <span class="muted">"You wrote this, so you can't play it."</span>
+        :outsider => <span class="muted">"This is only for its mentor's classes."</span>
         :new => <button
           class="primary"
           aria-label="Begin {@title}"

@@ -22,6 +22,7 @@ view CareerScreen(id: Text) at "/careers/{id}" in Shell {
     <Scoreboard story={@story}>
       <p><BackLink href="/">"All careers"</BackLink></p>
       <h1>{@listing.heading.title}</h1>
+      if @listing.class_name is some(name) { <p>"Your class: {name}"</p> }
     </Scoreboard>
     if not @note.is_blank() { <MentorsNote mentor={@listing.mentor} note={@note}/> }
     <Desk story={@story} on.answer={await Server.careers.answer(id, @decision.seen, value)}/>

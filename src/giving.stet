@@ -1,0 +1,50 @@
+// Who may play a mentor's series.
+import calls { Seen }
+import server/backend { User }
+import ./access
+import ./state { Audience, Release, Series, State }
+import ./studio { Script }
+
+export mutation set_audience(user: User, edit db: State, seen: Seen<Script>, audience: Audience) {
+  id = seen.value.id
+  series = access.own_series(db, user, id)
+  seen.check_unchanged(studio.script(user, db, id))
+  if audience == series.audience { return }
+  if db.careers.count_under(id) > 0 {
+    fail calls.invalid("A trainee has begun this series, so who it's for can't change.")
+  }
+
+  for key in db.releases.all().under(id).keys() { db.releases.remove(key) }
+  db.series.put(id, Series { ..series, audience })
+}
+
+pub data GivenClass { key id: Text, name: Text }
+
+// The classes that have a series, in the order that they were given it.
+export query list(user: User, db: State, series_id: Text) -> List<GivenClass> {
+  _ = access.own_series(db, user, series_id)
+  given = db.releases.all().under(series_id).to_list().sorted_by(((_, release)) => release.order)
+  given.map(((key, _)) => GivenClass { id: key.1, name: access.own_class(db, user, key.1).name })
+}
+
+// Giving it again does nothing, so the class keeps its place.
+export mutation give(user: User, edit db: State, series_id: Text, class_id: Text) {
+  series = access.own_series(db, user, series_id)
+  _ = access.own_class(db, user, class_id)
+  if series.audience is :everyone {
+    fail calls.invalid("This series is for everyone. Make it one for classes first.")
+  }
+
+  if db.releases.has((series_id, class_id)) { return }
+  last = db.releases.all().under(series_id).values().map(release => release.order).max() else 0
+  db.releases.insert((series_id, class_id), Release { order: last + 1 })
+}
+
+export mutation take_back(user: User, edit db: State, series_id: Text, class_id: Text) {
+  _ = access.own_class(db, user, class_id)
+  if access.has_careers(db, user, series_id, class_id) {
+    fail calls.invalid("A trainee has begun this series in that class, so it can't be taken back.")
+  }
+
+  db.releases.remove((series_id, class_id))
+}
