@@ -36,7 +36,11 @@ export query one(user: User, db: State, id: Text) -> Listing {
     pictures: series.pictures,
     offer_count: series.offer_ids.size,
     stage: match career {
-      none if access.is_author(user, series) => if access.is_mentor(user) { :author } else { :former_author }
+      none if access.is_author(user, series) => if access.is_mentor(user) {
+        :author
+      } else {
+        :former_author
+      }
       none => if access.is_in_audience(db, user, id, series) { :new } else { :outsider }
       some(played) => if series.is_finished_by(played) {
         :finished

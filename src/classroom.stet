@@ -12,6 +12,7 @@ import ./state { Note, State }
 pub data Trainee {
   key id: Text,
   name: Text,
+  class_id: Text?,
   income: Int,
   percent_held: Int,
   blocked_fees: Int,
@@ -29,6 +30,7 @@ export query trainees(user: User, db: State, series_id: Text) -> List<Trainee> {
     Trainee {
       id,
       name: account.name_of(db, id),
+      class_id: saved.class_id,
       income: story.career.income(),
       percent_held: ledger.percent_held(story.career, story.pictures),
       blocked_fees: ledger.blocked_fees(story),

@@ -71,6 +71,37 @@ test "only a class's members see its series and begin it, though an admin can cl
   })
 }
 
+test "a mentor chooses who may play on the series' page, until someone begins it" with test_tabs {
+  play(() => {
+    (mia, ann) = (new_mentor(), joined("ann"))
+    _ = (class_of(mia, "Tuesday", ["ann"]), class_of(mia, "Friday", []))
+    id = open_sample(mia)
+    (tab, chosen) = (mia.open_tab("/studio/{id}"), css("[aria-pressed=true]"))
+    tab.click(css("[role=tab]", text: "Who may play"))
+    expect tab.texts(chosen) == ["Everyone"] and tab.count(css(".list")) == 0
+    tab.click("Classes")
+    expect tab.is_visible("No trainee sees this series until you give it to a class.")
+    tab.click("Give it to Friday")
+    expect tab.texts(css(".given a")) == ["Friday"] and tab.texts(css(".others a")) == ["Tuesday"]
+
+    tab.click("Everyone")
+    expect tab.is_visible("Make “Your first ten years” a series for everyone?")
+    tab.click("Cancel")
+    expect tab.texts(chosen) == ["Classes"]
+    tab.click("Everyone")
+    tab.click("Make it for everyone")
+    expect tab.texts(chosen) == ["Everyone"]
+
+    tab.click("Classes")
+    for name in ["Friday", "Tuesday"] { tab.click("Give it to {name}") }
+    expect tab.texts(css(".given a")) == ["Friday", "Tuesday"]
+    ann.send(Server.careers.begin(id))
+    tab.click("Take it back from Friday")
+    expect tab.texts(css(".given a")) == ["Tuesday"] and tab.count(css(".given button")) == 0
+    expect tab.is_disabled("Everyone")
+  })
+}
+
 test "nobody else gives out a series, and nobody gives one to another's class" {
   play(() => {
     mia = new_mentor()

@@ -97,7 +97,9 @@ view ClassActions(summary: ClassSummary) {
     <button on.click={@is_renaming = true}>"Rename"</button>
     <button class="ghost" on.click={delete()}>"Delete the class"</button>
   </div>
-  if @is_renaming { <RenameDialog summary={summary} on.close={@is_renaming = false}/> }
+  if @is_renaming {
+    <RenameDialog summary={summary} on.close={@is_renaming = false}/>
+  }
 }
 
 view RenameDialog(summary: ClassSummary, on.close) {

@@ -5,20 +5,25 @@ import router
 import widgets/dialog
 import widgets/menus { Menu, MenuItem }
 import widgets/tabs
+import /src/classes
 import /src/classroom
+import /src/giving
 import /src/state { Status }
 import /src/studio { Script }
 import ../layout { BackLink, Shell }
+import ./audience_section { WhoMayPlay }
 import ./classroom_section { Classroom }
 import ./heading_forms { RenameDialog }
 import ./offers_section { OfferList }
 import ./portfolio_section { Portfolio }
 
-type Part = script | trainees
+type Part = script | audience | trainees
 
 view SeriesScreen(id: Text, edit part: Part = :script) at "/studio/{id}" in Shell {
   live script = await Server.studio.script(id)
   live trainees = await Server.classroom.trainees(id)
+  live own_classes = await Server.classes.list()
+  live given = await Server.giving.list(id)
 
   <title>{@script.heading.title}</title>
   <main class="flow">
@@ -38,15 +43,26 @@ view SeriesScreen(id: Text, edit part: Part = :script) at "/studio/{id}" in Shel
       on.select={@part = value}
     >
       view label(choice) {
-        if choice is :script { "Script" } else { "Trainees ({@trainees.size})" }
+        match choice {
+          :script => "Script"
+          :audience => "Who may play"
+          :trainees => "Trainees ({@trainees.size})"
+        }
       }
     </tabs.Tabs>
     <tabs.Panel id="parts" class="stack sections">
-      if @part is :script {
-        <Portfolio script={@script}/>
-        <OfferList script={@script}/>
-      } else {
-        <Classroom script={@script} trainees={@trainees}/>
+      match @part {
+        :script => {
+          <Portfolio script={@script}/>
+          <OfferList script={@script}/>
+        }
+        :audience => <WhoMayPlay
+          script={@script}
+          own_classes={@own_classes}
+          given={@given}
+          trainees={@trainees}
+        />
+        :trainees => <Classroom script={@script} trainees={@trainees}/>
       }
     </tabs.Panel>
   </main>
