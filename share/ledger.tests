@@ -19,7 +19,7 @@ pub fn greedy_story(licenses: [License]) -> Story {
     }
   }
 
-  Story(portfolio, script, career)
+  Story(portfolio, script, career, script.size)
 }
 
 test "the totals and the map agree with a count of every right" (deals: List<(Scope, Bool, Bool)>) {

@@ -4,8 +4,8 @@ import ./offers { Offer, ScriptedOffer }
 import ./pictures { art_of, Artwork, Picture }
 import ./wording
 
-// `offers` has one for each turn, and then the one that's on the table. There are no `lessons`
-// until the career is over.
+// `offers` has one for each turn, and then the one that's on the table, if it has been released.
+// There are no `lessons` until the career is over.
 pub data Story {
   pictures: List<Picture>,
   offer_count: Int,
@@ -14,12 +14,17 @@ pub data Story {
   career: Career,
 }
 
-pub fn Story.new(pictures: [Picture], script: [ScriptedOffer], career: Career) -> Story {
-  claim result.offers.size == min(career.turns.size + 1, script.size)
+pub fn Story.new(
+  pictures: [Picture],
+  script: [ScriptedOffer],
+  career: Career,
+  released: Size,
+) -> Story {
+  claim result.offers.size == min(career.turns.size + 1, min(released, script.size))
   claim every i in 0..result.offers.size { result.offers[i] == script[i].offer }
   claim if career.turns.size < script.size { result.lessons.is_empty() }
 
-  met = script[..min(career.turns.size + 1, script.size)]
+  met = script[..min(career.turns.size + 1, min(released, script.size))]
   Story {
     pictures,
     offer_count: script.size,
@@ -33,23 +38,30 @@ pub fn Story.new(pictures: [Picture], script: [ScriptedOffer], career: Career) -
   }
 }
 
-// A story is the same whatever the later offers are, and whatever any client needs.
+// A story is the same whatever the later and the unreleased offers are, and whatever any client
+// needs.
 pub proof fn keeps_secrets(
   pictures: [Picture],
   script: [ScriptedOffer],
   other: [ScriptedOffer],
   career: Career,
+  released: Size,
 ) {
   require script.size == other.size
-  require every i in 0..min(career.turns.size + 1, script.size) {
+  require every i in 0..min(career.turns.size + 1, min(released, script.size)) {
     identical(script[i].offer, other[i].offer) and script[i].lesson == other[i].lesson
   }
 
-  claim Story(pictures, script, career) == Story(pictures, other, career)
+  claim Story(pictures, script, career, released) == Story(pictures, other, career, released)
 }
 
-// Returns none once the career is over.
+// Returns none while the trainee is waiting, and once the career is over.
 pub fn Story.on_the_table(self) -> Offer? { @offers.get(@career.turns.size) }
+
+pub fn Story.is_over(self) -> Bool { @career.turns.size >= @offer_count }
+
+// Whether the next offer has yet to be released.
+pub fn Story.is_waiting(self) -> Bool { @offers.size <= @career.turns.size < @offer_count }
 
 pub fn Story.art_for(self, offer: Offer) -> Artwork { art_of(@pictures, offer.license.picture_id) }
 

@@ -4,6 +4,10 @@ import ./rights { final_year, Period, Region, Scope, Use }
 
 pub fn dollars(amount: Int) -> Text { "${amount.with_commas()}" }
 
+pub fn waiting(offer_number: Int) -> Text {
+  "Waiting for your mentor to release offer {offer_number}."
+}
+
 // Joins words as in "a, b and c".
 pub fn listed(words: [Text]) -> Text {
   last = words.last() else return ""

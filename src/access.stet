@@ -6,9 +6,10 @@ import server/private_rows
 import ../share/career { Career, Move }
 import ../share/offers { ScriptedOffer }
 import ../share/story { Story }
+import ../share/wording
 import ./audit
 import ./roles { Role }
-import ./state { Class, Note, SavedCareer, Series, State }
+import ./state { Class, Note, Release, SavedCareer, Series, State }
 
 const no_such_series = "That series doesn't exist, or isn't one that you can see."
 const no_such_class = "That class doesn't exist, or isn't one that you can see."
@@ -106,12 +107,22 @@ pub fn own_class(db: State, user: User, id: Str) -> Class {
   fail calls.not_found(no_such_class)
 }
 
-// Whether anyone has begun the user's series in this class.
-pub fn has_careers(db: State, user: User, series_id: Str, class_id: Str) -> Bool {
-  trainee_ids(db, user, series_id).any(id => {
-    saved = saved_career(db, user, series_id, id) else panic("a mentor sees each of their trainees")
-    saved.class_id == class_id
-  })
+pub fn own_release(db: State, user: User, series_id: Str, class_id: Str) -> Release {
+  _ = (own_series(db, user, series_id), own_class(db, user, class_id))
+  db.releases.get((series_id, class_id))
+    else fail calls.not_found("That class doesn't have this series.")
+}
+
+// The most offers that any career of this class has settled, or none if it has no career in the
+// user's series.
+pub fn most_settled(db: State, user: User, series_id: Str, class_id: Str) -> Size? {
+  trainee_ids(db, user, series_id)
+    .filter_map(id => {
+      saved =
+        saved_career(db, user, series_id, id) else panic("a mentor sees each of their trainees")
+      if saved.class_id == class_id { some(saved.career.turns.size) } else { none }
+    })
+    .max()
 }
 
 // ## An admin's say in anyone's series
@@ -177,26 +188,37 @@ pub fn note(db: State, user: User, series_id: Str, trainee_id: Str) -> Note {
   stored.read(private_rows.read_as(trainee_id)) else ""
 }
 
+// How many of its series' offers a career may meet so far.
+pub fn released_to(db: State, series_id: Str, series: Series, saved: SavedCareer) -> Size {
+  class_id = saved.class_id else return series.offer_ids.size
+  db.releases.get((series_id, class_id))?.up_to
+    else panic("a class keeps a series once it has a career in it")
+}
+
 // This is the only way for a trainee to see an offer.
 pub fn story_of(db: State, user: User, series_id: Str, trainee_id: Str) -> Story {
   claim if succeeds {
-    saved_career(db, user, series_id, trainee_id) is some(saved)
-      and result.offers.size <= saved.career.turns.size + 1
+    saved_career(db, user, series_id, trainee_id) is some(own)
+      and result.offers.size <= own.career.turns.size + 1
   }
 
-  played =
-    saved_career(db, user, series_id, trainee_id)?.career else fail calls.not_found(no_such_career)
+  saved = saved_career(db, user, series_id, trainee_id) else fail calls.not_found(no_such_career)
   series = db.series.get(series_id) else panic("a series stays once anyone has begun it")
-  Story(series.pictures, series.offer_ids.map(id => hidden_offer(db, series_id, id)), played)
+  script = series.offer_ids.map(id => hidden_offer(db, series_id, id))
+  Story(series.pictures, script, saved.career, released_to(db, series_id, series, saved))
 }
 
 // Plays the client's side, so that their needs don't leave this module. It saves nothing.
 pub fn after_move(db: State, user: User, series_id: Str, move: Move) -> Career {
-  played =
-    saved_career(db, user, series_id, user.id)?.career else fail calls.not_found(no_such_career)
+  saved = saved_career(db, user, series_id, user.id) else fail calls.not_found(no_such_career)
+  played = saved.career
   series = db.series.get(series_id) else panic("a series stays once anyone has begun it")
   id = series.offer_ids.get(played.turns.size)
     else fail calls.invalid("This career is over. There are no more offers.")
+  if played.turns.size >= released_to(db, series_id, series, saved) {
+    fail calls.invalid(wording.waiting(played.turns.size + 1))
+  }
+
   scripted = hidden_offer(db, series_id, id)
   proof audit.every_move_is_fair(played, move, scripted)
   played.after(move, scripted.offer, scripted.needs)

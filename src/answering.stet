@@ -21,6 +21,7 @@ pub fn send_answer(
     == ((old db).career_at(series_id, user.id) is some(was)
       and (old db).careers.row((series_id, user.id))?.owner == user.id
       and was.place() == seen.value
+      and was.turns.size < (old db).released_at(series_id, user.id)
       and (old db).next_offer(series_id, was) is some(next)
       and was.after(move, next.offer, next.needs) returns _)
 

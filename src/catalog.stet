@@ -8,7 +8,14 @@ import ./state { Heading, Series, State }
 
 // Where the user stands in a series. A former author has been made a trainee since they wrote it.
 // An outsider is an admin who is in none of its classes.
-pub type Stage = author | former_author | outsider | new | playing(offer_number: Int) | finished
+pub type Stage =
+  | author
+  | former_author
+  | outsider
+  | new
+  | playing(offer_number: Int)
+  | waiting(offer_number: Int)
+  | finished
 
 pub data Listing {
   key id: Text,
@@ -28,28 +35,32 @@ export query list(user: User, db: State) -> List<Listing> {
 
 export query one(user: User, db: State, id: Text) -> Listing {
   series = access.listed_series(db, user, id)
-  career = access.saved_career(db, user, id, user.id)?.career
+  saved = access.saved_career(db, user, id, user.id)
   Listing {
     id,
     heading: series.heading,
     mentor: account.name_of(db, series.mentor_id),
     pictures: series.pictures,
     offer_count: series.offer_ids.size,
-    stage: match career {
+    stage: match saved {
       none if access.is_author(user, series) => if access.is_mentor(user) {
         :author
       } else {
         :former_author
       }
       none => if access.is_in_audience(db, user, id, series) { :new } else { :outsider }
-      some(played) => if series.is_finished_by(played) {
-        :finished
-      } else {
-        :playing(played.turns.size + 1)
+      some(own) if series.is_finished_by(own.career) => :finished
+      some(own) => {
+        next = own.career.turns.size + 1
+        if next <= access.released_to(db, id, series, own) {
+          :playing(next)
+        } else {
+          :waiting(next)
+        }
       }
     },
     class_name: access.career_class_name(db, user, id),
-    income: career?.income() else 0,
+    income: saved?.career.income() else 0,
     may_close: access.may_close(user, series),
   }
 }

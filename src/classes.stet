@@ -46,7 +46,7 @@ export mutation delete(user: User, edit db: State, seen: Seen<ClassSummary>) {
   id = seen.value.id
   seen.check_unchanged(one(user, db, id))
   given = db.releases.all().keys().filter(key => key.1 == id)
-  if given.any(key => access.has_careers(db, user, key.0, id)) {
+  if given.any(key => access.most_settled(db, user, key.0, id) is not none) {
     fail calls.invalid("A trainee has begun a series in this class, so it can't be deleted.")
   }
 

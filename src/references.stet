@@ -23,6 +23,17 @@ pub spec fn State.offer_at(self, series_id: Text, offer_id: Text) -> ScriptedOff
   offer_in(try @offers.row((series_id, offer_id)))
 }
 
+pub spec fn State.class_at(self, series_id: Text, trainee_id: Text) -> Text? {
+  class_in(try @careers.row((series_id, trainee_id)))
+}
+
+// How many offers have been released to a career's class. One that has no class has them all.
+pub spec fn State.released_at(self, series_id: Text, trainee_id: Text) -> Int {
+  offer_count = @series.row(series_id)?.offer_ids.size else 0
+  class_id = @class_at(series_id, trainee_id) else return offer_count
+  min(@releases.row((series_id, class_id))?.up_to else 0, offer_count)
+}
+
 // The offer that this career has to answer next.
 pub spec fn State.next_offer(self, series_id: Text, career: Career) -> ScriptedOffer? {
   @offer_at(series_id, try @series.row(series_id)?.offer_ids.get(career.turns.size))

@@ -5,7 +5,8 @@ import ../share/story { Story }
 import ./careers
 import ./state { State }
 
-// This fixes every field of a story, and reads no need, and no offer that the trainee hasn't met.
+// This fixes every field of a story, and reads no need, and no offer that the trainee hasn't met
+// or that hasn't been released to their class.
 pub spec fn is_all_they_may_know(
   story: Story,
   db: State,
@@ -21,9 +22,9 @@ pub spec fn is_all_they_may_know(
   db.career_at(series_id, trainee_id) == career
     and pictures == series.pictures
     and offer_count == ids.size
-    and offers.size == min(career.turns.size + 1, ids.size)
+    and offers.size == min(career.turns.size + 1, db.released_at(series_id, trainee_id))
     and (every i, offer in offers { db.offer_at(series_id, ids[i])?.offer == offer })
-    and lessons.size == (if career.turns.size < ids.size { 0 } else { ids.size })
+    and lessons.size == (if career.turns.size < ids.size { 0 } else { offers.size })
     and every i, lesson in lessons { db.offer_at(series_id, ids[i])?.lesson == lesson }
 }
 
@@ -35,8 +36,8 @@ pub fn ask_for_story(user: User, db: State, series_id: Text) -> Story {
   careers.mine(user, db, series_id)
 }
 
-// Two stores may differ in every need, in the later offers, in everyone else's careers, and until
-// the career is over in every lesson. The trainee is still told the same story.
+// Two stores may differ in every need, in the later and the unreleased offers, in everyone else's
+// careers, and until the career is over in every lesson. The trainee is still told the same story.
 pub proof fn secrets_change_no_story(
   db: State,
   other_db: State,
@@ -49,9 +50,12 @@ pub proof fn secrets_change_no_story(
   require is_all_they_may_know(other_story, other_db, series_id, trainee_id)
   require db.series.row(series_id) == other_db.series.row(series_id)
   require db.career_at(series_id, trainee_id) == other_db.career_at(series_id, trainee_id)
+  require db.released_at(series_id, trainee_id) == other_db.released_at(series_id, trainee_id)
   require db.series.row(series_id) is some(series) and every i, id in series.offer_ids {
     (one, other) = (db.offer_at(series_id, id), other_db.offer_at(series_id, id))
-    (i > story.career.turns.size or one?.offer == other?.offer)
+    (i > story.career.turns.size
+        or i >= db.released_at(series_id, trainee_id)
+        or one?.offer == other?.offer)
       and (story.career.turns.size < series.offer_ids.size or one?.lesson == other?.lesson)
   }
 

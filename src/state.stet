@@ -73,8 +73,11 @@ pub data SavedOffer { scripted: ScriptedOffer }
 // A career has no class if its series is for everyone.
 pub data SavedCareer { career: Career, last_played: Moment, class_id: Text? = none }
 
-// Says that a class has been given a series. One that was given it earlier has a lower `order`.
-pub data Release { order: Int }
+pub type OfferNumber = Int where 1 <= it <= max_offers
+
+// Says that a class has been given a series, and how far it may go. One that was given it earlier
+// has a lower `order`.
+pub data Release { order: Int, up_to: OfferNumber = 1 }
 
 pub type State {
   // By user id. Show these to others, and not email addresses.
@@ -231,8 +234,22 @@ pub State is saved_state.Stored {
     )
     proved require kept_members
 
-    takes_nothing_away = releases.all_changes(before.releases, (key, _, new_row) => {
-      new_row is not none or careers.all().under(key.0).values().all(row => class_in(row) != key.1)
+    only_released = careers.all_changes(before.careers, (key, old_row, _) => {
+      was = old_row else return true
+      class_id = class_in(was) else return true
+      before.releases.get((key.0, class_id)) is some(release)
+        and career_in(was).turns.size < release.up_to
+    })
+
+    kept_released = tx.keeps_rule("only an offer that's released is answered", only_released)
+    proved require kept_released
+
+    takes_nothing_away = releases.all_changes(before.releases, (key, old_row, new_row) => {
+      was = old_row else return true
+      careers.all().under(key.0).values().all(row => {
+        reached = min(career_in(row).turns.size + 1, was.up_to)
+        class_in(row) != key.1 or (new_row is some(now) and now.up_to >= reached)
+      })
     })
 
     kept_reached =

@@ -50,6 +50,7 @@ fn refusal(
   user_id: Str,
   role: Int = 0,
   played: Career = one_deal(),
+  up_to: OfferNumber = 3,
   make_edit: fn(edit State),
 ) -> Text? {
   var before = State {}
@@ -70,7 +71,7 @@ fn refusal(
   for id in ["monday", "tuesday", "friday"] { before.classes.insert(id, class_by("mia")) }
   before.classes.insert("bo's", class_by("bo"))
   for order, id in ["tuesday", "friday"] {
-    before.releases.insert(("paced", id), Release { order })
+    before.releases.insert(("paced", id), Release { order, up_to })
   }
 
   put_career(edit before, "ann", played, "paced", "tuesday")
@@ -224,6 +225,25 @@ const keeps_reached = "a trainee keeps every offer that they've reached"
 test "a series isn't taken back from a class that has a career in it" {
   expect refusal("mia", current => current.releases.remove(("paced", "friday"))) is none
   expect refusal("mia", current => current.releases.remove(("paced", "tuesday"))) == keeps_reached
+}
+
+test "a release isn't lowered below an offer that its class has reached" {
+  (was, now, class_id) = (each(1..=3), each(1..=3), each("tuesday", "friday"))
+  lowered = Release { order: 0, up_to: now }
+
+  // Ann has settled one offer in Tuesday, so she has reached the second if that's released.
+  is_allowed = class_id == "friday" or was == 1 or now > 1
+  expect refusal("mia", up_to: was, current => current.releases.put(("paced", class_id), lowered))
+    == if is_allowed { none } else { some(keeps_reached) }
+}
+
+test "only an offer that's released is answered, even by a counter that misses" {
+  (up_to, next) = (each(1, 2), each(settled_as(:declined), after_missing([too_short])))
+  expect refusal(
+    "ann",
+    up_to: up_to,
+    current => put_career(edit current, "ann", next, "paced", "tuesday"),
+  ) == if up_to == 2 { none } else { some("only an offer that's released is answered") }
 }
 
 // ## Careers

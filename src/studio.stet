@@ -116,6 +116,12 @@ export mutation set_status(user: User, edit db: State, seen: Seen<Script>, statu
     fail calls.invalid("A trainee has begun this series, so it can't change. Edit a copy instead.")
   }
 
+  if status is :draft {
+    for key in db.releases.all().under(id).keys() {
+      _ = db.releases.update(key, release => { release.up_to = 1 })
+    }
+  }
+
   db.series.put(id, Series { ..series, status })
 }
 

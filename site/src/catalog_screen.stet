@@ -21,7 +21,7 @@ view CatalogScreen() at "/" in Shell {
       <p class="empty">"No series is open yet. One will appear here when a mentor opens it."</p>
     }
     <div class="tiles">
-      for listing in @listings.sorted_by(it => it.stage is not :playing(_)) {
+      for listing in @listings.sorted_by(it => it.stage is not (:playing(_) | :waiting(_))) {
         <ListingCard listing={listing}/>
       }
     </div>
@@ -67,11 +67,12 @@ view ListingCard(listing: Listing) {
         >
           "Begin"
         </button>
-        :playing(offer_number) => {
+        :playing(offer_number) | :waiting(offer_number) => {
           <a class="button primary" aria-label="Continue {@title}" href="/careers/{listing.id}">
             "Continue"
           </a>
-          <span class="muted">"On offer {offer_number}, with {dollars(listing.income)}"</span>
+          lead = if listing.stage is :waiting(_) { "Waiting for" } else { "On" }
+          <span class="muted">"{lead} offer {offer_number}, with {dollars(listing.income)}"</span>
         }
         :finished => {
           <a class="button" aria-label="Look back on {@title}" href="/careers/{listing.id}">

@@ -22,7 +22,8 @@ view Rehearsal(latest: Script) {
   var script = latest
   var played = Career {}
   var attempt = 1  // Each gets a new desk, since a half-made counter may not fit its first offer.
-  live story = Story(@script.pictures, @script.entries.map(entry => entry.scripted), @played)
+  live offers = @script.entries.map(entry => entry.scripted)
+  live story = Story(@script.pictures, @offers, @played, @offers.size)
 
   fn answer(move: Move) {
     scripted = @script.entries[@played.turns.size].scripted
@@ -49,6 +50,6 @@ view Rehearsal(latest: Script) {
     </button>
   </div>
   <Desk key={@attempt} story={@story} on.answer={answer(value)}/>
-  if @story.on_the_table() is none { <Summary story={@story}/> }
+  if @story.is_over() { <Summary story={@story}/> }
   <Records story={@story}/>
 }

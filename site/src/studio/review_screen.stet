@@ -28,8 +28,13 @@ view ReviewScreen(
 }
 
 view Considering(story: Story) {
-  offer = story.on_the_table() else return
   turn = story.career.turns.size
+
+  if story.is_waiting() {
+    <p class="muted">"They're waiting for you to release offer {turn + 1}."</p>
+  }
+
+  offer = story.on_the_table() else return
 
   <p class="muted">"They're on offer {turn + 1}, from {offer.client}."</p>
   <Blockers story={story} blockers={ledger.blockers_of(story, turn)}/>
