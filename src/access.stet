@@ -224,8 +224,8 @@ pub fn after_move(db: State, user: User, series_id: Str, move: Move) -> Career {
   played.after(move, scripted.offer, scripted.needs)
 }
 
-// The finished careers, each with its trainee's id. There are none until the user has finished too,
-// since a career shows what the later offers are.
+// The finished careers in the user's class, each with its trainee's id. There are none until the
+// user has finished too, since a career shows what the later offers are.
 pub fn finished_careers(db: State, user: User, series_id: Str) -> List<(Text, Career)> {
   claim result.is_empty()
     or (db.series.get(series_id) is some(series)
@@ -236,8 +236,9 @@ pub fn finished_careers(db: State, user: User, series_id: Str) -> List<(Text, Ca
   own = saved_career(db, user, series_id, user.id) else return []
   if not series.is_finished_by(own.career) { return [] }
   db.careers.all().under(series_id).values().filter_map(stored => {
-    played = try stored.read(private_rows.read_as(stored.owner))?.career
-    if series.is_finished_by(played) { some((copy stored.owner, copy played)) } else { none }
+    saved = try stored.read(private_rows.read_as(stored.owner))
+    if saved.class_id != own.class_id or not series.is_finished_by(saved.career) { return none }
+    (copy stored.owner, copy saved.career)
   })
 }
 

@@ -2,8 +2,12 @@ import test_tabs { css }
 import server/scenarios { becomes_true }
 import ../share/career { Move }
 import ../share/rights { scope }
-import ./careers { make_moves, mixed_career, new_trainee }
+import ./account { joined, signed_in }
+import ./careers { make_moves, mixed_career, new_trainee, story_for }
+import ./enrolling { class_of }
+import ./giving
 import ./main { play }
+import ./pacing { lesson, release }
 import ./studio { new_mentor, open_sample }
 
 test "those who have finished see each other's results, and nobody else's"
@@ -51,5 +55,34 @@ test "the costliest signature may be a later contract, and paid what its counter
       "You signed 2 of 10 offers, and earned $1,780.",
       "Contract 2 with Tidewater Magazine paid $500, and stood in the way of $12,000 in later offers.",
     ]
+  })
+}
+
+test "each class goes at its own pace, and has its own standings" with scenarios, test_tabs {
+  play(() => {
+    ((mia, ann, id, tuesday), cy) = (lesson(1), joined("cy"))
+    friday = class_of(mia, "Friday", ["ann", "cy"])
+    mia.send(Server.giving.give(id, friday))
+    make_moves(ann, id, [:accept])
+    release(mia, id, friday, 10)
+    cy.send(Server.careers.begin(id))
+    make_moves(cy, id, List.filled(10, Move.decline))
+    expect story_for(ann, id).is_waiting() and ann.send(Server.standings.list(id)).is_empty()
+
+    release(mia, id, tuesday, 10)
+    for _ in 1..10 {
+      make_moves(ann, id, [:accept]) catch _ { make_moves(ann, id, [:decline]) }
+    }
+
+    tab = ann.open_tab("/careers/{id}")
+    expect tab.is_visible("Everyone in Tuesday who has finished")
+    expect tab.texts(css("td")) == ["ann (you)", "$8,200", "79%"]
+    expect cy.open_tab("/careers/{id}").texts(css("td")) == ["cy (you)", "$0", "100%"]
+
+    bo = signed_in("bo")
+    bo.send(Server.careers.begin(id))
+    make_moves(bo, id, List.filled(10, Move.decline))
+    expect becomes_true(5s, () => tab.is_visible("bo"))
+    expect cy.send(Server.standings.list(id)).size == 1
   })
 }

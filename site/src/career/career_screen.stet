@@ -29,7 +29,7 @@ view CareerScreen(id: Text) at "/careers/{id}" in Shell {
     if @story.is_over() {
       <div class="columns">
         <Summary story={@story}/>
-        <Standings standings={@finishers}/>
+        <Standings standings={@finishers} class_name={@listing.class_name}/>
       </div>
     }
     <Records story={@story}/>

@@ -31,7 +31,7 @@ pub view Summary(story: Story) {
   </div>
 }
 
-pub view Standings(standings: List<Standing>) {
+pub view Standings(standings: List<Standing>, class_name: Text?) {
   live columns = [
     data_table.column("name", "Illustrator"),
     data_table.column("income", "Income"),
@@ -46,7 +46,13 @@ pub view Standings(standings: List<Standing>) {
   )
 
   <div class="card stack standings">
-    <h2>"Everyone who has finished"</h2>
+    <h2>
+      if class_name is some(name) {
+        "Everyone in {name} who has finished"
+      } else {
+        "Everyone who has finished"
+      }
+    </h2>
     <data_table.Table table={@table} label="Standings" cards={false} style.max-height="20rem">
       view cell(standing, field) {
         match field {
