@@ -17,6 +17,7 @@ pub data Trainee {
   percent_held: Int,
   blocked_fees: Int,
   last_played: Moment,
+  is_waiting: Bool,
   verdicts: List<Verdict>,  // for each offer that they've settled
 }
 
@@ -35,6 +36,7 @@ export query trainees(user: User, db: State, series_id: Text) -> List<Trainee> {
       percent_held: ledger.percent_held(story.career, story.pictures),
       blocked_fees: ledger.blocked_fees(story),
       last_played: saved.last_played,
+      is_waiting: story.is_waiting(),
       verdicts: ledger.verdicts(story),
     }
   })

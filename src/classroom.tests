@@ -1,10 +1,14 @@
 import test_tabs { css }
 import server/scenarios { becomes_true, wait }
-import ./account { signed_in }
-import ./careers { make_moves, mixed_career, new_trainee }
+import ../share/career { Move }
+import ./account { joined, signed_in }
+import ./careers { make_moves, mixed_career, new_trainee, story_for }
+import ./enrolling { class_of, enroll, unenroll }
+import ./giving
 import ./main { play }
+import ./pacing { lesson, release }
 import ./people { invited }
-import ./studio { new_mentor, open_sample }
+import ./studio { change_status, new_mentor, open_sample }
 
 with scenarios
 
@@ -106,5 +110,98 @@ test "a mentor sees what's blocking the offer that a trainee is on" with test_ta
     tab.click("ann")
     expect tab.is_visible("They're on offer 4, from Pixel Burrow.")
     expect tab.has_text(css(".blockers"), "Contract 1 with Hollow Oak Press")
+  })
+}
+
+// ## Classes
+
+test "a mentor sees who is waiting and who hasn't begun, and is asked before each release"
+    with test_tabs {
+  play(() => {
+    (mia, ann, id, tuesday) = lesson(3)
+    enroll(mia, tuesday, ["di"])
+    tab = mia.open_tab("/studio/{id}?part=audience")
+    tab.click("Set the pace for Tuesday")
+    headings = css(".pace h2")
+    expect tab.texts(headings) == ["Released up to offer 3 of 10", "0 trainees are waiting"]
+    expect tab.texts(css(".not-begun li")) == ["bo", "di (invited)"]
+    make_moves(ann, id, [:accept, :accept, :accept])
+    expect becomes_true(5s, () => tab.is_visible("1 trainee is waiting"))
+    tab.click("ann")
+    expect tab.is_visible("They're waiting for you to release offer 4.")
+    tab.back()
+
+    tab.click("Release offer 4")
+    expect tab.is_visible("Release offer 4 to Tuesday?")
+    tab.click("Not yet")
+    expect story_for(ann, id).is_waiting()
+    tab.click("Release offer 4")
+    tab.click("Yes, release")
+    expect tab.texts(headings) == ["Released up to offer 4 of 10", "0 trainees are waiting"]
+
+    tab.type("Up to offer", "7")
+    tab.click("Release")
+    expect tab.is_visible("Release offers 5–7 to Tuesday?")
+    tab.click("Yes, release")
+    tab.click("Release all")
+    expect tab.is_visible("Release offers 8–10 to Tuesday?")
+    tab.click("Yes, release")
+    expect tab.is_visible("Released up to offer 10 of 10") and not tab.is_visible("Release all")
+
+    for up_to in ["3", "4"] {
+      tab.type("Up to offer", up_to)
+      tab.click("Lower")
+      expect tab.is_visible("Lower Tuesday to offer {up_to}?")
+      tab.click("Yes, lower it")
+      if up_to == "3" {
+        expect tab.screen().contains("Someone in this class has reached offer 4")
+      }
+    }
+
+    expect tab.is_visible("Released up to offer 4 of 10")
+  })
+}
+
+test "a mentor sees the results of one class, or of all" with test_tabs {
+  play(() => {
+    ((mia, ann, id, tuesday), cy) = (lesson(1), joined("cy"))
+    friday = class_of(mia, "Friday", ["ann", "cy"])
+    mia.send(Server.giving.give(id, friday))
+    (tab, names) = (mia.open_tab("/studio/{id}?part=trainees"), css("tbody .row-link"))
+    tab.type("Class", "Friday")
+    expect tab.texts(css(".not-begun li")) == ["cy"] and tab.count(names) == 0
+    expect tab.screen().contains("Nobody has begun this series in this class yet.")
+
+    make_moves(ann, id, [:accept])
+    release(mia, id, friday, 10)
+    cy.send(Server.careers.begin(id))
+    make_moves(cy, id, List.filled(10, Move.decline))
+    unenroll(mia, tuesday, "ann")
+    tab.reload()
+    expect tab.texts(names) == ["cy"] and tab.is_visible("No member has yet to begin.")
+    expect tab.texts(css(".tally > span")) == List.filled(10, Text("Declined: 1"))
+    expect tab.is_visible("0 trainees are waiting")
+
+    tab.type("Class", "Tuesday")
+    expect tab.texts(names) == ["ann"] and tab.texts(css(".not-begun li")) == ["bo"]
+    expect tab.texts(css(".tally > span")) == ["Signed in full: 1"]
+    expect tab.texts(css(".pace h2")) == ["Released up to offer 1 of 10", "1 trainee is waiting"]
+
+    tab.type("Class", "All classes")
+    expect tab.texts(names) == ["ann", "cy"] and tab.count(css(".pace")) == 0
+    expect tab.texts(css(".tally > span"))[..3]
+      == ["Signed in full: 1", "Declined: 1", "Declined: 1"]
+  })
+}
+
+test "a draft has no release control" with test_tabs {
+  play(() => {
+    mia = new_mentor()
+    tuesday = class_of(mia, "Tuesday", [])
+    id = giving.sample_for(mia, [copy tuesday])
+    change_status(mia, id, :draft)
+    tab = mia.open_tab("/studio/{id}?part=trainees&class_id={tuesday}")
+    expect tab.is_visible("You can release more once this series is open.")
+    expect tab.count(css(".pace button")) == 0
   })
 }

@@ -5,8 +5,10 @@ import server/scenarios { TestClient }
 import ../share/career { Move }
 import ../share/offers { max_offers }
 import ../share/rights { Region, Use }
-import ./account { signed_in, UserName }
+import ./account { joined, signed_in, UserName }
 import ./careers { make_moves, mixed_career, new_trainee }
+import ./enrolling { class_of }
+import ./giving { change_audience }
 import ./main { play }
 import ./portfolio { add_picture }
 import ./scripting { book_deal, draft_with_picture }
@@ -141,7 +143,10 @@ fn widest_series(mentor: TestClient) -> Text {
 fn check_fits(tab: BrowserTab) {
   for width in [360, 800, 1_280] {
     tab.resize(width, 800)
-    for part in ["html", ".card", ".blockers", ".note", ".episode", ".offer-row", "dialog"] {
+    for part in [
+      "html", ".card", ".blockers", ".note", ".episode", ".offer-row", ".list", ".not-begun",
+      "dialog",
+    ] {
       expect tab.count(css(part)) == 0 or not tab.overflows_horizontally(css(part))
     }
 
@@ -194,6 +199,31 @@ test "nothing spills out of any screen, however long its names and texts are" wi
       tab.click(button)
       check_fits(tab)
     }
+  })
+}
+
+test "nothing spills out of a class's screens either" with test_tabs {
+  set_time_limit(5m)
+  play(() => {
+    (mia, ann) = (new_mentor(), joined("ann"))
+    id = widest_series(mia)
+    change_audience(mia, id, :classes)
+    classes = List.filled_by(3, i => class_of(mia, "{i}{word(59)}", ["ann"]))
+    mia.send(Server.enrolling.paste(classes[0], "{word(100)}, {word(64)}@{word(63)}.example"))
+    for class_id in classes[..2] { mia.send(Server.giving.give(id, class_id)) }
+    ann.send(Server.careers.begin(id))
+    make_moves(ann, id, [:accept])
+    for address in ["/", "/careers/{id}"] { check_fits(ann.open_tab(address)) }
+    for address in ["/studio", "/studio/classes/{classes[0]}", "/studio/{id}?part=audience"] {
+      check_fits(mia.open_tab(address))
+    }
+
+    tab = mia.open_tab("/studio/{id}?part=trainees&class_id={classes[0]}")
+    tab.click("Release all")
+    check_fits(tab)
+    tab.click("Yes, release")
+    make_moves(ann, id, [:decline])
+    check_fits(ann.open_tab("/careers/{id}"))
   })
 }
 

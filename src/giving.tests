@@ -82,7 +82,8 @@ test "a mentor chooses who may play on the series' page, until someone begins it
     tab.click("Classes")
     expect tab.is_visible("No trainee sees this series until you give it to a class.")
     tab.click("Give it to Friday")
-    expect tab.texts(css(".given a")) == ["Friday"] and tab.texts(css(".others a")) == ["Tuesday"]
+    expect tab.texts(css(".given div a")) == ["Friday"]
+      and tab.texts(css(".others a")) == ["Tuesday"]
 
     tab.click("Everyone")
     expect tab.is_visible("Make “Your first ten years” a series for everyone?")
@@ -94,10 +95,10 @@ test "a mentor chooses who may play on the series' page, until someone begins it
 
     tab.click("Classes")
     for name in ["Friday", "Tuesday"] { tab.click("Give it to {name}") }
-    expect tab.texts(css(".given a")) == ["Friday", "Tuesday"]
+    expect tab.texts(css(".given div a")) == ["Friday", "Tuesday"]
     ann.send(Server.careers.begin(id))
     tab.click("Take it back from Friday")
-    expect tab.texts(css(".given a")) == ["Tuesday"] and tab.count(css(".given button")) == 0
+    expect tab.texts(css(".given div a")) == ["Tuesday"] and tab.count(css(".given button")) == 0
     expect tab.is_disabled("Everyone")
   })
 }

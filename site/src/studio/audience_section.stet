@@ -87,8 +87,15 @@ view GivenRow(series_id: Str, given: GivenClass, career_count: Int) {
   <li tabindex="-1">
     <div>
       <a href="/studio/classes/{given.id}">{given.name}</a>
-      <small>"{career_count.with_noun("career", "careers")}"</small>
+      <small>"{career_count.with_noun("career", "careers")}, up to offer {given.up_to}"</small>
     </div>
+    <a
+      class="button"
+      aria-label="Set the pace for {given.name}"
+      href="/studio/{series_id}?part=trainees&class_id={given.id}"
+    >
+      "Set the pace"
+    </a>
     if career_count == 0 {
       <button
         aria-label="Take it back from {given.name}"

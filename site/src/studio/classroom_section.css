@@ -4,3 +4,5 @@
 .tallies { display: grid; grid-template-columns: fit-content(45%) 1fr; align-items: center; gap: 0.5rem 1.25rem; overflow-wrap: anywhere }
 .tally { display: flex; height: 1.5rem; overflow: hidden; border-radius: 4px; background: var(--secondary) }
 .tally > span { align-content: center; background: var(--verdict); color: var(--background); font-size: 0.8rem; font-weight: 600; text-align: center }
+
+.class-choice { grid-template-columns: minmax(0, 1fr); max-width: 22rem }

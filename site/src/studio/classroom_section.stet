@@ -4,13 +4,42 @@ import extra/data_table
 import /share/ledger { Verdict }
 import /share/wording { dollars }
 import /src/classroom { Trainee }
+import /src/giving { GivenClass }
 import /src/studio { Script }
 import ../marks { Marks }
+import ./pace_section { Pace }
 
-pub view Classroom(script: Script, trainees: List<Trainee>) {
+// Shows every class's trainees, unless `class_id` is that of one in `given`.
+pub view Classroom(
+  script: Script,
+  trainees: List<Trainee>,
+  given: [GivenClass],
+  edit class_id: Text,
+) {
+  live chosen = given.first_where(class => class.id == @class_id)
+  live shown = trainees.filter(trainee => @chosen is none or trainee.class_id == @class_id)
+
+  if not given.is_empty() {
+    <label class="class-choice">
+      "Class"
+      <select value={@chosen?.id else ""} on.change={@class_id = value}>
+        <option value="">"All classes"</option>
+        for class in given { <option value={class.id}>{class.name}</option> }
+      </select>
+    </label>
+    if @chosen is some(class) {
+      <Pace key={class.id} script={script} given={class} trainees={trainees}/>
+    } else {
+      <p class="muted">"Choose a class to release offers to it."</p>
+    }
+  }
+  <Results script={script} trainees={@shown} is_one_class={@chosen is not none}/>
+}
+
+view Results(script: Script, trainees: List<Trainee>, is_one_class: Bool) {
   if trainees.is_empty() {
     <p class="empty">
-      "Nobody has begun this series yet. While it's open, trainees find it under Careers."
+      "Nobody has begun this series{if is_one_class { " in this class" } else { "" }} yet. While it's open, trainees find it under Careers."
     </p>
     return
   }

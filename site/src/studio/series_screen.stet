@@ -19,7 +19,11 @@ import ./portfolio_section { Portfolio }
 
 type Part = script | audience | trainees
 
-view SeriesScreen(id: Text, edit part: Part = :script) at "/studio/{id}" in Shell {
+view SeriesScreen(
+  id: Text,
+  edit part: Part = :script,
+  edit class_id: Text = "",
+) at "/studio/{id}" in Shell {
   live script = await Server.studio.script(id)
   live trainees = await Server.classroom.trainees(id)
   live own_classes = await Server.classes.list()
@@ -62,7 +66,12 @@ view SeriesScreen(id: Text, edit part: Part = :script) at "/studio/{id}" in Shel
           given={@given}
           trainees={@trainees}
         />
-        :trainees => <Classroom script={@script} trainees={@trainees}/>
+        :trainees => <Classroom
+          script={@script}
+          trainees={@trainees}
+          given={@given}
+          class_id={edit @class_id}
+        />
       }
     </tabs.Panel>
   </main>

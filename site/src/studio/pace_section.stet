@@ -1,0 +1,112 @@
+// How far one class may go in a series, beside who is waiting and who hasn't begun.
+import calls
+import widgets/dialog
+import /src/classes { Member }
+import /src/classroom { Trainee }
+import /src/giving { GivenClass }
+import /src/studio { Script }
+
+// `trainees` has every class's, since a member who began in another class has begun.
+pub view Pace(script: Script, given: GivenClass, trainees: [Trainee]) {
+  live members = Server.classes.members(given.id)
+  live waiting = trainees.count(it => it.class_id == given.id and it.is_waiting)
+
+  <div class="card columns pace">
+    <div class="stack">
+      <h2>"Released up to offer {given.up_to} of {script.entries.size}"</h2>
+      if script.status is :draft {
+        <p class="muted">"You can release more once this series is open."</p>
+      } else {
+        <ReleaseControl series_id={script.id} given={given} offer_count={script.entries.size}/>
+      }
+    </div>
+    <div class="stack">
+      <h2 role="status">"{@waiting.with_noun("trainee is", "trainees are")} waiting"</h2>
+      if @members is some(members) {
+        <NotBegun members={members.filter(member => not trainees.any(it => it.id == member.id))}/>
+      }
+    </div>
+  </div>
+}
+
+view ReleaseControl(series_id: Str, given: GivenClass, offer_count: Int) {
+  live decision = calls.deciding_on(given.up_to)
+
+  action release(up_to: Int) {
+    skip if running
+
+    if up_to == given.up_to { return }
+    Question { title, detail, button } = question(given, up_to)
+    if await dialog.confirm(title, detail, accept: button, decline: "Not yet") {
+      await Server.giving.release(series_id, given.id, @decision.seen, up_to)
+    }
+  }
+
+  if given.up_to < offer_count {
+    <div class="row">
+      <button class="primary" on.click={release(given.up_to + 1)}>
+        "Release offer {given.up_to + 1}"
+      </button>
+      <button on.click={release(offer_count)}>"Release all"</button>
+    </div>
+  }
+  <OfferChoice
+    key={given.up_to}
+    up_to={given.up_to}
+    offer_count={offer_count}
+    on.choose={release(value)}
+  />
+}
+
+view OfferChoice(up_to: Int, offer_count: Int, on.choose: Int) {
+  var chosen = up_to
+
+  <div class="row choice">
+    <label>
+      "Up to offer"
+      <select value={edit @chosen}>
+        for number in 1..=offer_count { <option value={number}>"{number}"</option> }
+      </select>
+    </label>
+    <button disabled={@chosen == up_to} on.click={on.choose(@chosen)}>
+      if @chosen < up_to { "Lower" } else { "Release" }
+    </button>
+  </div>
+}
+
+data Question { title: Text, detail: Text, button: Text }
+
+fn question(given: GivenClass, up_to: Int) -> Question {
+  if up_to < given.up_to {
+    return Question {
+      title: "Lower {given.name} to offer {up_to}?",
+      detail: "They'll wait for you once they've settled it.",
+      button: "Yes, lower it",
+    }
+  }
+
+  next = given.up_to + 1
+  offers = if up_to == next { "offer {next}" } else { "offers {next}–{up_to}" }
+  Question {
+    title: "Release {offers} to {given.name}?",
+    detail: "Once a trainee has reached an offer, it can't be taken back.",
+    button: "Yes, release",
+  }
+}
+
+view NotBegun(members: [Member]) {
+  if members.is_empty() {
+    <p class="muted">"No member has yet to begin."</p>
+    return
+  }
+
+  <p class="muted">"{members.size.with_noun("member hasn't", "members haven't")} begun:"</p>
+  <ul class="not-begun">
+    for member in members {
+      <li>
+        {member.name}
+        if member.is_invited { <span class="muted">" (invited)"</span> }
+      </li>
+    }
+  </ul>
+}
