@@ -214,8 +214,12 @@ test "nothing spills out of a class's screens either" with test_tabs {
     ann.send(Server.careers.begin(id))
     make_moves(ann, id, [:accept])
     for address in ["/", "/careers/{id}"] { check_fits(ann.open_tab(address)) }
-    for address in ["/studio", "/studio/classes/{classes[0]}", "/studio/{id}?part=audience"] {
-      check_fits(mia.open_tab(address))
+    check_fits(mia.open_tab("/studio"))
+    for address in ["/studio/classes/{classes[0]}", "/studio/{id}?part=audience"] {
+      listed = mia.open_tab(address)
+      check_fits(listed)
+      listed.resize(360, 800)
+      expect not listed.overflows_horizontally(css(".list small"))
     }
 
     tab = mia.open_tab("/studio/{id}?part=trainees&class_id={classes[0]}")
