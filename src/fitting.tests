@@ -125,6 +125,32 @@ test "every control can be used with the map in view, on any narrow screen" with
   })
 }
 
+test "the compact map has each use's whole name over its column, clear of the others"
+    with test_tabs {
+  set_time_limit(2m)
+  play(() => {
+    id = open_sample(new_mentor())
+    tab = new_trainee("ann", id).open_tab("/careers/{id}")
+    tab.click("Counter")
+    for width in [320, 360, 390, 479, 480, 844] {
+      tab.resize(width, 800)
+      expect tab.texts(css(".compact-use")) == Use.all.map(it => Text(it.label))
+      for part in [".compact-map span", ".card"] {
+        expect not tab.overflows_horizontally(css(part))
+      }
+
+      (names, columns) =
+        (tab.bounding_boxes(css(".compact-use")), tab.bounding_boxes(css(".strip")))
+      for i, name in names {
+        expect (name.x + name.width / 2.0 - columns[i].x - columns[i].width / 2.0).abs() < 1.0
+        expect names[..i].all(left => {
+          left.x + left.width < name.x or (left.y - name.y).abs() > name.height - 1.0
+        })
+      }
+    }
+  })
+}
+
 // The widest text of this length, with nowhere to break it.
 fn word(length: Int) -> Text { "W".repeat(length) }
 

@@ -9,7 +9,8 @@ h3, .held { margin: 0 }
 .cell:hover { outline: 2px solid var(--foreground) }
 
 .compact-map { display: grid; grid-template-columns: auto repeat(6, minmax(0, 1fr)); align-items: center; gap: 2px 3px; font-size: 0.62rem; line-height: 1.3 }
-.compact-map span { overflow: hidden; text-overflow: ellipsis; white-space: nowrap }
+.compact-map span { white-space: nowrap }
+.compact-use { justify-self: center }
 .strip { display: grid; grid-template-columns: repeat(10, 1fr); gap: 1px; height: 0.9rem; overflow: hidden; border-radius: 2px }
 
 i { print-color-adjust: exact; transition: background-color 150ms }
@@ -32,4 +33,10 @@ i { print-color-adjust: exact; transition: background-color 150ms }
   .use { font-size: 0.62rem }
   .region { grid-column: 1 / -1; margin-top: 0.2rem }
   .cell { height: 1.2rem }
+}
+
+/* A use's name is wider than its column here, so every other one goes a line higher. */
+@media (width < 30rem) {
+  .compact-use { align-self: end }
+  .compact-use:nth-child(even) { margin-bottom: 1.3em }
 }

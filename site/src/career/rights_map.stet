@@ -46,7 +46,7 @@ pub view RightsMap(story: Story, picture_id: Str, proposed: License? = none) {
 pub view CompactMap(story: Story, picture_id: Str, proposed: License?) {
   <div class="compact-map" aria-hidden="true">
     <span></span>
-    for use in Use.all { <span>{use.label}</span> }
+    for use in Use.all { <span class="compact-use">{use.label}</span> }
     for region in Region.all {
       <span>{region.label}</span>
       for use in Use.all {
