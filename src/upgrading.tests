@@ -3,8 +3,10 @@
 import test_tabs { css, open_tab }
 import server/scenarios { run_command, start }
 import /test/support/earlier_release { exclusive_books }
+import ../share/career { Move }
 import ./account { sign_in_by_form, signed_in }
 import ./careers { make_moves }
+import ./catalog
 import ./main
 
 fn save_old_career(_program: Str) -> u8 {
@@ -27,5 +29,28 @@ test "someone who joined by themselves finds their career, with its contract for
     tab.reload()
     expect tab.texts(css(".episode .fee")) == ["$0", "$1", "$1"]
     expect tab.texts(css(".totals dd"))[0] == "$2"
+  })
+}
+
+fn save_old_sample(_program: Str) -> u8 {
+  earlier_release.save_sample("data") catch e { panic("{e}") }
+  0
+}
+
+test "a series from before there were classes is for everyone, and never waits"
+    with scenarios, test_tabs {
+  scenarios.run(main.main, autostart: false, other_programs: save_old_sample, () => {
+    expect run_command("", program: "earlier").exit_code == 0
+    start([])
+    ann = signed_in("ann")
+    listing = ann.send(Server.catalog.one("old"))
+    expect listing.stage is :playing(5) and listing.class_name is none
+    make_moves(ann, "old", List.filled(6, Move.decline))
+    expect ann.open_tab("/careers/old").texts(css("td"))
+      == ["Ann (you)", "$6,200", "79%", "Cy", "$0", "100%"]
+
+    zed = signed_in("zed")
+    zed.send(Server.careers.begin("old"))
+    make_moves(zed, "old", [:accept, :accept])
   })
 }

@@ -5,13 +5,34 @@ import server/rules
 import server/saved_state
 import server/store
 import /share/career { Career, Turn }
-import /share/offers { Contract, Needs, Offer, ScriptedOffer }
-import /share/pictures { Artwork, Picture }
+import /share/offers { Contract, max_offers, Needs, Offer, ScriptedOffer }
+import /share/pictures { Artwork, max_pictures, Picture }
 import /share/rights { License, Period, Scope, Year }
-import /src/state { Heading, SavedCareer, SavedOffer, Series, SeriesIndexes, UserName }
+import /src/sample
+import /src/state { Heading, SavedOffer, Status, UserName }
 
-// These are State's tables, without its rules. Each needs the same type, or the server won't read
-// it.
+// These are as they were before there were classes.
+data Series {
+  mentor_id: Text,
+  heading: Heading,
+  status: Status = :draft,
+  pictures: List<Picture> = [],
+  offer_ids: List<Text> = [],
+}
+  where pictures.size <= max_pictures
+    and offer_ids.size <= max_offers
+    and (status is :draft or offer_ids.size > 0)
+
+data SeriesIndexes { mentor: store.Index<Text> }
+
+SeriesIndexes is store.Indexes<Text, Series> {
+  fn add_keys(edit self, _id: Text, series: Series) { @mentor.add(series.mentor_id) }
+}
+
+data SavedCareer { career: Career, last_played: Moment }
+
+// These are State's tables, without its rules. Each needs a type that it has had in a release, or
+// the server won't read it.
 type Unchecked {
   names: store.Table<Text, UserName> = store.Table(),
   series: store.Table<Text, Series, store.InMemory, SeriesIndexes> = store.Table(),
@@ -48,9 +69,7 @@ pub fn save(folder: Path, signed: [License], missing: Missing = :nothing) {
   with saved_state.Store = database.open_in(folder, state.store_options) {
     password = members.hash_password("a-password", database)
     database.change(rules.no_caller(), (saved, tx) => {
-      ann = members.add_account(edit tx, "ann@example.com", password, database).id
-      members.confirm_address(edit tx, ann, "ann@example.com", members.allowed_by_app(), database)
-      saved.names.put(ann, "Ann")
+      ann = add_account(edit saved, edit tx, "Ann", password)
       add_series(edit saved)
       turns = signed.map(license => Turn {
         turned_down: [],
@@ -69,6 +88,61 @@ pub fn save(folder: Path, signed: [License], missing: Missing = :nothing) {
 
     database.close()
   }
+}
+
+// Saves the sample as the open series "old". Ann is on offer 5, Cy has declined all ten, and Zed
+// hasn't begun.
+pub fn save_sample(folder: Path) {
+  with saved_state.Store = database.open_in(folder, state.store_options) {
+    password = members.hash_password("a-password", database)
+    database.change(rules.no_caller(), (saved, tx) => {
+      offer_ids = List.filled_by(sample.script.size, i => "{i + 1}")
+      for i, scripted in sample.script {
+        saved.offers.put(("old", offer_ids[i]), Private("mia", SavedOffer { scripted }))
+      }
+
+      (heading, pictures) = (sample.heading, sample.portfolio)
+      saved.series.put("old", Series {
+        mentor_id: "mia",
+        heading,
+        status: :open,
+        pictures,
+        offer_ids,
+      })
+
+      _ = add_account(edit saved, edit tx, "Zed", password)
+      for (name, career) in [("Ann", played(3, 1)), ("Cy", played(0, 10))] {
+        id = add_account(edit saved, edit tx, name, password)
+        saved.careers.put(("old", id), Private(id, SavedCareer { career, last_played: tx.now }))
+      }
+    })
+
+    database.close()
+  }
+}
+
+// Accepts the sample's first offers, and declines the next.
+fn played(accepted: Size, declined: Size) -> Career {
+  turns = List.filled_by(accepted + declined, i => {
+    offer = sample.script[i].offer
+    contract = Contract { license: offer.license, fee: offer.fee }
+    Turn { turned_down: [], outcome: if i < accepted { :signed(contract) } else { :declined } }
+  })
+
+  Career { turns }
+}
+
+fn add_account(
+  edit saved: Unchecked,
+  edit tx: saved_state.Tx,
+  name: UserName,
+  password: members.PasswordHash,
+) -> Text {
+  email: Text = "{name.lower_ascii()}@example.com"
+  id = members.add_account(edit tx, email, password, database).id
+  members.confirm_address(edit tx, id, email, members.allowed_by_app(), database)
+  saved.names.put(id, name)
+  id
 }
 
 fn add_series(edit saved: Unchecked) {
