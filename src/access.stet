@@ -43,9 +43,20 @@ pub fn is_in_audience(db: State, user: User, id: Str, series: Series) -> Bool {
 
 // Of the user's classes, the one that was given this series first.
 fn first_class_id(db: State, user: User, series_id: Str) -> Text? {
-  given = db.releases.all().under(series_id).to_list()
-  joined = given.filter(((key, _)) => db.classes.get(key.1)?.member_ids.has(user.id) == true)
-  joined.min_by(((_, release)) => release.order)?.0.1
+  claim if result is some(first) { db.reaches(series_id, first, user.id) }
+  claim every other: Text {
+    if db.reaches(series_id, other, user.id) {
+      result is some(first) and db.order_at(series_id, first) <= db.order_at(series_id, other)
+    }
+  }
+
+  given = db.releases.all().under(series_id).keys()
+  joined = given.filter(key => db.classes.get(key.1)?.member_ids.has(user.id) == true)
+  prove every other: Text {
+    db.reaches(series_id, other, user.id) == joined.has((series_id, other))
+  }
+
+  joined.min_by(key => db.releases.get(key)?.order else panic("that key was just listed"))?.1
 }
 
 // ## A mentor's own series
@@ -116,6 +127,20 @@ pub fn own_release(db: State, user: User, series_id: Str, class_id: Str) -> Rele
 // The most offers that any career of this class has settled, or none if it has no career in the
 // user's series.
 pub fn most_settled(db: State, user: User, series_id: Str, class_id: Str) -> Size? {
+  claim if succeeds {
+    every id: Text {
+      if db.class_at(series_id, id) == class_id and db.career_at(series_id, id) is some(career) {
+        result is some(most) and career.turns.size <= most
+      }
+    }
+  }
+
+  claim if succeeds and result is some(most) {
+    any id: Text {
+      db.class_at(series_id, id) == class_id and db.career_at(series_id, id)?.turns.size == most
+    }
+  }
+
   trainee_ids(db, user, series_id)
     .filter_map(id => {
       saved =

@@ -1,9 +1,10 @@
 // A mentor's classes.
 import calls { Edit, Seen }
 import server/backend { Tx, User }
+import server/store
 import ./access
 import ./account
-import ./state { Class, ClassName, database, State }
+import ./state { Class, ClassName, database, Release, State }
 
 pub data ClassSummary { key id: Text, name: ClassName, member_count: Int }
 
@@ -45,11 +46,36 @@ export mutation rename(user: User, edit db: State, id: Text, change: Edit<ClassN
 export mutation delete(user: User, edit db: State, seen: Seen<ClassSummary>) {
   id = seen.value.id
   seen.check_unchanged(one(user, db, id))
-  given = db.releases.all().keys().filter(key => key.1 == id)
-  if given.any(key => access.most_settled(db, user, key.0, id) is not none) {
-    fail calls.invalid("A trainee has begun a series in this class, so it can't be deleted.")
+  check_no_careers(db, user, id)
+  take_every_series_back(edit db.releases, id)
+  db.classes.remove(id)
+}
+
+fn check_no_careers(db: State, user: User, id: Text) {
+  claim if succeeds {
+    every series_id: Text, trainee_id: Text {
+      db.releases.row((series_id, id)) is none or db.class_at(series_id, trainee_id) != id
+    }
   }
 
-  for key in given { db.releases.remove(key) }
-  db.classes.remove(id)
+  keys = db.releases.all().keys()
+  for done, key in keys {
+    invariant every series_id: Text, trainee_id: Text {
+      not keys[..done].has((series_id, id)) or db.class_at(series_id, trainee_id) != id
+    }
+
+    if key.1 == id and access.most_settled(db, user, key.0, id) is not none {
+      fail calls.invalid("A trainee has begun a series in this class, so it can't be deleted.")
+    }
+  }
+}
+
+fn take_every_series_back(edit releases: store.Table<(Text, Text), Release>, class_id: Text) {
+  claim every key: (Text, Text) {
+    releases.row(key) == if key.1 == class_id { none } else { (old releases).row(key) }
+  }
+
+  for key in releases.all().keys() {
+    if key.1 == class_id { releases.remove(key) }
+  }
 }

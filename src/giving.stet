@@ -14,7 +14,8 @@ export mutation set_audience(user: User, edit db: State, seen: Seen<Script>, aud
     fail calls.invalid("A trainee has begun this series, so who it's for can't change.")
   }
 
-  for key in db.releases.all().under(id).keys() { db.releases.remove(key) }
+  prove every trainee_id: Text { db.careers.row((id, trainee_id)) is none }
+  _ = db.releases.remove_range(:under(id))
   db.series.put(id, Series { ..series, audience })
 }
 

@@ -213,9 +213,9 @@ pub State is saved_state.Stored {
     )
     proved require kept_own_classes
 
-    only_own_releases = releases.all_changes(before.releases, (key, _, row) => {
+    only_own_releases = releases.all_changes(before.releases, (key, old_row, _) => {
       before.series.get(key.0)?.mentor_id == tx.user_id
-        and (row is none or classes.get(key.1)?.mentor_id == tx.user_id)
+        and (old_row is not none or classes.get(key.1)?.mentor_id == tx.user_id)
     })
 
     kept_own_releases =
@@ -246,10 +246,8 @@ pub State is saved_state.Stored {
 
     takes_nothing_away = releases.all_changes(before.releases, (key, old_row, new_row) => {
       was = old_row else return true
-      careers.all().under(key.0).values().all(row => {
-        reached = min(career_in(row).turns.size + 1, was.up_to)
-        class_in(row) != key.1 or (new_row is some(now) and now.up_to >= reached)
-      })
+      before.is_draft_of(key.0, tx.user_id)  // which has no careers
+        or after.covers_reached(key.0, key.1, was.up_to, new_row?.up_to else 0)
     })
 
     kept_reached =
@@ -289,6 +287,22 @@ pub State is saved_state.Stored {
       (key, _, row) => after.fits_series(key.0, row else return true),
     )
     checks.guard_rule("a career has a series, and ends at its last offer", has_series)
+
+    has_class = after.careers.all_changes(
+      before.careers,
+      (key, _, row) => after.fits_class(key.0, row else return true),
+    )
+    checks.guard_rule("a career is within its class's release", has_class)
+
+    has_both_ends = after.releases.all_changes(
+      before.releases,
+      (key, _, row) => after.can_have(key.0, key.1, row else return true),
+    )
+    keeps_classes = after.classes.all_changes(before.classes, (id, _, row) => {
+      row is not none or after.releases.all().keys().all(key => key.1 != id)
+    })
+
+    checks.guard_rule("a release has its series and its class", has_both_ends and keeps_classes)
   }
 }
 
@@ -311,6 +325,22 @@ fn State.lets_in(self, series_id: Str, trainee_id: Str, class_id: Text?) -> Bool
     and @releases.has((series_id, id))
     and @classes.get(id) is some(class)
     and class.member_ids.has(trainee_id)
+}
+
+// Whether `now` still has each offer that a career in this class reached while `was` were released.
+fn State.covers_reached(self, series_id: Text, class_id: Text, was: Int, now: Int) -> Bool {
+  claim result == every trainee_id: Text {
+    if @careers.row((series_id, trainee_id)) is some(row) and class_in(row) == class_id {
+      now >= min(career_in(row).turns.size + 1, was)
+    }
+  }
+
+  for key in @careers.all().under(series_id).keys() {
+    row = @careers.get(key) else panic("that key was just listed")
+    if class_in(row) == class_id and now < min(career_in(row).turns.size + 1, was) { return false }
+  }
+
+  true
 }
 
 // main.stet lets only the rules call these three.

@@ -381,3 +381,12 @@ test "a career doesn't go past its series' last offer" {
   expect refusal("ann", played: too_long, current => current.careers.put(("open", "ann"), row))
     == "a career has a series, and ends at its last offer"
 }
+
+test "a release is of a series for classes, up to an offer that it has, and its class stays" {
+  rule = "a release has its series and its class"
+  expect refusal("mia", current => current.classes.remove(each("tuesday", "friday"))) == rule
+  expect refusal("mia", current => current.releases.put(("open", "friday"), Release { order: 0 }))
+    == rule
+  too_far = Release { order: 0, up_to: 4 }
+  expect refusal("mia", current => current.releases.put(("paced", "friday"), too_far)) == rule
+}

@@ -2,11 +2,12 @@
 import calls { Edit, Seen }
 import server/backend { Tx, User }
 import server/private_rows { Private }
+import server/store
 import ../share/offers { ScriptedOffer }
 import ../share/pictures { Picture }
 import ./access
 import ./sample
-import ./state { Audience, Heading, SavedOffer, Series, State, Status }
+import ./state { Audience, Heading, Release, SavedOffer, Series, State, Status }
 
 pub data Summary {
   key id: Text,
@@ -117,12 +118,36 @@ export mutation set_status(user: User, edit db: State, seen: Seen<Script>, statu
   }
 
   if status is :draft {
-    for key in db.releases.all().under(id).keys() {
-      _ = db.releases.update(key, release => { release.up_to = 1 })
-    }
+    prove every trainee_id: Text { db.careers.row((id, trainee_id)) is none }
+    put_classes_back(edit db.releases, id)
   }
 
   db.series.put(id, Series { ..series, status })
+}
+
+fn put_classes_back(edit releases: store.Table<(Text, Text), Release>, series_id: Text) {
+  claim every key: (Text, Text) {
+    releases.row(key)
+      == if key.0 == series_id {
+        at_offer_1((old releases).row(key))
+      } else {
+        (old releases).row(key)
+      }
+  }
+
+  keys = releases.all().under(series_id).keys()
+  for done, key in keys {
+    invariant every other: (Text, Text) {
+      was = (old releases).row(other)
+      releases.row(other) == if keys[..done].has(other) { at_offer_1(was) } else { was }
+    }
+
+    _ = releases.update(key, release => { release.up_to = 1 })
+  }
+}
+
+spec fn at_offer_1(release: Release?) -> Release? {
+  Release { order: (try release).order, up_to: 1 }
 }
 
 export mutation delete(user: User, edit db: State, seen: Seen<Script>) {
@@ -130,6 +155,6 @@ export mutation delete(user: User, edit db: State, seen: Seen<Script>) {
   series = access.own_draft(db, user, id)
   seen.check_unchanged(script(user, db, id))
   for offer_id in series.offer_ids { db.offers.remove((id, offer_id)) }
-  for key in db.releases.all().under(id).keys() { db.releases.remove(key) }
+  _ = db.releases.remove_range(:under(id))
   db.series.remove(id)
 }
