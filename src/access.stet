@@ -257,13 +257,19 @@ pub fn finished_careers(db: State, user: User, series_id: Str) -> List<(Text, Ca
       and saved_career(db, user, series_id, user.id) is some(own)
       and series.is_finished_by(own.career))
 
+  claim every (id, career) in result {
+    db.career_at(series_id, id) == career
+      and db.class_at(series_id, id) == db.class_at(series_id, user.id)
+  }
+
   series = db.series.get(series_id) else return []
   own = saved_career(db, user, series_id, user.id) else return []
   if not series.is_finished_by(own.career) { return [] }
-  db.careers.all().under(series_id).values().filter_map(stored => {
-    saved = try stored.read(private_rows.read_as(stored.owner))
+  db.careers.all().under(series_id).keys().filter_map(key => {
+    stored = try db.careers.get(key)
+    saved = try stored.read(private_rows.read_as(key.1))
     if saved.class_id != own.class_id or not series.is_finished_by(saved.career) { return none }
-    (copy stored.owner, copy saved.career)
+    (copy key.1, copy saved.career)
   })
 }
 

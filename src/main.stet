@@ -16,8 +16,10 @@ import server/private_rows
 import server/saved_state
 import ./access
 import ./answering
+import ./beginning
 import ./careers
 import ./people
+import ./releasing
 import ./routes
 import ./secrecy
 import ./state { database }

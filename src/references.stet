@@ -48,6 +48,12 @@ pub spec fn State.released_at(self, series_id: Text, trainee_id: Text) -> Int {
   min(@releases.row((series_id, class_id))?.up_to else 0, offer_count)
 }
 
+// How many offers a trainee has been shown.
+pub spec fn State.reached_at(self, series_id: Text, trainee_id: Text) -> Int {
+  career = @career_at(series_id, trainee_id) else return 0
+  min(career.turns.size + 1, @released_at(series_id, trainee_id))
+}
+
 // The offer that this career has to answer next.
 pub spec fn State.next_offer(self, series_id: Text, career: Career) -> ScriptedOffer? {
   @offer_at(series_id, try @series.row(series_id)?.offer_ids.get(career.turns.size))

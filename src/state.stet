@@ -257,6 +257,13 @@ pub State is saved_state.Stored {
     // No mutation can break a reference, so none is ever refused by the guards in `invariants`.
     if not tx.skips_proof {
       proved require if before.is_whole() { after.is_whole() }
+
+      // Whatever the rules above say, no change to any table takes back an offer that's been shown.
+      proved require if before.is_whole() {
+        every series_id: Text, trainee_id: Text {
+          after.reached_at(series_id, trainee_id) >= before.reached_at(series_id, trainee_id)
+        }
+      }
     }
   }
 
