@@ -4,12 +4,16 @@ import server/scenarios { TestClient, anonymous }
 import server/two_worlds
 import ./account { joined, signed_in }
 import ../share/offers { Needs, offer_of }
-import ../share/rights { non_exclusive, Region, scope, Use }
+import ../share/rights { non_exclusive, Period, Region, scope, Use }
 import ./careers { answer_call, make_moves, new_trainee }
+import ./enrolling { class_of }
+import ./giving { change_audience }
 import ./main { play }
+import ./pacing { release }
 import ./people { invited }
 import ./scripting { book_deal, draft_with_picture }
 import ./studio { change_status, new_mentor, open_sample, seen_script }
+import ./classes
 import ./classroom
 
 // This fails if a user can see or change what's another's, or use what's only for staff. It finds
@@ -69,6 +73,7 @@ fn try_editing(outsider: TestClient, seen: Seen<studio.Script>, entry: studio.En
   (id, keeping) = (seen.value.id, Edit.of(entry.scripted, entry.scripted))
   _ = outsider.post_call(Server.scripting.update(id, entry.id, keeping))
   _ = outsider.post_call(Server.studio.delete(seen))
+  _ = outsider.post_call(Server.giving.set_audience(seen, :classes))
   _ = outsider.post_call(Server.scripting.remove(id, Seen.of(entry)))
   _ = outsider.post_call(Server.scripting.add(id, entry.scripted))
   _ = outsider.post_call(Server.scripting.move(id, entry.id, none))
@@ -122,6 +127,69 @@ test "a trainee can't tell what a client needs, from their offer or from a block
 test "a trainee can't tell what a lesson says until their career is over" with scenarios {
   set_time_limit(5m)
   check_edit_is_hidden(0, [:accept], scripted => { scripted.lesson = "Haggle" })
+}
+
+// Ann settles the first offer and waits. Her answers to the second would be blocked in one world.
+test "a trainee who is waiting can't tell what the next offer is, even by answering it"
+    with scenarios {
+  set_time_limit(5m)
+  two_worlds.run(play, worlds => {
+    (mia, ann) = (new_mentor(), joined("ann"))
+    id = short_draft(mia)
+    entry = copy seen_script(mia, id).value.entries[1]
+    var rewritten = book_deal(entry.scripted.offer.license.picture_id, "Cedar")
+    rewritten.offer.license.scope.period = Period { first: 6, last: 9 }
+    keeping = Server.scripting.update(id, entry.id, Edit.of(entry.scripted, entry.scripted))
+    changing = Server.scripting.update(id, entry.id, Edit.of(entry.scripted, rewritten))
+    _ = worlds.secretly_either(
+      owner: mia,
+      outsiders: [ann],
+      () => mia.post_call(keeping),
+      () => mia.post_call(changing),
+    )
+
+    _ = give_to_class(mia, id, "ann")
+    ann.send(Server.careers.begin(id))
+    moves: [Move] = [:accept, :accept, :counter(scope([:europe], [:books], 1, 2)), :decline]
+    for move in moves { _ = ann.post_call(answer_call(ann, id, move)) }
+  })
+}
+
+// Opens a draft to a new class of one, and returns that class's id.
+fn give_to_class(mentor: TestClient, id: Str, member: Str) -> Text {
+  class_id = class_of(mentor, "Tuesday", [member])
+  change_audience(mentor, id, :classes)
+  mentor.send(Server.giving.give(id, class_id))
+  change_status(mentor, id, :open)
+  class_id
+}
+
+test "only its mentor can tell who is in a class" with scenarios {
+  set_time_limit(5m)
+  two_worlds.run(play, worlds => {
+    (mia, admin, ann, _, _) =
+      (new_mentor(), signed_in("admin"), joined("ann"), joined("bo"), joined("cy"))
+    id = short_draft(mia)
+    class_id = give_to_class(mia, id, "ann")
+    _ = worlds.secretly_either(
+      owner: mia,
+      outsiders: [ann, admin],
+      () => mia.post_call(Server.enrolling.paste(class_id, "Bo, bo@example.com")),
+      () => mia.post_call(Server.enrolling.paste(class_id, "Cy, cy@example.com")),
+    )
+
+    seen = seen_script(mia, id)
+    for outsider in [copy ann, admin] {
+      try_editing(outsider, seen, seen.value.entries[0])
+      _ = outsider.post_call(Server.enrolling.paste(class_id, "Bo, bo@example.com"))
+      _ = outsider.post_call(
+        Server.classes.rename(class_id, Edit<state.ClassName>.of("Tuesday", "Mine"))
+      )
+    }
+
+    ann.send(Server.careers.begin(id))
+    make_moves(ann, id, [:accept])
+  })
 }
 
 test "only its trainee can tell what a mentor's note says" with scenarios {
@@ -185,6 +253,7 @@ fn set_up_users(name: Str) -> Customer {
   ((clerk, _), (leaver, leaver_id)) =
     (invited("clerk-{name}", :mentor), invited("left-{name}", :mentor))
   write_and_play(admin, user)
+  teach(admin, name)
   Customer {
     people: [user],
     staff: [copy admin, copy clerk],  // They may see every user's data.
@@ -219,4 +288,9 @@ fn write_and_play(mentor: TestClient, trainee: TestClient) {
     added = mentor.send(Server.scripting.add(draft.id, deal))
     _ = mentor.send(Server.scripting.update(draft.id, added, Edit.of(deal, deal)))
   }
+}
+
+fn teach(mentor: TestClient, name: Str) {
+  id = short_draft(mentor)
+  release(mentor, id, give_to_class(mentor, id, name), 2)
 }

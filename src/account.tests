@@ -4,6 +4,7 @@ import server/scenarios {
   Checkpoint, Reply, TestClient, anonymous, as_user, becomes_true, checkpoint, consistently,
   last_as_reply, served_routes,
 }
+import ./classes
 import ./main { play }
 import ./people { invited }
 import ./roles { Role }
@@ -61,7 +62,9 @@ test "a trainee can't join again under another address" with scenarios {
 
 // Sends a newcomer's details to every route, and returns whether they got a mail or an account.
 fn lets_someone_in(caller: TestClient) -> Bool {
-  details = [
+  class_id = signed_in("admin").send(Server.classes.create("Tuesday"))
+  details: List<Text> = [
+    "\{\"class_id\": \"{class_id}\", \"lines\": \"Bo, bo@example.com\"}",
     `{"email": "bo@example.com"}`,
     `{"email": "bo@example.com", "password": "a-password"}`,
     `{"email": "bo@example.com", "password": "a-password", "name": "Bo"}`,

@@ -390,3 +390,16 @@ test "a release is of a series for classes, up to an offer that it has, and its 
   too_far = Release { order: 0, up_to: 4 }
   expect refusal("mia", current => current.releases.put(("paced", "friday"), too_far)) == rule
 }
+
+// This stands for a row that another release saved, and that would never have to wait.
+test "a career in a series for classes has a class" {
+  var before = State {}, tx = saved_state.fake_tx("ann", Moment.epoch())
+  series = Series { ..series_by("mia"), status: :open, offer_ids: ["1"], audience: :classes }
+  before.series.insert("open", series)
+  before.offers.insert(("open", "1"), offer_row(first_terms))
+  put_career(edit before, "ann", Career {})
+  var after = copy before
+  put_career(edit after, "ann", one_deal())
+  saved_state.run_rules(before, after, edit tx)
+  expect tx.broken_rule.map(rule => "{rule}") == "a career is within its class's release"
+}
