@@ -1,7 +1,7 @@
 #!/usr/bin/env python3
 """Begins, closes and plays the largest series that's allowed on the built server, kills the server,
-and checks that the career is still there. It also checks that the page's files don't give away the
-sample."""
+and checks that the career is still there. It does the same for the largest class, an offer at a
+time. It also checks that the page's files don't give away the sample."""
 import json
 import os
 import re
@@ -11,6 +11,7 @@ import time
 import urllib.error
 import urllib.request
 import uuid
+from concurrent.futures import ThreadPoolExecutor
 
 URL = os.environ["URL"]
 REGIONS = ["north_america", "latin_america", "europe", "africa", "asia", "oceania"]
@@ -100,7 +101,55 @@ def play(folder, ann):
     mia.call("catalog/close", id=series)
     assert mia.call("catalog/list") == [], "the series is still open"
     for settled in range(30):
-        ann.call("careers/answer", series_id=series, seen={"settled": settled, "counters": 0}, move="accept")
+        accept(ann, series, settled)
+
+
+def enroll_largest_class(folder, mia):
+    """Returns the class's id, and a signed-in client for each of its 100 members."""
+    class_id = mia.call("classes/create", name="🦊" * 60)
+    addresses = [f"{n:064}@{'d' * 63}.{'d' * 63}.{'d' * 57}.com" for n in range(100)]
+    earlier = len(links(folder))
+    mia.call("enrolling/paste", class_id=class_id, lines="\n".join(f"{'🦊' * 100}\t{it}" for it in addresses))
+    wait_for(lambda: len(links(folder)) == earlier + 100 or None)
+    for code in links(folder)[earlier:]:
+        Client().call("reset/set_password", code=code, password=PASSWORD)
+    members = [Client() for _ in addresses]
+    for member, address in zip(members, addresses):
+        member.call("account/sign_in", email=address, password=PASSWORD)
+    return class_id, members
+
+
+def links(folder):
+    return re.findall(r"/reset#([\w-]+)", open(f"{folder}/log").read())
+
+
+def teach(folder, mia):
+    """Takes the class through all but the last offer, with everyone answering at once."""
+    mia.call("account/sign_in", email="mia@example.com", password=PASSWORD)
+    series = open_largest_series(mia)
+    class_id, members = enroll_largest_class(folder, mia)
+    mia.call("giving/set_audience", seen=mia.call("studio/script", id=series), audience="classes")
+    mia.call("giving/give", series_id=series, class_id=class_id)
+    with ThreadPoolExecutor(8) as pool:
+        list(pool.map(lambda member: member.call("careers/begin", series_id=series), members))
+        for settled in range(29):
+            mia.call("giving/release", series_id=series, class_id=class_id, seen=max(settled, 1), up_to=settled + 1)
+            list(pool.map(lambda member: accept(member, series, settled), members))
+    return series, class_id, members
+
+
+def accept(trainee, series, settled):
+    trainee.call("careers/answer", series_id=series, seen={"settled": settled, "counters": 0}, move="accept")
+
+
+def finish_lesson(mia, series, class_id, members):
+    assert len(mia.call("classes/members", id=class_id)) == 100
+    assert [it["is_waiting"] for it in mia.call("classroom/trainees", series_id=series)] == [True] * 100
+    assert len(members[0].call("careers/mine", series_id=series)["offers"]) == 29
+    mia.call("giving/release", series_id=series, class_id=class_id, seen=29, up_to=30)
+    for member in members:
+        accept(member, series, 29)
+    assert [it["income"] for it in members[0].call("standings/list", series_id=series)] == [30_000_000] * 100
 
 
 def page_with_scripts():
@@ -124,3 +173,7 @@ with tempfile.TemporaryDirectory() as folder:
     ann = Client()
     with_server(folder, lambda: play(folder, ann))
     with_server(folder, lambda: check(ann))
+
+    mia = Client()
+    lesson = with_server(folder, lambda: teach(folder, mia))
+    with_server(folder, lambda: finish_lesson(mia, *lesson))
