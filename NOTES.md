@@ -14,7 +14,7 @@ None.
 8. Only its mentor changes a series, and its pictures and offers are fixed once anyone has begun it. The one exception is that an admin may close an open series, which changes nothing else in it, and no career.
 9. A new contract has its offer's picture and exclusivity, terms that meet its client's needs, and the fee for those terms. Old contracts aren't compared with their offers.
 10. A series has every offer that it lists, and every picture that those ask for.
-11. The server refuses to start on saved data that breaks rule 1 or rule 10.
+11. The server refuses to start on saved data that breaks rule 1 or rule 10, or that has a career outside its class's release, or a release without its series or its class.
 12. Apart from an admin set up at the server's start, nobody gets an account unless a mentor or an admin invited them.
 13. Nobody sees or answers an offer that hasn't been released to their career's class.
 14. Only a member of a class that has been given a series for classes can begin it, and the career belongs to that class for good.

@@ -21,7 +21,9 @@ Paste is backend.Change {
   // A refusal also takes back the accounts and the mail of the lines above it.
   fn save(self, staff: Staff, edit db: State, edit tx: Tx) {
     class = access.own_class(db, User.of_staff(staff), @class_id)
-    if class.mentor_id != tx.user_id { panic("a change is made for its caller") }  // for the proof
+
+    // The store's rules go by `tx.user_id`, and their proof can't see that it's this user's id.
+    if class.mentor_id != tx.user_id { panic("a change is made for its caller") }
     var member_ids = copy class.member_ids
     for i, line in @lines.lines() {
       if unicode.trim(line).is_empty() { continue }
