@@ -1,7 +1,7 @@
 # Notes
 
 ## Open questions
-None.
+- **What should a release's mail say is on offer to a trainee who is behind, or when it covers several offers?** The ticket has it say what's on offer, but rule 3 forbids showing an offer before those ahead of it are settled. Rule 3 is kept. Each mail describes only the one offer that its trainee is on once the release is saved. For someone who was waiting, that's the first one released, and for someone who is behind, it's the one that they already had.
 
 ## Rules that always hold
 1. An exclusive license never overlaps another in the same career in picture, region, use and year all at once, whichever was signed first.
@@ -20,6 +20,8 @@ None.
 14. Only a member of a class that has been given a series for classes can begin it, and the career belongs to that class for good.
 15. Nothing done to a class or a release changes an answer, or takes away an offer that a trainee has reached.
 16. Only its mentor sees or changes a class's list, gives it a series or releases an offer to it. The one exception is that withdrawing an invitation takes it off every class.
+17. A release sends mail only once it has been saved, with "Email the class" ticked, and only to trainees with a career in that class and series. Rules 3, 4 and 13 hold for that mail too.
+18. Mail never holds up or changes a release or a career.
 
 ## Who may see and do what
 - **A visitor** can sign in, follow an invitation and reset a password, and sees nothing else. The sign-in screen says to ask a mentor, and a request to join is refused with "You need an invitation to join."
@@ -68,4 +70,12 @@ None.
 - A release can be lowered, but never below an offer that someone in the class has reached. A trainee reaches an offer as soon as it's released and they've settled those before it, whether or not they've looked.
 - A trainee who has settled all that's released, with more to come, sees "Waiting for your mentor to release offer 4.", and any answer is refused in those words. They keep their figures, maps and history, and get no lessons and no standings. The offer appears without a reload.
 - Closing a series releases nothing, and its mentor can still release offers. If the mentor leaves, the class waits. A series for everyone, and a rehearsal, never wait.
-- A mentor sees a series' trainees and "How each offer went" for one class or all. For one, they also see how many are waiting, and which members haven't begun or are still only invited. A member who began in another class has begun.
+- A mentor sees a series' trainees and "How each offer went" for one class or all. For one, they also see how many are waiting, and which members haven't begun or are still only invited. A member who began in another class has begun. If there are none, it says "Every member has begun.", or "This class has no members."
+- The back link from a trainee's career returns to the class that was chosen, or to "All classes" if none was.
+
+### Mail about a release
+- The question before a release has a checkbox, "Email the class", which starts unticked each time. A lowering has none, and nor does a site that can't send email. A request that asks for mail anyway, or that releases nothing new, takes effect and mails nobody.
+- Each trainee with a career in that class and series gets one mail, however many offers are released. That includes someone since removed from the class, but not an account that's disabled, at the release or by the time that its mail is sent.
+- The mentor is then told how many are being emailed, even if that's nobody.
+- A mail goes to one address, and names no other trainee. It names the mentor, the series, the class and the numbers of the released offers, and links to the trainee's career. It gives the client, the picture and the fee of the offer that they're on. All of that is as it was at the release, however late the mail is sent.
+- Mail waits for as long as the relay is down, and through restarts. One that the relay refuses for good, as for an unknown address, is logged and dropped, and the mentor isn't told.
