@@ -178,7 +178,7 @@ test "a mentor sees the results of one class, or of all" with test_tabs {
     make_moves(cy, id, List.filled(10, Move.decline))
     unenroll(mia, tuesday, "ann")
     tab.reload()
-    expect tab.texts(names) == ["cy"] and tab.is_visible("No member has yet to begin.")
+    expect tab.texts(names) == ["cy"] and tab.is_visible("Every member has begun.")
     expect tab.texts(css(".tally > span")) == List.filled(10, Text("Declined: 1"))
     expect tab.is_visible("0 trainees are waiting")
 
@@ -191,6 +191,29 @@ test "a mentor sees the results of one class, or of all" with test_tabs {
     expect tab.texts(names) == ["ann", "cy"] and tab.count(css(".pace")) == 0
     expect tab.texts(css(".tally > span"))[..3]
       == ["Signed in full: 1", "Declined: 1", "Declined: 1"]
+  })
+}
+
+test "a mentor is told when every member has begun, and when a class has none" with test_tabs {
+  play(() => {
+    ((mia, _, id, _), cy) = (lesson(3), joined("cy"))
+    friday = class_of(mia, "Friday", ["cy"])
+    for class_id in [copy friday, class_of(mia, "Monday", [])] {
+      mia.send(Server.giving.give(id, class_id))
+    }
+
+    cy.send(Server.careers.begin(id))
+    (tab, remarks) = (mia.open_tab("/studio/{id}?part=trainees"), css(".pace p"))
+    tab.type("Class", "Tuesday")
+    expect tab.texts(remarks) == ["1 member hasn't begun:"]
+    tab.type("Class", "Monday")
+    expect tab.texts(remarks) == ["This class has no members."]
+    tab.type("Class", "Friday")
+    expect tab.texts(remarks) == ["Every member has begun."]
+
+    // Cy's career stays in the class.
+    unenroll(mia, friday, "cy")
+    expect becomes_true(5s, () => tab.texts(remarks) == ["This class has no members."])
   })
 }
 

@@ -23,7 +23,7 @@ pub view Pace(script: Script, given: GivenClass, trainees: [Trainee]) {
     <div class="stack">
       <h2 role="status">"{@waiting.with_noun("trainee is", "trainees are")} waiting"</h2>
       if @members is some(members) {
-        <NotBegun members={members.filter(member => not trainees.any(it => it.id == member.id))}/>
+        <NotBegun members={members} trainees={trainees}/>
       }
     </div>
   </div>
@@ -94,15 +94,21 @@ fn question(given: GivenClass, up_to: Int) -> Question {
   }
 }
 
-view NotBegun(members: [Member]) {
+view NotBegun(members: [Member], trainees: [Trainee]) {
   if members.is_empty() {
-    <p class="muted">"No member has yet to begin."</p>
+    <p class="muted">"This class has no members."</p>
     return
   }
 
-  <p class="muted">"{members.size.with_noun("member hasn't", "members haven't")} begun:"</p>
+  not_begun = members.filter(member => not trainees.any(it => it.id == member.id))
+  if not_begun.is_empty() {
+    <p class="muted">"Every member has begun."</p>
+    return
+  }
+
+  <p class="muted">"{not_begun.size.with_noun("member hasn't", "members haven't")} begun:"</p>
   <ul class="not-begun">
-    for member in members {
+    for member in not_begun {
       <li>
         {member.name}
         if member.is_invited { <span class="muted">" (invited)"</span> }
