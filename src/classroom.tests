@@ -217,6 +217,27 @@ test "a mentor is told when every member has begun, and when a class has none" w
   })
 }
 
+test "the back link from a career returns to the class that was chosen, or to all" with test_tabs {
+  play(() => {
+    ((mia, _, id, _), cy) = (lesson(3), joined("cy"))
+    friday = class_of(mia, "Friday", ["cy"])
+    mia.send(Server.giving.give(id, friday))
+    cy.send(Server.careers.begin(id))
+    (tab, names) = (mia.open_tab("/studio/{id}?part=trainees"), css("tbody .row-link"))
+    tab.click("cy")
+    tab.click("Your first ten years")
+    expect tab.value("Class") == "" and tab.count(names) == 2
+
+    tab.type("Class", "Friday")
+    tab.click("cy")
+    tab.reload()
+    expect tab.texts(css("h1")) == ["cy's career"]
+    tab.click("Your first ten years")
+    expect tab.value("Class") == friday and tab.texts(names) == ["cy"]
+    expect tab.is_visible("Every member has begun.")
+  })
+}
+
 test "a draft has no release control" with test_tabs {
   play(() => {
     mia = new_mentor()

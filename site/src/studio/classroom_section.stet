@@ -33,18 +33,19 @@ pub view Classroom(
       <p class="muted">"Choose a class to release offers to it."</p>
     }
   }
-  <Results script={script} trainees={@shown} is_one_class={@chosen is not none}/>
+  <Results script={script} trainees={@shown} class_id={@chosen?.id else ""}/>
 }
 
-view Results(script: Script, trainees: List<Trainee>, is_one_class: Bool) {
+// `class_id` is "" for all classes.
+view Results(script: Script, trainees: List<Trainee>, class_id: Str) {
   if trainees.is_empty() {
     <p class="empty">
-      "Nobody has begun this series{if is_one_class { " in this class" } else { "" }} yet. While it's open, trainees find it under Careers."
+      "Nobody has begun this series{if class_id == "" { "" } else { " in this class" }} yet. While it's open, trainees find it under Careers."
     </p>
     return
   }
 
-  <Roster script={script} trainees={trainees}/>
+  <Roster script={script} trainees={trainees} class_id={class_id}/>
   <section>
     <h2>"How each offer went"</h2>
     <div class="legend muted">
@@ -64,7 +65,7 @@ view Results(script: Script, trainees: List<Trainee>, is_one_class: Bool) {
   </section>
 }
 
-view Roster(script: Script, trainees: List<Trainee>) {
+view Roster(script: Script, trainees: List<Trainee>, class_id: Str) {
   live columns = [
     data_table.column("name", "Trainee", width: 220),
     data_table.column("progress", "Offers", has_data: false),
@@ -78,7 +79,7 @@ view Roster(script: Script, trainees: List<Trainee>) {
   <data_table.DataTable table={@table} label="Trainees">
     view cell(trainee, field) {
       match field {
-        "name" => <a class="row-link" href="/studio/{script.id}/trainees/{trainee.id}">
+        "name" => <a class="row-link" href="/studio/{script.id}/trainees/{trainee.id}?class_id={class_id}">
           {trainee.name}
         </a>
         "progress" => <Marks verdicts={trainee.verdicts} offer_count={script.entries.size}/>

@@ -9,16 +9,18 @@ import ../career/records { Records }
 import ../career/scoreboard { Scoreboard }
 import ../layout { BackLink, Shell }
 
+// `class_id` is the class that the mentor had chosen, if any, which the back link returns to.
 view ReviewScreen(
   series_id: Text,
   trainee_id: Text,
+  class_id: Text = "",
 ) at "/studio/{series_id}/trainees/{trainee_id}" in Shell {
   live review = await Server.classroom.review(series_id, trainee_id)
 
   <title>"{@review.name}'s career"</title>
   <main class="flow">
     <Scoreboard story={@review.story}>
-      <p><BackLink href="/studio/{series_id}?part=trainees">{@review.series_title}</BackLink></p>
+      <p><BackLink href="/studio/{series_id}?part=trainees&class_id={class_id}">{@review.series_title}</BackLink></p>
       <h1>"{@review.name}'s career"</h1>
     </Scoreboard>
     <Considering story={@review.story}/>
