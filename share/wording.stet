@@ -8,6 +8,10 @@ pub fn waiting(offer_number: Int) -> Text {
   "Waiting for your mentor to release offer {offer_number}."
 }
 
+pub fn offer_numbers(first: Int, last: Int) -> Text {
+  if first == last { "offer {first}" } else { "offers {first}–{last}" }
+}
+
 // Joins words as in "a, b and c".
 pub fn listed(words: [Text]) -> Text {
   last = words.last() else return ""

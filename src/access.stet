@@ -103,6 +103,12 @@ pub fn trainee_ids(db: State, user: User, series_id: Str) -> List<Text> {
   db.careers.all().under(series_id).keys().map(key => key.1)
 }
 
+// Those whose career in the user's series is in this class, whether or not they're still members.
+pub fn trainee_ids_in(db: State, user: User, series_id: Str, class_id: Str) -> List<Text> {
+  trainee_ids(db, user, series_id)
+    .filter(id => saved_career(db, user, series_id, id)?.class_id == class_id)
+}
+
 // ## A mentor's own classes
 
 pub fn own_class_ids(db: State, user: User) -> List<Text> {

@@ -260,7 +260,7 @@ fn set_up_users(name: Str) -> Customer {
     staff_only: [
       "/_calls/people/*", "/_calls/classroom/*", "/_calls/portfolio/*", "/_calls/scripting/*",
       "/_calls/studio/*", "/_calls/catalog/close", "/_calls/classes/*", "/_calls/enrolling/*",
-      "/_calls/giving/*",
+      "/_calls/giving/*", "/_calls/mailing/*",
     ],
     refused: [(signed_out, "/_calls/account/my_name"), (clerk, only_for_admins)],
     leavers: [(leaver, admin.new_call(Server.people.set_disabled(leaver_id, true)))],

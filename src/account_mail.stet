@@ -16,7 +16,7 @@ pub fn can_send() -> Bool {
   true
 }
 
-fn read_settings() -> (Mailer, Href) { (mail_settings.mailer(), mail_settings.site_url()) }
+pub fn read_settings() -> (Mailer, Href) { (mail_settings.mailer(), mail_settings.site_url()) }
 
 // Sends the links to choose a password until the server stops.
 pub fn send_links<D: members.Database>(database: D) {

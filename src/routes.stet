@@ -9,6 +9,7 @@ import ./classes
 import ./classroom
 import ./enrolling
 import ./giving
+import ./mailing
 import ./people
 import ./portfolio
 import ./reset
@@ -33,6 +34,7 @@ pub fn add(edit router: backend.Router) {
   classroom.add_routes(edit router)
   enrolling.add_routes(edit router)
   giving.add_routes(edit router)
+  mailing.add_routes(edit router)
   people.add_routes(edit router)
   portfolio.add_routes(edit router)
   reset.add_routes(edit router)
@@ -41,6 +43,7 @@ pub fn add(edit router: backend.Router) {
   studio.add_routes(edit router)
   backend.add_sign_out(edit router, database)
   router.background(() => account_mail.send_links(database))
+  router.background(() => mailing.send_notices())
 }
 
 // Says who sent each request.

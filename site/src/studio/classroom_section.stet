@@ -79,7 +79,10 @@ view Roster(script: Script, trainees: List<Trainee>, class_id: Str) {
   <data_table.DataTable table={@table} label="Trainees">
     view cell(trainee, field) {
       match field {
-        "name" => <a class="row-link" href="/studio/{script.id}/trainees/{trainee.id}?class_id={class_id}">
+        "name" => <a
+          class="row-link"
+          href="/studio/{script.id}/trainees/{trainee.id}?class_id={class_id}"
+        >
           {trainee.name}
         </a>
         "progress" => <Marks verdicts={trainee.verdicts} offer_count={script.entries.size}/>

@@ -1,6 +1,7 @@
 // How far one class may go in a series, beside who is waiting and who hasn't begun.
 import calls
 import widgets/dialog
+import /share/wording
 import /src/classes { Member }
 import /src/classroom { Trainee }
 import /src/giving { GivenClass }
@@ -85,8 +86,7 @@ fn question(given: GivenClass, up_to: Int) -> Question {
     }
   }
 
-  next = given.up_to + 1
-  offers = if up_to == next { "offer {next}" } else { "offers {next}–{up_to}" }
+  offers = wording.offer_numbers(given.up_to + 1, up_to)
   Question {
     title: "Release {offers} to {given.name}?",
     detail: "Once a trainee has reached an offer, it can't be taken back.",
@@ -101,6 +101,7 @@ view NotBegun(members: [Member], trainees: [Trainee]) {
   }
 
   not_begun = members.filter(member => not trainees.any(it => it.id == member.id))
+
   if not_begun.is_empty() {
     <p class="muted">"Every member has begun."</p>
     return

@@ -20,7 +20,11 @@ view ReviewScreen(
   <title>"{@review.name}'s career"</title>
   <main class="flow">
     <Scoreboard story={@review.story}>
-      <p><BackLink href="/studio/{series_id}?part=trainees&class_id={class_id}">{@review.series_title}</BackLink></p>
+      <p>
+        <BackLink href="/studio/{series_id}?part=trainees&class_id={class_id}">
+          {@review.series_title}
+        </BackLink>
+      </p>
       <h1>"{@review.name}'s career"</h1>
     </Scoreboard>
     <Considering story={@review.story}/>

@@ -1,0 +1,169 @@
+// The mail that a class gets when its mentor releases offers.
+import calls { Edit, ExportCall }
+import tasks
+import test_tabs { css, open_tab }
+import server/scenarios {
+  Checkpoint, TestClient, becomes_true, checkpoint, kill, set_peer, start, wait,
+}
+import ./account { joined, sign_in_by_form, signed_in }
+import ./careers { make_moves, story_for }
+import ./classroom
+import ./enrolling { class_of, unenroll }
+import ./giving { sample_for }
+import ./main { play }
+import ./pacing
+import ./people
+import ./studio { new_mentor }
+
+with scenarios
+
+const pixel_burrow = "Pixel Burrow offers $1,800 for “Night Fox”."
+
+data School { mia: TestClient, ann: TestClient, bo: TestClient, id: Text, tuesday: Text }
+
+// Ann and Bo in Tuesday, and Cy in Friday, are waiting for offer 4. Di is in Tuesday, and hasn't
+// begun.
+fn waiting_school() -> School {
+  (mia, ann, bo, cy, _) = (new_mentor(), joined("ann"), joined("bo"), joined("cy"), joined("di"))
+  classes = [class_of(mia, "Tuesday", ["ann", "bo", "di"]), class_of(mia, "Friday", ["cy"])]
+  id = sample_for(mia, classes)
+  for class_id in classes { pacing.release(mia, id, class_id, 3) }
+  for trainee in [copy ann, copy bo, cy] {
+    trainee.send(Server.careers.begin(id))
+    make_moves(trainee, id, [:accept, :accept, :accept])
+  }
+
+  School { mia, ann, bo, id, tuesday: classes[0] }
+}
+
+// A release to Tuesday with the box ticked, from a screen that shows it released up to `seen`.
+fn School.mailed(self, seen: Int, up_to: Int) -> ExportCall<Int> {
+  Server.mailing.release(@id, @tuesday, Seen.of(seen), up_to)
+}
+
+fn School.released(self) -> Int { @mia.send(Server.giving.list(@id))[0].up_to }
+
+fn School.set_disabled(self, name: Str, is_disabled: Bool) {
+  trainees = @mia.send(Server.classroom.trainees(@id))
+  trainee = trainees.first_where(it => it.name == name) else panic("not listed")
+  @mia.send(Server.people.set_disabled(trainee.id, is_disabled))
+}
+
+// Waits for the queue, and returns the name in each mail's To header.
+fn recipients(since: Checkpoint) -> List<Text> {
+  wait(30s)
+  since.outgoing_calls("MAIL").map(it => it.header("to").replace("@example.com", "")).sorted()
+}
+
+fn only_mail(since: Checkpoint, name: Str) -> Text {
+  wait(30s)
+  [sent] = since.outgoing_calls("MAIL {name}@example.com") else panic("not just one mail")
+  sent.body.replace("\r\n", "\n")
+}
+
+test "each trainee with a career in the class gets a mail of their own, which links to it"
+    with test_tabs {
+  play(() => {
+    school = waiting_school()
+
+    // Di has a career in this class, but in another series.
+    signed_in("di").send(Server.careers.begin(sample_for(school.mia, [copy school.tuesday])))
+    since = checkpoint()
+    expect school.mia.send(school.mailed(3, 4)) == 2
+    expect recipients(since) == ["ann", "bo"]
+    for name in ["ann", "bo"] {
+      expect only_mail(since, name) == """
+        mia has released offer 4 of “Your first ten years” to Tuesday.
+
+        You're on offer 4. Pixel Burrow offers $1,800 for “Night Fox”.
+
+        To answer it, open your career:
+        https://app.example/careers/{school.id}
+
+        """
+    }
+
+    expect not since.outgoing_calls("MAIL ann@example.com")[0].contains("bo@")
+    link = copy only_mail(since, "ann").lines()[5]
+    tab = open_tab(link.replace("https://app.example", ""))
+    sign_in_by_form(tab, "ann", "a-password")
+    expect tab.is_visible("Offer 4 of 10, for “Night Fox”") and tab.is_visible("Pixel Burrow")
+  })
+}
+
+test "a mail tells of no offer but the one that its trainee is on, however many are released" {
+  play(() => {
+    (school, di) = (waiting_school(), signed_in("di"))
+    di.send(Server.careers.begin(school.id))
+    make_moves(di, school.id, [:accept])
+    since = checkpoint()
+    expect school.mia.send(school.mailed(3, 10)) == 3
+    expect recipients(since) == ["ann", "bo", "di"]
+    for (name, on_offer) in [
+      ("ann", "You're on offer 4. {pixel_burrow}"),
+      ("di", "You're on offer 2. Tidewater Magazine offers $600 for “The Long Swim”."),
+    ] {
+      expect only_mail(since, name).lines() == [
+        "mia has released offers 4–10 of “Your first ten years” to Tuesday.",
+        "",
+        on_offer,
+        "",
+        "To answer it, open your career:",
+        "https://app.example/careers/{school.id}",
+      ]
+    }
+  })
+}
+
+test "someone who was removed from the class is emailed, but a disabled account isn't" {
+  play(() => {
+    school = waiting_school()
+    unenroll(school.mia, school.tuesday, "ann")
+    school.set_disabled("bo", true)
+    since = checkpoint()
+    expect school.mia.send(school.mailed(3, 4)) == 1
+    school.set_disabled("bo", false)
+    expect recipients(since) == ["ann"]
+  })
+}
+
+test "a release that's refused sends nothing, and of two at once only one sends" {
+  play(() => {
+    (school, max, admin) = (waiting_school(), new_mentor("max"), signed_in("admin"))
+    since = checkpoint()
+    for other in [max, admin] {
+      expect other.send(school.mailed(3, 4)) fails e and e.kind is :not_found
+    }
+
+    expect school.ann.send(school.mailed(3, 4)) fails e and e.kind is :forbidden
+    for up_to in [2, 11, Int.max_value()] {
+      expect school.mia.send(school.mailed(3, up_to)) fails e and e.kind is :invalid
+    }
+
+    expect recipients(since).is_empty() and school.released() == 3
+    (mia, call) = (copy school.mia, school.mailed(3, 4))
+    simulate(only: [], () => {
+      replies = tasks.map_index(2, _ => mia.post_call(call))
+      expect replies.count(reply => reply.status() == 200) == 1
+      expect replies.count(reply => reply.contains("this has changed since you saw it")) == 1
+      expect recipients(since) == ["ann", "bo"]
+    })
+  })
+}
+
+test "asking for mail sends none with a lowering, nothing new or no mail settings" {
+  play(() => {
+    school = waiting_school()
+    since = checkpoint()
+    pacing.release(school.mia, school.id, school.tuesday, 8)
+    expect school.mia.send(school.mailed(8, 5)) == 0 and school.released() == 5
+    expect school.mia.send(school.mailed(5, 5)) == 0
+    kill()
+    start(["MAIL_FROM="])
+    expect school.mia.send(school.mailed(5, 6)) == 0 and school.released() == 6
+    kill()
+    start(["MAIL_FROM=app@example.com"])
+    expect school.mia.send(school.mailed(6, 7)) == 2
+    expect recipients(since) == ["ann", "bo"]
+  })
+}
