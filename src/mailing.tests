@@ -167,3 +167,106 @@ test "asking for mail sends none with a lowering, nothing new or no mail setting
     expect recipients(since) == ["ann", "bo"]
   })
 }
+
+// ## When the relay is in trouble
+
+test "a release doesn't wait for the relay, and its mail follows after a restart" with test_tabs {
+  play(() => {
+    school = waiting_school()
+    (tab, since) = (school.ann.open_tab("/careers/{school.id}"), checkpoint())
+    set_peer("smtp", :down)
+    expect school.mia.with_timeout(1s).send(school.mailed(3, 4)) == 2
+    expect becomes_true(5s, () => tab.is_visible("Pixel Burrow"))
+    make_moves(school.bo, school.id, [:decline])
+    stories = [story_for(school.ann, school.id), story_for(school.bo, school.id)]
+    expect recipients(since).is_empty()
+
+    kill()
+    start([])
+    set_peer("smtp", :ok)
+    wait(15m)
+    expect recipients(since) == ["ann", "bo"]
+    for name in ["ann", "bo"] { expect only_mail(since, name).contains(pixel_burrow) }
+    expect stories == [story_for(school.ann, school.id), story_for(school.bo, school.id)]
+    expect school.released() == 4
+  })
+}
+
+test "a relay that never confirms holds nothing up, and is sent the same mail again" {
+  play(() => {
+    school = waiting_school()
+    since = checkpoint()
+    set_peer("smtp", :stall)
+    expect school.mia.with_timeout(1s).send(school.mailed(3, 4)) == 2
+    expect recipients(since) == ["ann", "bo"]
+    make_moves(school.ann.with_timeout(1s), school.id, [:decline])
+    pacing.release(school.mia.with_timeout(1s), school.id, school.tuesday, 5)
+
+    kill()
+    set_peer("smtp", :ok)
+    start([])
+    wait(15m)
+    [first, second] = since.outgoing_calls("MAIL ann@example.com") else panic("not two tries")
+    expect first.body == second.body and first.header("message-id") == second.header("message-id")
+  })
+}
+
+test "mail outlasts a long outage, but doesn't go to someone who was disabled meanwhile" {
+  play(() => {
+    school = waiting_school()
+    since = checkpoint()
+    set_peer("smtp", :down)
+    expect school.mia.send(school.mailed(3, 4)) == 2
+    school.set_disabled("bo", true)
+    wait(100h)
+    set_peer("smtp", :ok)
+    wait(15m)
+    expect recipients(since) == ["ann"]
+  })
+}
+
+test "a mail that the relay refuses for good isn't tried again" {
+  play(() => {
+    school = waiting_school()
+    set_peer("smtp", :status(550))
+    expect school.mia.send(school.mailed(3, 4)) == 2
+    wait(1m)
+    since = checkpoint()
+    set_peer("smtp", :ok)
+    wait(1h)
+    expect school.mia.send(school.mailed(4, 5)) == 2
+    expect recipients(since) == ["ann", "bo"]
+    expect only_mail(since, "ann").contains("released offer 5")
+  })
+}
+
+test "whatever fails, the class is emailed just if the release was saved" {
+  play(() => {
+    school = waiting_school()
+    since = checkpoint()
+    simulate(() => {
+      _ = school.mia.post_call(school.mailed(3, 4))
+      wait(5s)
+    })
+
+    wait(30m)
+
+    // A mail whose confirmation was lost is sent again, with an id that lets a mailbox hide it.
+    mails =
+      Set.of(since.outgoing_calls("MAIL").map(it => (it.header("to"), it.header("message-id"))))
+    expect mails.size == if school.released() == 4 { 2 } else { 0 }
+    expect Set.of(recipients(since)).size == mails.size
+  })
+}
+
+test "no name can keep a mail from being sent, or add to its headers" {
+  play(() => {
+    school = waiting_school()
+    odd: state.UserName = "Mía\r\nBcc: eve@example.com\r\n.\r\n\u{0}\r🦊"
+    _ = school.mia.send(Server.account.rename(Edit<state.UserName>.of("mia", odd)))
+    since = checkpoint()
+    expect school.mia.send(school.mailed(3, 4)) == 2
+    expect recipients(since) == ["ann", "bo"]
+    expect only_mail(since, "ann").contains(pixel_burrow)
+  })
+}
