@@ -5,7 +5,7 @@ import error
 import json { Json }
 import logging
 import smtp
-import server/backend { After, Tx, User }
+import server/backend { After, Staff, Tx, User }
 import server/jobs
 import server/mail
 import ../share/story { Story }
@@ -16,6 +16,8 @@ import ./account_mail
 import ./giving
 import ./mail_settings { Mailer }
 import ./state { database, State }
+
+export query is_available(_: Staff) -> Bool { account_mail.can_send() }
 
 // Does what `giving.release` does, and returns how many trainees are being emailed. Checking the
 // mail settings needs a port, so MailedRelease's `save` is the transaction.

@@ -1,7 +1,7 @@
 // The mail that a class gets when its mentor releases offers.
 import calls { Edit, ExportCall }
 import tasks
-import test_tabs { css, open_tab }
+import test_tabs { BrowserTab, css, open_tab }
 import server/scenarios {
   Checkpoint, TestClient, becomes_true, checkpoint, kill, set_peer, start, wait,
 }
@@ -268,5 +268,111 @@ test "no name can keep a mail from being sent, or add to its headers" {
     expect school.mia.send(school.mailed(3, 4)) == 2
     expect recipients(since) == ["ann", "bo"]
     expect only_mail(since, "ann").contains(pixel_burrow)
+  })
+}
+
+// ## The question before a release
+
+fn School.open_pace(self) -> BrowserTab {
+  @mia.open_tab("/studio/{@id}?part=trainees&class_id={@tuesday}")
+}
+
+fn ask_and_tick(tab: BrowserTab, button: Str) {
+  tab.click(button)
+  expect not tab.is_checked("Email the class") and tab.is_focused("Not yet")
+  tab.click("Email the class")
+}
+
+test "a mentor ticks the box for one release, and it's unticked for the next" with test_tabs {
+  play(() => {
+    school = waiting_school()
+    (tab, since) = (school.open_pace(), checkpoint())
+    ask_and_tick(tab, "Release offer 4")
+    tab.click("Yes, release")
+    expect tab.is_visible("2 trainees are being emailed.")
+    expect recipients(since) == ["ann", "bo"] and only_mail(since, "ann").contains(pixel_burrow)
+
+    trainees = [copy school.ann, copy school.bo]
+    for trainee in trainees { make_moves(trainee, school.id, [:decline]) }
+    pages = trainees.map(trainee => trainee.open_tab("/careers/{school.id}"))
+    tab.click("Release offer 5")
+    expect not tab.is_checked("Email the class")
+    tab.click("Yes, release")
+    expect not tab.screen().contains("emailed")
+    expect becomes_true(5s, () => pages.all(page => page.is_visible("Stockpile Images")))
+    expect recipients(since) == ["ann", "bo"]
+
+    school.set_disabled("bo", true)
+    ask_and_tick(tab, "Release all")
+    tab.click("Yes, release")
+    expect tab.is_visible("1 trainee is being emailed.")
+  })
+}
+
+test "a tick does nothing and is forgotten, if the question is declined or left" with test_tabs {
+  play(() => {
+    school = waiting_school()
+    (tab, since) = (school.open_pace(), checkpoint())
+    ask_and_tick(tab, "Release offer 4")
+    tab.click("Not yet")
+    ask_and_tick(tab, "Release offer 4")
+    tab.press("escape")
+    ask_and_tick(tab, "Release offer 4")
+    wait(5s)
+    tab.reload()
+    ask_and_tick(tab, "Release offer 4")
+    expect recipients(since).is_empty() and school.released() == 3
+
+    // The page sends it again, which mustn't mail twice or change the count.
+    tab.set_network(:lost_reply(1))
+    tab.click("Yes, release")
+    expect becomes_true(30s, () => tab.is_visible("2 trainees are being emailed."))
+    expect recipients(since) == ["ann", "bo"]
+  })
+}
+
+test "a question that another tab has overtaken releases and mails nothing" with test_tabs {
+  play(() => {
+    school = waiting_school()
+    (tab, since, up_to) = (school.open_pace(), checkpoint(), each(4, 10))
+    ask_and_tick(tab, "Release offer 4")
+    expect school.mia.send(school.mailed(3, up_to)) == 2
+    wait(each(0s, 5s))
+    tab.click("Yes, release")
+    expect tab.screen().contains("changed") and not tab.screen().contains("emailed")
+    expect recipients(since) == ["ann", "bo"] and school.released() == up_to
+  })
+}
+
+test "a mentor is told when nobody is emailed, and a lowering has no box" with test_tabs {
+  play(() => {
+    school = waiting_school()
+    school.mia.send(Server.giving.give(school.id, class_of(school.mia, "Monday", ["ann", "di"])))
+    (tab, since) = (school.open_pace(), checkpoint())
+    tab.type("Class", "Monday")
+    ask_and_tick(tab, "Release all")
+    tab.click("Yes, release")
+    expect tab.is_visible("Released up to offer 10 of 10")
+    expect tab.is_visible("Nobody is being emailed.")
+
+    tab.type("Up to offer", "2")
+    tab.click("Lower")
+    expect tab.is_visible("Lower Monday to offer 2?") and not tab.is_visible("Email the class")
+    tab.click("Yes, lower it")
+    expect tab.is_visible("Released up to offer 2 of 10") and recipients(since).is_empty()
+  })
+}
+
+// With no settings at all, a scene's server would print its mail, as under `stet run`.
+test "a site that can't send mail has no box, and releases as before" with test_tabs {
+  play(() => {
+    school = waiting_school()
+    kill()
+    start(["MAIL_FROM="])
+    tab = school.open_pace()
+    tab.click("Release offer 4")
+    expect tab.is_visible("Release offer 4 to Tuesday?") and not tab.is_visible("Email the class")
+    tab.click("Yes, release")
+    expect tab.is_visible("Released up to offer 4 of 10")
   })
 }

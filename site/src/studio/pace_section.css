@@ -1,6 +1,6 @@
 .pace { --column-width: 17rem; align-items: start }
 .stack { --gap: 0.75rem; min-width: 0 }
-h2 { margin: 0; font-size: 1.15rem }
+.stack > h2 { margin: 0; font-size: 1.15rem }
 .choice { align-items: end }
 .choice label { min-width: 6rem }
 

@@ -1,10 +1,12 @@
 // How far one class may go in a series, beside who is waiting and who hasn't begun.
 import calls
-import widgets/dialog
+import widgets/dialog { AlertDialog }
+import widgets/toasts
 import /share/wording
 import /src/classes { Member }
 import /src/classroom { Trainee }
 import /src/giving { GivenClass }
+import /src/mailing
 import /src/studio { Script }
 
 // `trainees` has every class's, since a member who began in another class has begun.
@@ -33,30 +35,73 @@ pub view Pace(script: Script, given: GivenClass, trainees: [Trainee]) {
 view ReleaseControl(series_id: Str, given: GivenClass, offer_count: Int) {
   live decision = calls.deciding_on(given.up_to)
 
-  action release(up_to: Int) {
+  live can_mail = Server.mailing.is_available()
+  var asked: Question? = none
+
+  fn ask(up_to: Int) {
+    if up_to != given.up_to and not release.running { @asked = question(given, up_to) }
+  }
+
+  action release(up_to: Int, with_mail: Bool) {
     skip if running
 
-    if up_to == given.up_to { return }
-    Question { title, detail, button } = question(given, up_to)
-    if await dialog.confirm(title, detail, accept: button, decline: "Not yet") {
+    @asked = none
+    if with_mail {
+      count = await Server.mailing.release(series_id, given.id, @decision.seen, up_to)
+      who = if count == 0 { "Nobody is" } else { count.with_noun("trainee is", "trainees are") }
+      toasts.show("{who} being emailed.")
+    } else {
       await Server.giving.release(series_id, given.id, @decision.seen, up_to)
     }
   }
 
   if given.up_to < offer_count {
     <div class="row">
-      <button class="primary" on.click={release(given.up_to + 1)}>
+      <button class="primary" on.click={ask(given.up_to + 1)}>
         "Release offer {given.up_to + 1}"
       </button>
-      <button on.click={release(offer_count)}>"Release all"</button>
+      <button on.click={ask(offer_count)}>"Release all"</button>
     </div>
   }
   <OfferChoice
     key={given.up_to}
     up_to={given.up_to}
     offer_count={offer_count}
-    on.choose={release(value)}
+    on.choose={ask(value)}
   />
+  if @asked is some(asked) {
+    <QuestionDialog
+      asked={asked}
+      offers_mail={@can_mail == true and not asked.is_lowering}
+      on.accept={release(asked.up_to, value)}
+      on.close={@asked = none}
+    />
+  }
+}
+
+// `on.accept` is told whether to email the class.
+view QuestionDialog(asked: Question, offers_mail: Bool, on.accept: Bool, on.close) {
+  var with_mail = false
+
+  <AlertDialog
+    class="confirm"
+    aria-label={asked.title}
+    aria-describedby="release-detail"
+    on.close={on.close()}
+  >
+    <h2>{asked.title}</h2>
+    <p id="release-detail">{asked.detail}</p>
+    if offers_mail {
+      // Otherwise the page could put a tick back after a reload.
+      <label>
+        <input type="checkbox" data-never-store="" checked={edit @with_mail}/>"Email the class"
+      </label>
+    }
+    <footer>
+      <button autofocus on.click={on.close()}>"Not yet"</button>
+      <button class="primary" on.click={on.accept(@with_mail)}>{asked.button}</button>
+    </footer>
+  </AlertDialog>
 }
 
 view OfferChoice(up_to: Int, offer_count: Int, on.choose: Int) {
@@ -75,11 +120,13 @@ view OfferChoice(up_to: Int, offer_count: Int, on.choose: Int) {
   </div>
 }
 
-data Question { title: Text, detail: Text, button: Text }
+data Question { up_to: Int, is_lowering: Bool, title: Text, detail: Text, button: Text }
 
 fn question(given: GivenClass, up_to: Int) -> Question {
   if up_to < given.up_to {
     return Question {
+      up_to,
+      is_lowering: true,
       title: "Lower {given.name} to offer {up_to}?",
       detail: "They'll wait for you once they've settled it.",
       button: "Yes, lower it",
@@ -88,6 +135,8 @@ fn question(given: GivenClass, up_to: Int) -> Question {
 
   offers = wording.offer_numbers(given.up_to + 1, up_to)
   Question {
+    up_to,
+    is_lowering: false,
     title: "Release {offers} to {given.name}?",
     detail: "Once a trainee has reached an offer, it can't be taken back.",
     button: "Yes, release",
