@@ -31,12 +31,16 @@ export mutation release(
   After(MailedRelease { series_id, class_id, seen, up_to, can_mail: account_mail.can_send() })
 }
 
-data MailedRelease { series_id: Text, class_id: Text, seen: Seen<Int>, up_to: Int, can_mail: Bool }
+pub data MailedRelease {
+  series_id: Text,
+  class_id: Text,
+  seen: Seen<Int>,
+  up_to: Int,
+  can_mail: Bool,
+}
 
-MailedRelease is backend.Change {
+pub MailedRelease is backend.Change {
   fn save(self, user: User, edit db: State, edit tx: Tx) -> Int {
-    // The store's rules go by `tx.user_id`, and their proof can't see that it's this user's id.
-    if user.id != tx.user_id { panic("a change is made for its caller") }
     giving.release(user, edit db, @series_id, @class_id, @seen, @up_to)
     if not @can_mail or @up_to <= @seen.value { return 0 }
 
@@ -48,20 +52,22 @@ MailedRelease is backend.Change {
     ids = access.trainee_ids_in(db, user, @series_id, @class_id)
       .filter(id => tx.members.get(id)?.disabled == false)
     for trainee_id in ids {
-      text = "{news}\n\n{on_offer(access.story_of(db, user, @series_id, trainee_id))}"
-      Notices {}.add(edit tx, @class_id, Notice { trainee_id, series_id: @series_id, text })
+      story = access.story_of(db, user, @series_id, trainee_id)
+      queue(edit tx, @series_id, trainee_id, news, story)
     }
 
     ids.size
   }
 }
 
-// This goes by the trainee's own story and not by the release, which may be of offers that they
-// can't see yet.
-fn on_offer(story: Story) -> Text {
+// The offer comes from the trainee's own story and not from the release, which may be of offers
+// that they can't see yet.
+fn queue(edit tx: Tx, series_id: Text, trainee_id: Text, news: Str, story: Story) {
   offer = story.on_the_table() else panic("nobody is waiting just after a release")
   (fee, picture) = (wording.dollars(offer.fee), story.art_for(offer).title)
-  "You're on offer {story.career.turns.size + 1}. {offer.client} offers {fee} for “{picture}”."
+  on_offer = "{offer.client} offers {fee} for “{picture}”."
+  text = "{news}\n\nYou're on offer {story.career.turns.size + 1}. {on_offer}"
+  Notices {}.add(edit tx, series_id, Notice { trainee_id, series_id, text })
 }
 
 // The text is saved, so that every try sends the same mail. An offer that a trainee has reached is

@@ -10,16 +10,21 @@ import server/compression
 import server/config
 import server/earlier_pages
 import server/http
+import server/jobs
+import server/mail
 import server/members
 import server/password_reset
 import server/private_rows
 import server/saved_state
 import ./access
+import ./account_mail
 import ./answering
 import ./beginning
 import ./careers
+import ./mailing
 import ./people
 import ./releasing
+import ./reset
 import ./routes
 import ./secrecy
 import ./state { database }
@@ -54,6 +59,11 @@ claim never uses members.sign_up_and_log_in
 claim never uses members.sign_up_by_name
 claim never uses members.sign_up_as_guest
 claim never uses members.sign_up_with_identity
+
+// Apart from the links to choose a password, only a release that asks for mail can queue any.
+claim never uses mailing.queue except [mailing.MailedRelease.save]
+claim never uses jobs.Queue.add except [mailing.queue, people.add_invitee, reset.send_link]
+claim never uses mail.try_send_smtp except [mailing.send, account_mail.send_links]
 
 fn main() {
   system.private_file_modes()  // so that this machine's other users can't read what it saves
