@@ -1,7 +1,7 @@
 #!/usr/bin/env python3
 """Begins, closes and plays the largest series that's allowed on the built server, kills the server,
 and checks that the career is still there. It does the same for the largest class, an offer at a
-time. It also checks that the page's files don't give away the sample."""
+time, and emails it about the last. It also checks that the page's files don't give away the sample."""
 import json
 import os
 import re
@@ -142,11 +142,12 @@ def accept(trainee, series, settled):
     trainee.call("careers/answer", series_id=series, seen={"settled": settled, "counters": 0}, move="accept")
 
 
-def finish_lesson(mia, series, class_id, members):
+def finish_lesson(folder, mia, series, class_id, members):
     assert len(mia.call("classes/members", id=class_id)) == 100
     assert [it["is_waiting"] for it in mia.call("classroom/trainees", series_id=series)] == [True] * 100
     assert len(members[0].call("careers/mine", series_id=series)["offers"]) == 29
-    mia.call("giving/release", series_id=series, class_id=class_id, seen=29, up_to=30)
+    assert mia.call("mailing/release", series_id=series, class_id=class_id, seen=29, up_to=30) == 100
+    wait_for(lambda: open(f"{folder}/log").read().count(f"/careers/{series}") == 100 or None)
     for member in members:
         accept(member, series, 29)
     assert [it["income"] for it in members[0].call("standings/list", series_id=series)] == [30_000_000] * 100
@@ -176,4 +177,4 @@ with tempfile.TemporaryDirectory() as folder:
 
     mia = Client()
     lesson = with_server(folder, lambda: teach(folder, mia))
-    with_server(folder, lambda: finish_lesson(mia, *lesson))
+    with_server(folder, lambda: finish_lesson(folder, mia, *lesson))
