@@ -1,7 +1,7 @@
 # Notes
 
 ## Open questions
-- **What should a release's mail say is on offer to a trainee who is behind, or when it covers several offers?** The ticket has it say what's on offer, but rule 3 forbids showing an offer before those ahead of it are settled. Rule 3 is kept. Each mail describes only the one offer that its trainee is on once the release is saved. For someone who was waiting, that's the first one released, and for someone who is behind, it's the one that they already had.
+None.
 
 ## Rules that always hold
 1. An exclusive license never overlaps another in the same career in picture, region, use and year all at once, whichever was signed first.
@@ -50,6 +50,8 @@
 - A mentor who is made a trainee can no longer see inside their series and classes or change them, and still can't play them.
 - The standings never scroll sideways. A classmate's long name is cut short, and the reader's own wraps.
 - Anyone can change their own name.
+- Inviting someone again gives them the role that the form shows.
+- A reload may empty an offer that hasn't been saved.
 - The app doesn't guess whether two invited addresses are one person, or whether someone knows a series from the sample or a copy.
 
 ### Classes
@@ -77,5 +79,5 @@
 - The question before a release has a checkbox, "Email the class", which starts unticked each time. A lowering has none, and nor does a site that can't send email. A request that asks for mail anyway, or that releases nothing new, takes effect and mails nobody.
 - Each trainee with a career in that class and series gets one mail, however many offers are released. That includes someone since removed from the class, but not an account that's disabled, at the release or by the time that its mail is sent.
 - The mentor is then told how many are being emailed, even if that's nobody.
-- A mail goes to one address, and names no other trainee. It names the mentor, the series, the class and the numbers of the released offers, and links to the trainee's career. It gives the client, the picture and the fee of the offer that they're on. All of that is as it was at the release, however late the mail is sent.
+- A mail goes to one address, and names no other trainee. It names the mentor, the series, the class and the numbers of the released offers, and links to the trainee's career. It gives the client, the picture and the fee of the one offer that they're on, which for someone who is behind is the one that they already had. All of that is as it was at the release, however late the mail is sent.
 - Mail waits for as long as the relay is down, and through restarts. One that the relay refuses for good, as for an unknown address, is logged and dropped, and the mentor isn't told.
