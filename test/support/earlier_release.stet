@@ -121,6 +121,20 @@ pub fn save_sample(folder: Path) {
   }
 }
 
+// Saves an account under each of these addresses, spelled just so, with the address as its name.
+pub fn save_accounts(folder: Path, addresses: [UserName]) {
+  with saved_state.Store = database.open_in(folder, state.store_options) {
+    password = members.hash_password("a-password", database)
+    database.change(rules.no_caller(), (saved, tx) => {
+      for address in addresses {
+        _ = add_account(edit saved, edit tx, address, password, address: address)
+      }
+    })
+
+    database.close()
+  }
+}
+
 // Accepts the sample's first offers, and declines the next.
 fn played(accepted: Size, declined: Size) -> Career {
   turns = List.filled_by(accepted + declined, i => {
@@ -137,8 +151,9 @@ fn add_account(
   edit tx: saved_state.Tx,
   name: UserName,
   password: members.PasswordHash,
+  address: Str? = none,
 ) -> Text {
-  email: Text = "{name.lower_ascii()}@example.com"
+  email: Text = address else "{name.lower_ascii()}@example.com"
   id = members.add_account(edit tx, email, password, database).id
   members.confirm_address(edit tx, id, email, members.allowed_by_app(), database)
   saved.names.put(id, name)

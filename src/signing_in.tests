@@ -1,0 +1,140 @@
+// Whoever is invited can get in by typing their address, however it's spelled.
+import test_tabs { BrowserTab, css, open_tab }
+import server/scenarios { Checkpoint, anonymous, checkpoint, run_command, start, wait }
+import /test/support/earlier_release
+import ./account { UserName }
+import ./enrolling { class_of }
+import ./main { play, usual_settings }
+import ./people
+import ./reset
+import ./studio { new_mentor }
+
+with scenarios
+
+// Returns where the one mail since then went, and the code in its link.
+fn only_link(since: Checkpoint) -> (Text, Text) {
+  wait(30s)
+  [sent] = since.outgoing_calls("MAIL") else panic("not just one mail")
+  (sent.header("to"), Text(sent.body.lines()[0].cut('#').1 else panic("the mail has no link")))
+}
+
+fn follow_link(since: Checkpoint, password: Str = "a-password") {
+  anonymous().send(Server.reset.set_password(only_link(since).1, password))
+}
+
+// Returns the name of the account that the sign-in form lets them into.
+fn name_after_typing(address: Str, password: Str = "a-password") -> Text? {
+  tab = open_tab("/account", browser: address)
+  tab.type("Email", address)
+  tab.type("Password", password)
+  tab.click("Sign in")
+  if not tab.is_visible("Sign out") { return none }
+  name = tab.value("Your name")
+  tab.click("Sign out")
+  name
+}
+
+fn check_gets_in(address: Str, name: Str) {
+  expect name_after_typing(address) == name
+  wait(11m)
+  (tab, since) = (open_tab("/forgot-password"), checkpoint())
+  tab.type("Email", address)
+  tab.click("Send a link")
+  follow_link(since, "another-password")
+  expect name_after_typing(address, "another-password") == name
+}
+
+fn invite_by_form(office: BrowserTab, name: Str, address: Str) {
+  office.type("Their name", name)
+  office.type("Their email", address)
+  office.click("Invite")
+}
+
+// Each is an address as it's typed, and as an earlier release saved it. That was as a browser sent
+// it, if it was typed under People.
+const spellings: List<(Text, UserName)> = [
+  ("josé@example.com", "josé@example.com"),
+  ("jo@straße.de", "jo@xn--strae-oqa.de"),
+  ("g@ελλάς.gr", "g@xn--hxarsa0b.gr"),
+  ("mo@müller.de", "mo@xn--mller-kva.de"),
+  ("zoë@müller.de", "zoë@müller.de"),
+  ("al@i❤.ws", "al@xn--i-7iq.ws"),
+]
+
+test "someone who was pasted signs in and resets their password by typing that address"
+    with test_tabs {
+  (address, _) = each(spellings)
+  play(() => {
+    mia = new_mentor()
+    (id, since) = (class_of(mia, "Tuesday", []), checkpoint())
+    mia.send(Server.enrolling.paste(id, "José Ruiz, {address}"))
+    follow_link(since)
+    check_gets_in(address, "José Ruiz")
+  })
+}
+
+fn save_old_accounts(_program: Str) -> u8 {
+  earlier_release.save_accounts("data", spellings.map(it => copy it.1)) catch e { panic("{e}") }
+  0
+}
+
+fn play_on_old_accounts(scene: fn()) {
+  settings = usual_settings()
+  scenarios.run(
+    main.main,
+    autostart: false,
+    settings: settings.map(it => it[..]),
+    other_programs: save_old_accounts,
+    () => {
+      expect run_command("", program: "earlier").exit_code == 0
+      start([])
+      scene()
+    },
+  )
+}
+
+test "so does someone whom an earlier release invited" with test_tabs {
+  (address, saved) = each(spellings)
+  play_on_old_accounts(() => check_gets_in(address, saved))
+}
+
+test "inviting someone again under People makes no account at another domain" with test_tabs {
+  play(() => {
+    mia = new_mentor()
+    mia.send(Server.enrolling.paste(class_of(mia, "Tuesday", []), "Jo, jo@straße.de"))
+    wait(30s)
+    (office, again) = (mia.open_tab("/people"), checkpoint())
+    invite_by_form(office, "Jo", "jo@straße.de")
+    expect only_link(again).0 == "jo@xn--strae-oqa.de" and mia.send(Server.people.list()).size == 3
+    follow_link(again, "jo's-password")
+
+    other = checkpoint()
+    invite_by_form(office, "Joe", "jo@strasse.de")
+    expect only_link(other).0 == "jo@strasse.de" and mia.send(Server.people.list()).size == 4
+    follow_link(other, "joe's-password")
+    expect name_after_typing("jo@straße.de", "jo's-password") == "Jo"
+    expect name_after_typing("jo@strasse.de", "joe's-password") == "Joe"
+    expect name_after_typing("jo@straße.de", "joe's-password") is none
+    expect name_after_typing("jo@strasse.de", "jo's-password") is none
+  })
+}
+
+test "an address that could never be mailed is refused, pasted or under People" with test_tabs {
+  address: Str = each("u@-x.com", "p%q@example.com", "u.example.com")
+  play(() => {
+    mia = new_mentor()
+    (id, since) = (class_of(mia, "Tuesday", []), checkpoint())
+    (tab, lines) = (mia.open_tab("/studio/classes/{id}"), "Cy, cy@example.com\nU, {address}")
+    tab.type("Names and addresses", lines)
+    tab.click("Add them")
+    expect tab.is_visible("Line 2 doesn't end in an email address. Nobody was added.")
+    expect tab.value("Names and addresses") == lines
+
+    office = mia.open_tab("/people")
+    invite_by_form(office, "U", address)
+    expect office.texts(css(".field-error")) == ["That isn't an email address."]
+    expect office.value("Their email") == address
+    wait(30s)
+    expect mia.send(Server.people.list()).size == 2 and since.outgoing_calls("MAIL").is_empty()
+  })
+}
