@@ -1,6 +1,6 @@
 // Whoever is invited can get in by typing their address, however it's spelled.
 import test_tabs { BrowserTab, css, open_tab }
-import server/scenarios { Checkpoint, anonymous, checkpoint, run_command, start, wait }
+import server/scenarios { Checkpoint, TestClient, anonymous, checkpoint, run_command, start, wait }
 import /test/support/earlier_release
 import ./account { UserName }
 import ./enrolling { class_of }
@@ -136,5 +136,100 @@ test "an address that could never be mailed is refused, pasted or under People" 
     expect office.value("Their email") == address
     wait(30s)
     expect mia.send(Server.people.list()).size == 2 and since.outgoing_calls("MAIL").is_empty()
+  })
+}
+
+// ## Any address
+
+// The spellings in a row are one name or one domain, and no two rows are.
+const local_parts: List<List<Text>> = [["jose", "JOSE"], ["josé", "JOSÉ", "jose\u{301}"]]
+
+const domains: List<List<Text>> = [
+  ["strasse.de", "Strasse.DE", "ｓtrasse.de"],
+  ["straße.de", "STRAßE.DE", "xn--strae-oqa.de"],
+  ["ελλάς.gr", "ελλα\u{301}ς.gr", "xn--hxarsa0b.gr"],
+  ["ελλάσ.gr", "ΕΛΛΆΣ.GR", "XN--HXARSA5B.GR"],
+]
+
+data Spelling { local_part: u8, domain: u8, is_padded: Bool }
+
+fn Spelling.of_mailbox(self, local_part: [Text], domain: [Text]) -> Text {
+  address = "{local_part[@local_part % local_part.size]}@{domain[@domain % domain.size]}"
+  if @is_padded { " {address} " } else { address }
+}
+
+// Pastes the address, or types it under People.
+fn invite(mia: TestClient, class_id: Str, name: Str, address: Str, is_pasted: Bool) {
+  if is_pasted {
+    _ = mia.post_call(Server.enrolling.paste(class_id, "{name}, {address}"))
+  } else {
+    office = mia.open_tab("/people")
+    invite_by_form(office, name, address)
+    office.close()
+  }
+}
+
+test "each mailbox is one account, which any spelling of it signs in to and no other does" (
+  tries: [(Spelling, Bool); 3],
+  typed: Spelling,
+  is_reversed: Bool,
+) with test_tabs {
+  set_time_limit(2m)
+  play(() => {
+    mia = new_mentor()
+    class_id = class_of(mia, "Tuesday", [])
+    var mailboxes = local_parts.flat_map(local_part => domains.map(it => (local_part, it)))
+    if is_reversed { mailboxes.reverse() }
+    for i, (local_part, domain) in mailboxes {
+      for n, (spelling, is_pasted) in tries {
+        since = checkpoint()
+        invite(mia, class_id, "P{i}", spelling.of_mailbox(local_part, domain), is_pasted)
+        if n == 0 { follow_link(since) }
+        expect mia.send(Server.people.list()).size == 3 + i
+      }
+    }
+
+    // They all have the same password, so only the address tells them apart.
+    for i, (local_part, domain) in mailboxes {
+      expect name_after_typing(typed.of_mailbox(local_part, domain)) == "P{i}"
+    }
+  })
+}
+
+// Each character is a piece by itself.
+const odd_characters = "éßςİ用ש❤\u{301}ｅ．﹫\u{2024}\u{200b}-._'+%!/\"[ A1"
+
+const odd_pieces: List<Text> =
+  odd_characters.chars.list().map(it => "{it}") + ["xn--", "=?", "é".repeat(30)]
+
+test "any address is either refused in both places, or mailed and able to get in" (
+  piece: u8,
+  other_piece: u8,
+  place: u8,
+  is_pasted_first: Bool,
+) with test_tabs {
+  set_time_limit(2m)
+  (odd, other) = (odd_pieces[piece % odd_pieces.size], odd_pieces[other_piece % odd_pieces.size])
+  shapes: List<Text> = [
+    "j{odd}o@x.de",
+    "{odd}@x.de",
+    "jo@{odd}x.de",
+    "jo@x{odd}.de",
+    "jo@x.d{odd}e",
+    "{other}j@x{odd}y.de",
+  ]
+  address = shapes[place % shapes.size]
+  play(() => {
+    mia = new_mentor()
+    (class_id, since) = (class_of(mia, "Tuesday", []), checkpoint())
+    invite(mia, class_id, "Jo", address, is_pasted_first)
+    everyone = mia.send(Server.people.list())
+    if everyone.size == 3 {
+      follow_link(since)
+      check_gets_in(address, "Jo")
+    }
+
+    invite(mia, class_id, "Jo", address, not is_pasted_first)
+    expect mia.send(Server.people.list()).size == everyone.size
   })
 }
