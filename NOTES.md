@@ -22,6 +22,7 @@ None.
 16. Only its mentor sees or changes a class's list, gives it a series or releases an offer to it. The one exception is that withdrawing an invitation takes it off every class.
 17. A release sends mail only once it has been saved, with "Email the class" ticked, and only to trainees with a career in that class and series. Rules 3, 4 and 13 hold for that mail too.
 18. Mail never holds up or changes a release or a career.
+19. Every address that's accepted for an invitation can be typed to sign in to that account, and to no other.
 
 ## Who may see and do what
 - **A visitor** can sign in, follow an invitation and reset a password, and sees nothing else. The sign-in screen says to ask a mentor, and a request to join is refused with "You need an invitation to join."
@@ -54,9 +55,15 @@ None.
 - A reload may empty an offer that hasn't been saved.
 - The app doesn't guess whether two invited addresses are one person, or whether someone knows a series from the sample or a copy.
 
+### Addresses
+- An address may be in any alphabet, and is one account whether it's pasted, typed under People, or typed to sign in or reset a password. Case, spaces at its ends, how an accent is encoded, and a domain's xn-- form make no difference. straße.de and strasse.de are two domains, and so are ελλάς.gr and ελλάσ.gr.
+- An address that no relay could be sent, such as u@-x.com or p%q@example.com, is refused as any bad address is. An account that already has one can still sign in.
+- If an address is ASCII before its @, mentors see its domain in the xn-- form.
+- If an earlier release gave one address two accounts, it means the one that's enabled and has been accepted. If both are, each keeps the spelling that People shows.
+
 ### Classes
 - A class has a name of up to 60 characters, which needn't be unique, and up to 100 members. Someone may be in several.
-- Members are added by pasting lines, each a name and then an address, split at the last comma or tab. Spaces and tabs at the ends of a line don't count. Blank lines and repeated addresses are skipped, whatever their case.
+- Members are added by pasting lines, each a name and then an address, split at the last comma or tab. Spaces and tabs at the ends of a line don't count. Blank lines and repeated addresses are skipped, however they're spelled.
 - An existing account is added as it is, with no mail, even if it's a mentor's, is disabled or is still only invited. A new address is invited as a trainee. To send a new link, invite them again under People.
 - A line is bad unless it has a name of up to 100 characters and an address, even if that address is repeated or has an account. A bad line, the mentor's own address or a 101st member refuses the whole paste, naming the first such line. Blank lines count in that number. Nothing is saved or mailed, and the text stays.
 - Removing a member stops them beginning anything through that class. Their careers stay in it, at its pace.

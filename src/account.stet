@@ -1,6 +1,7 @@
 // Signing in, and a user's own account.
 import calls { Edit }
 import server/backend { Password, Session, User }
+import ./addresses
 import ./roles { Role }
 import ./state { database, State }
 
@@ -40,7 +41,8 @@ export mutation join(
 export mutation sign_in(edit session: Session, email: Text, password: Password) by anyone {
   safe to repeat
 
-  backend.sign_in(edit session, email, password, database)
+  name = addresses.account_name(database.members(), email)
+  backend.sign_in(edit session, name, password, database)
 }
 
 export mutation change_password(

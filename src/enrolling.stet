@@ -1,11 +1,10 @@
 // Adding members to a class by pasting lines, and removing them.
 import calls
-import smtp
 import unicode
-import server/account as accounts
 import server/backend { After, Staff, Tx, User }
 import ./access
 import ./account_mail
+import ./addresses { Address }
 import ./people
 import ./state { Class, max_members, State, UserName }
 
@@ -28,7 +27,9 @@ Paste is backend.Change {
     for i, line in @lines.lines() {
       if unicode.trim(line).is_empty() { continue }
       entry = parse(line) catch BadLine(bad) { fail refusal(i, bad.reason) }
-      known_id = account_id(tx, entry.address)
+
+      // This also finds those that the lines above have just invited.
+      known_id = addresses.find(tx.members, entry.address.text)?.id
       if known_id == staff.id { fail refusal(i, "has your own address.") }
       if known_id is some(id) and member_ids.has(id) { continue }
       if member_ids.size >= max_members {
@@ -39,7 +40,7 @@ Paste is backend.Change {
         fail refusal(i, "has a new address, and this site can't send email yet.")
       }
 
-      (name, address) = (entry.name, with_ascii_domain(entry.address))
+      (name, address) = (entry.name, entry.address)
       member_ids.push(known_id else people.add_invitee(staff, edit db, edit tx, name, address))
     }
 
@@ -51,7 +52,7 @@ fn refusal(index: Size, reason: Str) -> calls.CallError {
   calls.invalid("Line {index + 1} {reason} Nobody was added.", field: "lines")
 }
 
-data Entry { name: UserName, address: Text }
+data Entry { name: UserName, address: Address }
 data BadLine { reason: Text }
 
 // Splits at the last comma or tab, since a name may have those too.
@@ -59,21 +60,11 @@ fn parse(line: Str) -> Entry {
   text = unicode.trim(line)
   at = text.bytes.find_last_where(byte => byte is ',' | '\t')
     else fail BadLine { reason: "needs a name, then a comma or a tab, and then an address." }
-  address = unicode.trim(text[at + 1..])
-  if not accounts.is_email(address) { fail BadLine { reason: "doesn't end in an email address." } }
+  address = addresses.parse(text[at + 1..])
+    else fail BadLine { reason: "doesn't end in an email address." }
   name = UserName.of(unicode.trim(text[..at]))
     else fail BadLine { reason: "needs a name of up to 100 characters." }
   Entry { name, address }
-}
-
-// The library ignores an address's case, and finds those that this paste has just invited.
-fn account_id(tx: Tx, address: Str) -> Text? {
-  tx.members.by_name(address)?.id else tx.members.by_name(with_ascii_domain(address))?.id
-}
-
-// A browser's email field sends müller.de as xn--mller-kva.de, and that has to sign them in.
-fn with_ascii_domain(address: Str) -> Text {
-  smtp.Address.parse_international(address)?.with_ascii_domain().as_str() else address
 }
 
 // Their careers stay in the class.

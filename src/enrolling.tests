@@ -48,7 +48,7 @@ fn numbered(from: Int, to: Int) -> Text {
 }
 
 test "a line is split at its last comma or tab" {
-  ann = Entry { name: "Lee, Ann", address: "ann@example.com" }
+  ann = Entry { name: "Lee, Ann", address: addresses.parse("ann@example.com") else panic("valid") }
   expect parse("Lee, Ann, ann@example.com") == ann
   expect parse("Lee, Ann\tann@example.com") == ann
   expect parse(" Lee, Ann\u{a0},\u{a0}ann@example.com \t") == ann

@@ -4,12 +4,14 @@
 //
 // Nothing here sets a password or an address, since whoever can do that can sign in as anyone, and
 // read what's private to them. People choose their own passwords, by a link that's mailed to them.
+import calls
 import server/backend { After, Staff, Tx }
 import server/members
 import server/password_reset
 import ./account
 import ./account { UserName }
 import ./account_mail
+import ./addresses { Address }
 import ./roles
 import ./roles { Role }
 import ./state { database, State }
@@ -54,21 +56,24 @@ export query list(staff: Staff) -> List<Person> {
 // and Invitation's `save` is the transaction.
 export mutation invite(_: Staff, name: UserName, email: Text, role: Role) -> After<Invitation, ()> {
   account_mail.check_can_send()
-  After(Invitation { name, email, role })
+  address = addresses.parse(email)
+    else fail calls.invalid("That isn't an email address.", field: "email")
+  After(Invitation { name, address, role })
 }
 
-data Invitation { name: UserName, email: Text, role: Role }
+data Invitation { name: UserName, address: Address, role: Role }
 
 Invitation is backend.Change {
   fn save(self, staff: Staff, edit db: State, edit tx: Tx) {
     if @role is not :trainee { roles.check_at_least(staff.role, :admin) }
-    id = add_invitee(staff, edit db, edit tx, @name, @email)
+    id = add_invitee(staff, edit db, edit tx, @name, @address)
     members.set_role(edit tx, id, @role.rank(), members.as_staff(staff), database)
   }
 }
 
 // Queues their mail, and returns their id. A new account is a trainee's.
-pub fn add_invitee(staff: Staff, edit db: State, edit tx: Tx, name: UserName, email: Str) -> Text {
+pub fn add_invitee(staff: Staff, edit db: State, edit tx: Tx, name: UserName, address: Address) -> Text {
+  email = addresses.account_name(tx.members, address.text)
   member = password_reset.invite(edit tx, email, members.as_staff(staff), database)
   db.names.put(member.id, name)
   member.id

@@ -1,19 +1,22 @@
 // Whoever is invited can get in by typing their address, however it's spelled.
 import test_tabs { BrowserTab, css, open_tab }
-import server/scenarios { Checkpoint, TestClient, anonymous, checkpoint, run_command, start, wait }
+import server/scenarios {
+  Checkpoint, TestClient, anonymous, as_user, checkpoint, run_command, start, wait,
+}
 import /test/support/earlier_release
-import ./account { UserName }
+import ./account { signed_in, UserName }
 import ./enrolling { class_of }
 import ./main { play, usual_settings }
 import ./people
 import ./reset
 import ./studio { new_mentor }
+import ./classes
 
 with scenarios
 
 // Returns where the one mail since then went, and the code in its link.
 fn only_link(since: Checkpoint) -> (Text, Text) {
-  wait(30s)
+  wait(2s)
   [sent] = since.outgoing_calls("MAIL") else panic("not just one mail")
   (sent.header("to"), Text(sent.body.lines()[0].cut('#').1 else panic("the mail has no link")))
 }
@@ -73,8 +76,12 @@ test "someone who was pasted signs in and resets their password by typing that a
   })
 }
 
+// Some browsers sent a domain as it was typed, so one address could get both of these accounts.
+const twins: List<UserName> = ["li@bücher.de", "li@xn--bcher-kva.de"]
+
 fn save_old_accounts(_program: Str) -> u8 {
-  earlier_release.save_accounts("data", spellings.map(it => copy it.1)) catch e { panic("{e}") }
+  saved = spellings.map(it => copy it.1) + twins
+  earlier_release.save_accounts("data", saved) catch e { panic("{e}") }
   0
 }
 
@@ -96,6 +103,34 @@ fn play_on_old_accounts(scene: fn()) {
 test "so does someone whom an earlier release invited" with test_tabs {
   (address, saved) = each(spellings)
   play_on_old_accounts(() => check_gets_in(address, saved))
+}
+
+test "an earlier release's account isn't made again under another spelling" {
+  play_on_old_accounts(() => {
+    admin = signed_in("admin")
+    (id, everyone) = (class_of(admin, "Tuesday", []), admin.send(Server.people.list()))
+    for address in spellings.map(it => copy it.0) + ["ZOË@xn--mller-kva.de"] {
+      admin.send(Server.enrolling.paste(id, "Jo, {address}"))
+      expect admin.send(Server.people.invite("Jo", address, :trainee)) fails e
+        and e.kind is :invalid
+    }
+
+    expect admin.send(Server.classes.members(id)).map(it => it.email)
+      == spellings.map(it => Text(it.1))
+    expect admin.send(Server.people.list()) == everyone
+  })
+}
+
+test "two old accounts at one address each keep their spelling, until one is disabled"
+    with test_tabs {
+  play_on_old_accounts(() => {
+    for twin in twins { expect name_after_typing(twin) == twin }
+    admin = signed_in("admin")
+    everyone = admin.send(Server.people.list())
+    spare = everyone.first_where(it => it.email == twins[0]) else panic("not listed")
+    admin.send(Server.people.set_disabled(spare.id, true))
+    expect name_after_typing(twins[0]) == twins[1]
+  })
 }
 
 test "inviting someone again under People makes no account at another domain" with test_tabs {
@@ -158,22 +193,11 @@ fn Spelling.of_mailbox(self, local_part: [Text], domain: [Text]) -> Text {
   if @is_padded { " {address} " } else { address }
 }
 
-// Pastes the address, or types it under People.
-fn invite(mia: TestClient, class_id: Str, name: Str, address: Str, is_pasted: Bool) {
-  if is_pasted {
-    _ = mia.post_call(Server.enrolling.paste(class_id, "{name}, {address}"))
-  } else {
-    office = mia.open_tab("/people")
-    invite_by_form(office, name, address)
-    office.close()
-  }
-}
-
 test "each mailbox is one account, which any spelling of it signs in to and no other does" (
   tries: [(Spelling, Bool); 3],
   typed: Spelling,
   is_reversed: Bool,
-) with test_tabs {
+) {
   set_time_limit(2m)
   play(() => {
     mia = new_mentor()
@@ -182,8 +206,15 @@ test "each mailbox is one account, which any spelling of it signs in to and no o
     if is_reversed { mailboxes.reverse() }
     for i, (local_part, domain) in mailboxes {
       for n, (spelling, is_pasted) in tries {
-        since = checkpoint()
-        invite(mia, class_id, "P{i}", spelling.of_mailbox(local_part, domain), is_pasted)
+        (address, since) = (spelling.of_mailbox(local_part, domain), checkpoint())
+        _ = mia.post_call(
+          if is_pasted {
+            Server.enrolling.paste(class_id, "P{i}, {address}")
+          } else {
+            Server.people.invite("P{i}", address, :trainee)
+          }
+        )
+
         if n == 0 { follow_link(since) }
         expect mia.send(Server.people.list()).size == 3 + i
       }
@@ -191,9 +222,22 @@ test "each mailbox is one account, which any spelling of it signs in to and no o
 
     // They all have the same password, so only the address tells them apart.
     for i, (local_part, domain) in mailboxes {
-      expect name_after_typing(typed.of_mailbox(local_part, domain)) == "P{i}"
+      signing_in = Server.account.sign_in(typed.of_mailbox(local_part, domain), "a-password")
+      person = as_user("p{i}").with_login(anonymous().post_call(signing_in))
+      expect person.send(Server.account.my_name()) == "P{i}"
     }
   })
+}
+
+// Pastes the address, or types it under People.
+fn invite(mia: TestClient, class_id: Str, address: Str, is_pasted: Bool) {
+  if is_pasted {
+    _ = mia.post_call(Server.enrolling.paste(class_id, "Jo, {address}"))
+  } else {
+    office = mia.open_tab("/people")
+    invite_by_form(office, "Jo", address)
+    office.close()
+  }
 }
 
 // Each character is a piece by itself.
@@ -222,14 +266,14 @@ test "any address is either refused in both places, or mailed and able to get in
   play(() => {
     mia = new_mentor()
     (class_id, since) = (class_of(mia, "Tuesday", []), checkpoint())
-    invite(mia, class_id, "Jo", address, is_pasted_first)
+    invite(mia, class_id, address, is_pasted_first)
     everyone = mia.send(Server.people.list())
     if everyone.size == 3 {
       follow_link(since)
       check_gets_in(address, "Jo")
     }
 
-    invite(mia, class_id, "Jo", address, not is_pasted_first)
+    invite(mia, class_id, address, not is_pasted_first)
     expect mia.send(Server.people.list()).size == everyone.size
   })
 }

@@ -67,6 +67,20 @@ pub view Shell(children: view()) in Layout {
 // the div.
 pub view Field(label: Str, ...input) {<div><label>{label} <input .../></label></div>}
 
+// This isn't `type="email"`, with which a browser refuses josé@ and sends straße.de as strasse.de.
+pub view EmailField(label: Str, ...input) {
+  <Field
+    label={label}
+    name="email"
+    inputmode="email"
+    autocapitalize="off"
+    autocorrect="off"
+    spellcheck="false"
+    required
+    ...
+  />
+}
+
 pub view BackLink(children: view(), ...a) {
   <a class="back" ...><Icon name={icons.arrow_left}/>children()</a>
 }

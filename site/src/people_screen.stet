@@ -3,7 +3,7 @@ import widgets/dialog
 import ../../src/account
 import ../../src/people { Person }
 import ../../src/roles { Role }
-import ./layout { Field, Shell }
+import ./layout { EmailField, Field, Shell }
 
 view PeopleScreen() at "/people" in Shell {
   live everyone = await Server.people.list()
@@ -24,7 +24,7 @@ view PeopleScreen() at "/people" in Shell {
       }
     >
       <Field label="Their name" name="name" required autocomplete="off"/>
-      <Field label="Their email" name="email" type="email" required autocomplete="off"/>
+      <EmailField label="Their email" autocomplete="off"/>
       <label>
         "Their role"
         <select name="role">
