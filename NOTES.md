@@ -35,6 +35,7 @@ None.
 - Licenses that aren't exclusive may overlap each other. A deal binds only its own career, even where two series have the same picture.
 - A counter leaves out at least one region, use or year, and keeps at least one of each. It can't change the picture or the exclusivity.
 - A client's needs are regions and uses that they must have, a least number of years, and a latest year to start. The offer as it's written always meets them.
+- In an offer's form, a need has a box only while the offer asks for its region or use, and comes back with that until the form is saved. What's saved is just the needs whose boxes show as ticked, even if another tab took a region or use away.
 - A counter pays half of the fee, plus the other half in proportion to the rights that are granted, rounded down to a dollar, but at least $1. A right is one region, for one use, for one year. Contracts that were already signed for $0 stay so.
 - A counter that meets the needs is signed at once. If it misses, the client says no, and not why. Each hears one to three counters, as the mentor chooses, and walks away after saying no to the last.
 - The number of counters left is shown above the button that sends one.

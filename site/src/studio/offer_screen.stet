@@ -1,4 +1,5 @@
 // The form in which a mentor writes an offer, or edits one.
+import calls { Edit }
 import editing { Draft }
 import icons { Icon }
 import router
@@ -36,12 +37,28 @@ view OfferForm(script: Script, entry: Entry?) {
     new.offer.license.scope.period.set(rights.Period { first: 1, last: 3 })
     new.offer.patience.set(2)
   })
+  var regions_aside = List<Region>()
+  var uses_aside = List<Use>()
+
+  // This isn't a handler, since a save in another tab changes the draft too.
+  task follow_terms {
+    restart on @draft
+
+    (needs, asked) = (@draft.needs, @draft.offer.license.scope)
+    regions = sort_needs(needs.regions.value() else [], asked.regions.value() else [], edit @regions_aside)
+    uses = sort_needs(needs.uses.value() else [], asked.uses.value() else [], edit @uses_aside)
+    if regions is some(shown) { @draft.needs.regions.set(shown) }
+    if uses is some(shown) { @draft.needs.uses.set(shown) }
+  }
 
   <form
     edits={edit @draft}
     key={entry?.id else "new"}
     on.submit={
-      if entry is some(saved) {
+      if entry is some(saved) and @draft.value() == saved.scripted {
+        // `form` would stop to point out another tab's change, though there's no edit left to weigh.
+        _ = await Server.scripting.update(script.id, saved.id, Edit.of(saved.scripted, saved.scripted))
+      } else if entry is some(saved) {
         await Server.scripting.update(script.id, saved.id, form)
       } else {
         _ = await Server.scripting.add(script.id, form)
@@ -50,10 +67,7 @@ view OfferForm(script: Script, entry: Entry?) {
     }
   >
     <div class="halves">
-      <div
-        class="card stack"
-        on.change={drop_unasked_needs(edit @draft.needs, @draft.offer.license.scope)}
-      >
+      <div class="card stack">
         <h2>"What trainees see"</h2>
         <PublicFields offer={edit @draft.offer} pictures={script.pictures}/>
       </div>
@@ -77,10 +91,13 @@ view OfferForm(script: Script, entry: Entry?) {
   </form>
 }
 
-// A need has no box once the offer stops asking for it, so it couldn't be taken off by hand.
-fn drop_unasked_needs(edit needs: Draft<Needs>, asked: Draft<Scope>) {
-  needs.regions.retain(needed => asked.regions.any(region => region.value() == needed.value()))
-  needs.uses.retain(needed => asked.uses.any(use => use.value() == needed.value()))
+// A need has no box while the offer doesn't ask for it, so it waits in `aside`, which isn't saved.
+// Returns the needs that have a box, or none if the draft already has just those.
+fn sort_needs<T: Equal + Copy + Owned>(drafted: [T], asked: [T], edit aside: List<T>) -> List<T>? {
+  wanted = drafted + aside.filter(need => not drafted.has(need))
+  aside = wanted.filter(need => not asked.has(need))
+  shown = wanted.filter(need => asked.has(need))
+  if shown == drafted { none } else { shown }
 }
 
 view PublicFields(edit offer: Draft<Offer>, pictures: [Picture]) {
