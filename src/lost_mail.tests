@@ -1,0 +1,124 @@
+// What a mentor is told of the mail that the relay wouldn't take.
+import calls { Seen }
+import test_tabs { BrowserTab, css }
+import server/scenarios { TestClient, kill, start, wait }
+import ./account { joined }
+import ./enrolling { class_of, unenroll }
+import ./giving { sample_for }
+import ./main { usual_settings }
+import ./pacing
+import ./picky_relay { Answers, ok, Relay, relay_setting }
+import ./studio { new_mentor }
+import ./careers { make_moves, story_for }
+import ./classes
+import ./people
+import ./mailing
+
+with scenarios, Relay = Answers()
+
+data School { mia: TestClient, trainees: List<TestClient>, id: Text, tuesday: Text, friday: Text }
+
+// These trainees have careers in Tuesday, which is released up to offer 3. Eve has one in Friday.
+fn play_school(names: [Str], scene: fn(School)) {
+  settings = usual_settings()
+  scenarios.run(main.main, settings: settings.map(it => it[..]), beside: picky_relay.serve, () => {
+    (mia, trainees) = (new_mentor(), (names + ["eve"]).map(name => joined(name)))
+    (tuesday, friday) = (class_of(mia, "Tuesday", names), class_of(mia, "Friday", ["eve"]))
+    id = sample_for(mia, [copy tuesday, copy friday])
+    pacing.release(mia, id, tuesday, 3)
+    for trainee in trainees { trainee.send(Server.careers.begin(id)) }
+    kill()
+    start([relay_setting])
+    scene(School { mia, trainees, id, tuesday, friday })
+  })
+}
+
+fn School.release_with_mail(self, up_to: Int) {
+  _ = @mia.send(Server.mailing.release(@id, @tuesday, Seen.of(up_to - 1), up_to))
+  wait(10s)
+}
+
+fn School.open_pace(self) -> BrowserTab {
+  @mia.open_tab("/studio/{@id}?part=trainees&class_id={@tuesday}")
+}
+
+fn listed(tab: BrowserTab) -> List<Text> {
+  entries = tab.texts(css(".unmailed li"))
+  expect tab.is_visible("Couldn't be emailed:") == not entries.is_empty()
+  entries
+}
+
+const mailbox_full = "552 5.2.2 mailbox full"
+const try_later = "451 4.3.0 try later"
+const only_ann: List<Text> = ["ann (ann@example.com)"]
+
+test "a mentor sees whose mail was refused, until the relay takes a later one" with test_tabs {
+  play_school(["ann", "bo", "cy", "di"], school => {
+    tab = school.open_pace()
+    Relay.answer("ann@", mailbox_full)
+    Relay.answer("bo@", "550 Sending limit exceeded, try again tomorrow")
+    Relay.answer("cy@", try_later)
+    school.release_with_mail(4)
+    expect ["ann", "bo", "cy", "di"].map(it => Relay.taken(it)) == [0, 0, 0, 1]
+    both = only_ann + ["bo (bo@example.com)"]
+    expect listed(tab) == both
+
+    kill()
+    start([])
+    tab.reload()
+    expect listed(tab) == both and tab.is_visible("Released up to offer 4 of 10")
+    for class in ["Friday", "All classes"] {
+      tab.type("Class", class)
+      expect listed(tab).is_empty()
+    }
+
+    for trainee in school.trainees[..4] {
+      make_moves(trainee, school.id, [:decline, :decline, :decline])
+      expect story_for(trainee, school.id).on_the_table()?.client == "Pixel Burrow"
+    }
+
+    tab.type("Class", "Tuesday")
+    for words in ["bo@", "cy@"] { Relay.answer(words, ok) }
+    wait(15m)
+    expect Relay.taken("bo") == 0 and Relay.taken("cy") == 1
+    pacing.release(school.mia, school.id, school.tuesday, 5)
+    wait(10s)
+    expect listed(tab) == both
+
+    school.release_with_mail(6)
+    expect listed(tab) == only_ann
+  })
+}
+
+test "mail about another series neither lists a trainee nor takes them off" with test_tabs {
+  play_school(["ann"], school => {
+    other = School { ..school, id: sample_for(school.mia, [copy school.tuesday]) }
+    school.trainees[0].send(Server.careers.begin(other.id))
+    Relay.answer("ann@", "550 relay not permitted")
+    school.release_with_mail(4)
+    expect listed(other.open_pace()).is_empty()
+
+    Relay.answer("ann@", ok)
+    other.release_with_mail(2)
+    unenroll(school.mia, school.tuesday, "ann")
+    expect Relay.taken("ann") == 1 and listed(school.open_pace()) == only_ann
+  })
+}
+
+test "mail for a disabled account lists nobody, and takes nobody off" with test_tabs {
+  play_school(["ann", "bo", "cy"], school => {
+    ids = school.mia.send(Server.classes.members(school.tuesday)).map(it => copy it.id)
+    Relay.answer("ann@", mailbox_full)
+    school.release_with_mail(4)
+
+    // Cy is disabled before the release, and the others while their mail waits.
+    school.mia.send(Server.people.set_disabled(ids[2], true))
+    for words in ["ann@", "bo@", "cy@"] { Relay.answer(words, try_later) }
+    school.release_with_mail(5)
+    for id in ids[..2] { school.mia.send(Server.people.set_disabled(id, true)) }
+    for words in ["ann@", "bo@", "cy@"] { Relay.answer(words, mailbox_full) }
+    wait(15m)
+    for id in ids { school.mia.send(Server.people.set_disabled(id, false)) }
+    expect listed(school.open_pace()) == only_ann
+  })
+}
