@@ -122,3 +122,38 @@ test "mail for a disabled account lists nobody, and takes nobody off" with test_
     expect listed(school.open_pace()) == only_ann
   })
 }
+
+// ## Any answers, in any order
+
+type Round = Int where 0 <= it <= 2
+
+// The relay defers a mail until its round, and then takes it or refuses it.
+data Fate { round: Round, is_taken: Bool }
+
+test "a trainee is listed just while a mail to them is lost, and no later one has been taken" (
+  fates: [Fate; 3],
+) with test_tabs {
+  set_time_limit(2m)
+  play_school(["ann"], school => {
+    tab = school.open_pace()
+    for round in 0..=2 {
+      for i, fate in fates {
+        reply = if round < fate.round {
+          try_later
+        } else if fate.is_taken {
+          ok
+        } else {
+          mailbox_full
+        }
+
+        Relay.answer("released offer {4 + i}", reply)
+        if round == 0 { school.release_with_mail(4 + i) }
+      }
+
+      if round > 0 { wait(11m, jumps: 10) }
+      settled = fates.filter(fate => fate.round <= round)
+      expect Relay.taken("ann") == settled.count(fate => fate.is_taken)
+      expect listed(tab) == if settled.last()?.is_taken == false { only_ann } else { [] }
+    }
+  })
+}
