@@ -1,7 +1,8 @@
 # Notes
 
 ## Open questions
-None.
+- **Should a mail that the relay keeps refusing ever be given up on?** The ticket lists mail that's given up on, and doesn't change which that is. The mail library gives up on a refusal of the address or the message, which covers the ticket's three as answers to a recipient. It takes others for a setting or a limit, such as a wrong password, `554 5.7.1`, or `552 5.2.2` once the whole message has been sent. Those are still tried for ever, so they count as delayed and list nobody.
+- **Is a trainee listed if a delayed mail is given up on after a later one was taken?** They aren't, since the later mail has told them where they are.
 
 ## Rules that always hold
 1. An exclusive license never overlaps another in the same career in picture, region, use and year all at once, whichever was signed first.
@@ -21,8 +22,9 @@ None.
 15. Nothing done to a class or a release changes an answer, or takes away an offer that a trainee has reached.
 16. Only its mentor sees or changes a class's list, gives it a series or releases an offer to it. The one exception is that withdrawing an invitation takes it off every class.
 17. A release sends mail only once it has been saved, with "Email the class" ticked, and only to trainees with a career in that class and series. Rules 3, 4 and 13 hold for that mail too.
-18. Mail never holds up or changes a release or a career.
+18. Mail, sent or lost, never holds up or changes a release or a career.
 19. Every address that's accepted for an invitation can be typed to sign in to that account, and to no other.
+20. A trainee never sees another's address, or whose mail was lost. Only a series' mentor sees the second.
 
 ## Who may see and do what
 - **A visitor** can sign in, follow an invitation and reset a password, and sees nothing else. The sign-in screen says to ask a mentor, and a request to join is refused with "You need an invitation to join."
@@ -88,4 +90,6 @@ None.
 - Each trainee with a career in that class and series gets one mail, however many offers are released. That includes someone since removed from the class, but not an account that's disabled, at the release or by the time that its mail is sent.
 - The mentor is then told how many are being emailed, even if that's nobody.
 - A mail goes to one address, and names no other trainee. It names the mentor, the series, the class and the numbers of the released offers, and links to the trainee's career. It gives the client, the picture and the fee of the one offer that they're on, which for someone who is behind is the one that they already had. All of that is as it was at the release, however late the mail is sent.
-- Mail waits for as long as the relay is down, and through restarts. One that the relay refuses for good, as for an unknown address, is logged and dropped, and the mentor isn't told.
+- Mail waits for as long as the relay is down, and through restarts. Mail that's only delayed lists nobody.
+- A mail that's given up on is logged, and isn't tried again. Under Trainees, with their career's class chosen, the mentor then sees "Couldn't be emailed:" and that trainee's name and address. That appears without a reload, and outlasts a restart.
+- They stay listed until the relay takes their mail about a later release of that series, even if they're disabled or removed from the class meanwhile. A mail that isn't sent because its account is disabled changes nothing. Mail that was given up on before the app had this list isn't in it.

@@ -109,6 +109,14 @@ pub fn trainee_ids_in(db: State, user: User, series_id: Str, class_id: Str) -> L
     .filter(id => saved_career(db, user, series_id, id)?.class_id == class_id)
 }
 
+// Whether a mail to this trainee about the user's series was given up on, and no later one taken.
+pub fn has_lost_mail(db: State, user: User, series_id: Str, trainee_id: Str) -> Bool {
+  claim if succeeds { db.series.get(series_id)?.mentor_id == user.id }
+
+  _ = own_series(db, user, series_id)
+  db.last_mails.get((series_id, trainee_id))?.is_lost == true
+}
+
 // ## A mentor's own classes
 
 pub fn own_class_ids(db: State, user: User) -> List<Text> {

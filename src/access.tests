@@ -1,12 +1,12 @@
 import calls { Edit, Seen }
 import server/access_test { Customer }
-import server/scenarios { TestClient, anonymous }
+import server/scenarios { PeerResponse, Reply, TestClient, anonymous, set_peer, wait }
 import server/two_worlds
 import ./account { joined, signed_in }
 import ../share/offers { Needs, offer_of }
 import ../share/rights { non_exclusive, Period, Region, scope, Use }
 import ./careers { answer_call, make_moves, new_trainee }
-import ./enrolling { class_of }
+import ./enrolling { class_of, enroll }
 import ./giving { change_audience }
 import ./main { play }
 import ./pacing { release }
@@ -15,6 +15,7 @@ import ./scripting { book_deal, draft_with_picture }
 import ./studio { change_status, new_mentor, open_sample, seen_script }
 import ./classes
 import ./classroom
+import ./mailing
 
 // This fails if a user can see or change what's another's, or use what's only for staff. It finds
 // each export by itself, so keep it when you replace the example. If the app is meant to share
@@ -190,6 +191,43 @@ test "only its mentor can tell who is in a class" with scenarios {
     ann.send(Server.careers.begin(id))
     make_moves(ann, id, [:accept])
   })
+}
+
+test "only its mentor can tell whose mail was lost" with scenarios {
+  set_time_limit(5m)
+  two_worlds.run(play, worlds => {
+    (mia, admin, ann, bo) = (new_mentor(), signed_in("admin"), joined("ann"), joined("bo"))
+    id = short_draft(mia)
+    class_id = give_to_class(mia, id, "ann")
+    enroll(mia, class_id, ["bo"])
+    for trainee in [copy ann, copy bo] { trainee.send(Server.careers.begin(id)) }
+    _ = worlds.secretly_either(
+      owner: mia,
+      outsiders: [ann, bo, admin],
+      () => mail_release(mia, id, class_id, :ok),
+      () => mail_release(mia, id, class_id, :status(550)),
+    )
+
+    seen = seen_script(mia, id)
+    renaming = Server.classes.rename(class_id, Edit<state.ClassName>.of("Tuesday", "Mine"))
+    for outsider in [copy ann, bo, admin] {
+      try_editing(outsider, seen, seen.value.entries[0])
+      _ = outsider.post_call(renaming)
+    }
+
+    make_moves(ann, id, [:accept, :decline])
+  })
+}
+
+// Returns the mentor's list of trainees, once the relay has answered.
+fn mail_release(mentor: TestClient, id: Str, class_id: Str, answer: PeerResponse) -> Reply {
+  set_peer("smtp", answer)
+  _ = mentor.send(Server.mailing.release(id, class_id, Seen.of(1), 2))
+  wait(5s)
+  set_peer("smtp", :ok)
+  trainees = Server.classroom.trainees(id)
+  expect mentor.send(trainees).all(it => it.has_lost_mail == (answer is not :ok))
+  mentor.post_call(trainees)
 }
 
 test "only its trainee can tell what a mentor's note says" with scenarios {

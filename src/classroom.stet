@@ -7,23 +7,27 @@ import ../share/ledger { Verdict }
 import ../share/story { Story }
 import ./access
 import ./account
-import ./state { Note, State }
+import ./state { database, Note, State }
 
 pub data Trainee {
   key id: Text,
   name: Text,
+  email: Text,
   class_id: Text?,
   income: Int,
   percent_held: Int,
   blocked_fees: Int,
   last_played: Moment,
   is_waiting: Bool,
+  has_lost_mail: Bool,
   verdicts: List<Verdict>,  // for each offer that they've settled
 }
 
 pub Trainee is fields.Fields
 
-export query trainees(user: User, db: State, series_id: Text) -> List<Trainee> {
+// Reading the accounts needs a port, so this can't take the State.
+export query trainees(user: User, series_id: Text) -> List<Trainee> {
+  db = database.state()
   access.trainee_ids(db, user, series_id).map(id => {
     saved = access.saved_career(db, user, series_id, id)
       else panic("a mentor sees each of their trainees")
@@ -31,15 +35,21 @@ export query trainees(user: User, db: State, series_id: Text) -> List<Trainee> {
     Trainee {
       id,
       name: account.name_of(db, id),
+      email: email_of(id),
       class_id: saved.class_id,
       income: story.career.income(),
       percent_held: ledger.percent_held(story.career, story.pictures),
       blocked_fees: ledger.blocked_fees(story),
       last_played: saved.last_played,
       is_waiting: story.is_waiting(),
+      has_lost_mail: access.has_lost_mail(db, user, series_id, id),
       verdicts: ledger.verdicts(story),
     }
   })
+}
+
+fn email_of(trainee_id: Str) -> Text {
+  database.members().get(trainee_id)?.name else panic("an account stays once it has been accepted")
 }
 
 pub data Review { name: Text, series_title: Text, story: Story, note: Note }

@@ -123,6 +123,19 @@ test "mail for a disabled account lists nobody, and takes nobody off" with test_
   })
 }
 
+test "a refusal that the queue goes on trying lists nobody, and its mail comes" with test_tabs {
+  (words, reply): (Str, Str) =
+    each(("ann@", "554 5.7.1 relay access denied"), ("released offer", mailbox_full))
+  play_school(["ann"], school => {
+    Relay.answer(words, reply)
+    school.release_with_mail(4)
+    expect listed(school.open_pace()).is_empty()
+    Relay.answer(words, ok)
+    wait(11m, jumps: 10)
+    expect Relay.taken("ann") == 1
+  })
+}
+
 // ## Any answers, in any order
 
 type Round = Int where 0 <= it <= 2
@@ -143,7 +156,7 @@ test "a trainee is listed just while a mail to them is lost, and no later one ha
         } else if fate.is_taken {
           ok
         } else {
-          mailbox_full
+          "552 5.3.4 message too big"
         }
 
         Relay.answer("released offer {4 + i}", reply)

@@ -1,7 +1,6 @@
 // Emailing a class about a release. The mail is queued in the change that saves the release, and
 // sent afterward, so neither waits for the relay and a restart loses nothing.
 import calls { Seen }
-import error
 import json { Json }
 import logging
 import smtp
@@ -15,7 +14,7 @@ import ./account
 import ./account_mail
 import ./giving
 import ./mail_settings { Mailer }
-import ./state { database, State }
+import ./state { database, LastMail, State }
 
 export query is_available(_: Staff) -> Bool { account_mail.can_send() }
 
@@ -67,12 +66,14 @@ fn queue(edit tx: Tx, series_id: Text, trainee_id: Text, news: Str, story: Story
   (fee, picture) = (wording.dollars(offer.fee), story.art_for(offer).title)
   on_offer = "{offer.client} offers {fee} for “{picture}”."
   text = "{news}\n\nYou're on offer {story.career.turns.size + 1}. {on_offer}"
-  Notices {}.add(edit tx, series_id, Notice { trainee_id, series_id, text })
+  id = tx.new_id()
+  Notices {}.add(edit tx, series_id, Notice { id, trainee_id, series_id, text })
 }
 
 // The text is saved, so that every try sends the same mail. An offer that a trainee has reached is
-// never taken back, so they may still read it however late it comes.
-data Notice { trainee_id: Text, series_id: Text, text: Text }
+// never taken back, so they may still read it however late it comes. A later release's has a higher
+// id, and one that an earlier version queued has none.
+data Notice { id: Text = "", trainee_id: Text, series_id: Text, text: Text }
 Notice is Json { is_saved = true }
 
 data Notices {}
@@ -90,14 +91,20 @@ pub fn send_notices() {
   }
 
   options = jobs.Options { give_up: :not_ever }
-  Notices {}.run_calls(database, :one_peer, job => send(mailer, site_url, job), options: options)
+  Notices {}.run(database, :one_peer, job => send(mailer, site_url, job), record, options: options)
 }
 
-fn send(mailer: Mailer, site_url: Href, job: jobs.Job<Notice>) {
-  member = database.members().get(job.value.trainee_id) else return
-  if member.disabled { return }
-  address = smtp.Address.parse_international(member.name)
-    else fail jobs.give_up(error.other("a trainee's address can't be mailed"))
+type Outcome = taken | lost | skipped
+
+// Fails if the mail is only delayed, so that it's tried again.
+fn send(mailer: Mailer, site_url: Href, job: jobs.Job<Notice>) -> Outcome {
+  member = database.members().get(job.value.trainee_id) else return :skipped
+  if member.disabled { return :skipped }
+  address = smtp.Address.parse_international(member.name) else {
+    logging.warn("gave up on a release's mail, since a trainee's address can't be mailed")
+    return :lost
+  }
+
   link: Href = "{site_url}/careers/{job.value.series_id}"
   verdict = mail.try_send_smtp(mailer.relay, job.idempotency_key, smtp.Mail {
     sender: smtp.Mailbox { name: "", address: mailer.sender },
@@ -107,6 +114,36 @@ fn send(mailer: Mailer, site_url: Href, job: jobs.Job<Notice>) {
   })
 
   // The queue outlasts any outage, but mustn't try an unknown address for ever.
-  if verdict is :give_up(reason, _) { fail jobs.give_up(reason) }
+  if verdict is :give_up(reason, _) {
+    logging.warn("gave up on a release's mail: {reason}")
+    return :lost
+  }
+
   jobs.require_sent(verdict)
+  :taken
+}
+
+fn record(edit db: State, edit _tx: Tx, notice: Notice, outcome: Outcome) {
+  spec key = (notice.series_id, notice.trainee_id)
+  spec was = (old db).last_mails.row(key)
+  spec is_overtaken = was is some(later) and later.notice_id > notice.id
+
+  // Sent or lost, a mail changes no release, no career and nothing about another trainee's mail.
+  claim identical(db, State { ..old db, last_mails: db.last_mails })
+  claim db.last_mails.differs_only_at((old db).last_mails, key)
+
+  // A lost mail is listed, unless a later one has already ended. Nothing else lists anyone, and
+  // only a mail that's taken, and is no older than the lost one, takes them off.
+  claim if outcome is :skipped or is_overtaken {
+    db.last_mails.row(key) == was
+  } else {
+    db.last_mails.row(key) == LastMail { notice_id: notice.id, is_lost: outcome is :lost }
+  }
+
+  if outcome is :skipped { return }
+
+  // A mail that was delayed can end after a later one, which then has the last word.
+  career = (notice.series_id, notice.trainee_id)
+  if db.last_mails.get(career) is some(last) and last.notice_id > notice.id { return }
+  db.last_mails.put(career, LastMail { notice_id: notice.id, is_lost: outcome is :lost })
 }

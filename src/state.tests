@@ -403,3 +403,15 @@ test "a career in a series for classes has a class" {
   saved_state.run_rules(before, after, edit tx)
   expect tx.broken_rule.map(rule => "{rule}") == "a career is within its class's release"
 }
+
+// ## Mail
+
+test "no user changes what became of a mail" {
+  key: (Text, Text) = ("paced", "ann")
+  row = LastMail { notice_id: "1", is_lost: true }
+  expect refusal("", current => current.last_mails.put(key, row)) is none
+  for user_id in ["mia", "ann"] {
+    expect refusal(user_id, Role.admin.rank(), current => current.last_mails.put(key, row))
+      == "no user changes what became of a mail"
+  }
+}

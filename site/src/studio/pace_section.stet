@@ -1,4 +1,5 @@
-// How far one class may go in a series, beside who is waiting and who hasn't begun.
+// How far one class may go in a series, beside who is waiting, who hasn't begun and whose mail
+// was lost.
 import calls
 import widgets/dialog { AlertDialog }
 import widgets/toasts
@@ -13,6 +14,7 @@ import /src/studio { Script }
 pub view Pace(script: Script, given: GivenClass, trainees: [Trainee]) {
   live members = Server.classes.members(given.id)
   live waiting = trainees.count(it => it.class_id == given.id and it.is_waiting)
+  live unmailed = trainees.filter(it => it.class_id == given.id and it.has_lost_mail)
 
   <div class="card columns pace">
     <div class="stack">
@@ -30,6 +32,14 @@ pub view Pace(script: Script, given: GivenClass, trainees: [Trainee]) {
       }
     </div>
   </div>
+  if not @unmailed.is_empty() {
+    <div class="alert warning unmailed" role="status">
+      <strong>"Couldn't be emailed:"</strong>
+      <ul>
+        for trainee in @unmailed { <li>"{trainee.name} ({trainee.email})"</li> }
+      </ul>
+    </div>
+  }
 }
 
 view ReleaseControl(series_id: Str, given: GivenClass, offer_count: Int) {
