@@ -1,7 +1,7 @@
-import test_tabs { css }
+import test_tabs { css, in_row }
 import server/scenarios { becomes_true, wait }
 import ../share/career { Move }
-import ./account { joined, signed_in }
+import ./account { change_name, joined, signed_in }
 import ./careers { make_moves, mixed_career, new_trainee, story_for }
 import ./enrolling { class_of, enroll, unenroll }
 import ./giving
@@ -110,6 +110,33 @@ test "a mentor sees what's blocking the offer that a trainee is on" with test_ta
     tab.click("ann")
     expect tab.is_visible("They're on offer 4, from Pixel Burrow.")
     expect tab.has_text(css(".blockers"), "Contract 1 with Hollow Oak Press")
+  })
+}
+
+test "a mentor tells two Anns apart by their addresses, which neither Ann is sent" with test_tabs {
+  play(() => {
+    mia = new_mentor()
+    id = open_sample(mia)
+    (ann, bo) = (new_trainee("ann", id), new_trainee("bo", id))
+    make_moves(ann, id, mixed_career())
+    make_moves(bo, id, List.filled(10, Move.decline))
+    for trainee in [copy ann, copy bo] { change_name(trainee, "Ann") }
+    tab = mia.open_tab("/studio/{id}?part=trainees")
+    for width in [1_280, 390] {
+      tab.resize(width, 800)
+      expect tab.texts(css("tbody .row-link")) == ["Ann", "Ann"]
+      expect tab.is_visible(in_row("$11,408", "ann@example.com"))
+      expect tab.texts(css("tbody .email")) == ["ann@example.com", "bo@example.com"]
+      tab.click(in_row("bo@example.com", "Ann"))
+      expect tab.is_visible("bo@example.com") and not tab.screen().contains("ann@")
+      tab.back()
+    }
+
+    for (trainee, other) in [(ann, "bo@"), (bo, "ann@")] {
+      own = trainee.open_tab("/careers/{id}")
+      expect own.texts(css("td")).count(cell => cell.starts_with("Ann")) == 2
+      expect not own.screen().contains("@") and not own.received_text().contains(other)
+    }
   })
 }
 

@@ -5,7 +5,7 @@ import server/scenarios { TestClient }
 import ../share/career { Move }
 import ../share/offers { max_offers }
 import ../share/rights { Region, Use }
-import ./account { joined, signed_in, UserName }
+import ./account { change_name, joined, signed_in, UserName }
 import ./careers { make_moves, mixed_career, new_trainee }
 import ./enrolling { class_of }
 import ./giving { change_audience }
@@ -268,10 +268,6 @@ fn richest_series(mentor: TestClient) -> Text {
   id
 }
 
-fn rename(person: TestClient, name: UserName) {
-  _ = person.send(Server.account.rename(Edit.of(person.send(Server.account.my_name()), name)))
-}
-
 test "the standings fit at any width, and cut short nothing but a classmate's name" with test_tabs {
   set_time_limit(5m)
   play(() => {
@@ -279,10 +275,10 @@ test "the standings fit at any width, and cut short nothing but a classmate's na
     (ann, bo) = (new_trainee("ann", id), new_trainee("bo", id))
     make_moves(ann, id, List.filled(max_offers, Move.decline))
     make_moves(bo, id, List.filled(max_offers, Move.accept))
-    rename(bo, word(100))
+    change_name(bo, word(100))
     tab = ann.open_tab("/careers/{id}")
     for name in [Text("Ann"), "Annabelle Featherstonehaugh-Cholmondeley", word(100)] {
-      rename(ann, name)
+      change_name(ann, name)
       tab.reload()
       for width in [360, 390, 600, 800, 1_000, 1_280] {
         tab.resize(width, 800)
