@@ -1,7 +1,7 @@
 import test_tabs { css, in_row }
 import server/scenarios { becomes_true, wait }
 import ../share/career { Move }
-import ./account { change_name, joined, signed_in }
+import ./account { change_name, joined, signed_in, UserName }
 import ./careers { make_moves, mixed_career, new_trainee, story_for }
 import ./enrolling { class_of, enroll, unenroll }
 import ./giving
@@ -137,6 +137,27 @@ test "a mentor tells two Anns apart by their addresses, which neither Ann is sen
       expect own.texts(css("td")).count(cell => cell.starts_with("Ann")) == 2
       expect not own.screen().contains("@") and not own.received_text().contains(other)
     }
+  })
+}
+
+test "whatever trainees call themselves, a note reaches the address that it's written under"
+    with test_tabs {
+  people: [Str] = ["ann", "bo", "cy"]
+  name: UserName = each("Ann", "bo@example.com", "Ann (ann@example.com)")
+  address = "{each(people)}@example.com"
+  play(() => {
+    mia = new_mentor()
+    id = open_sample(mia)
+    trainees = people.map(person => new_trainee(person, id))
+    for trainee in trainees { change_name(trainee, name) }
+    tab = mia.open_tab("/studio/{id}?part=trainees")
+    row = tab.texts(css("tbody .email")).find(address) else panic("no row has that address")
+    tab.click(css("tbody tr:nth-child({row + 1}) .row-link"))
+    expect tab.texts(css(".email")) == [copy address]
+    tab.type("Your note to {name}", "Just for you.")
+    tab.click("Save the note")
+    expect trainees.map(it => it.send(Server.careers.mentors_note(id)) != "")
+      == people.map(person => "{person}@example.com" == address)
   })
 }
 
