@@ -6,5 +6,9 @@
 
 /* A class of 100 mustn't push the trainees far down the page. */
 .not-begun { display: flex; flex-wrap: wrap; gap: 0.3rem; max-height: 9rem; margin: 0; padding: 0; overflow-y: auto; list-style: none }
-.unmailed ul { max-height: 9rem; margin: 0.25rem 0 0; overflow-y: auto }
 .not-begun li { margin: 0; padding: 0.1rem 0.55rem; border-radius: 0.8rem; background: var(--secondary); font-size: 0.9rem }
+
+/* This one doesn't scroll, so that nobody on it is missed. */
+.unmailed { display: block }
+.unmailed ul { columns: 22rem; column-gap: 2rem; margin: 0.25rem 0 0 }
+.unmailed li { margin: 0; break-inside: avoid }
