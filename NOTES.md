@@ -53,7 +53,7 @@
 - A picture can't be removed while an offer asks for it, and no two in a series have the same title. Case, extra spaces and invisible characters don't make a title different.
 - A mentor who is made a trainee can no longer see inside their series and classes or change them, and still can't play them.
 - The standings never scroll sideways. A classmate's long name is cut short, and the reader's own wraps.
-- Anyone can change their own name.
+- Anyone can change their own name, and names needn't be unique. So a mentor sees each trainee's address with their name, in the Trainees table, whose search finds it, and on their career.
 - Inviting someone again gives them the role that the form shows.
 - A reload may empty an offer that hasn't been saved.
 - The app doesn't guess whether two invited addresses are one person, or whether someone knows a series from the sample or a copy.

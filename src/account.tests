@@ -2,12 +2,13 @@
 import test_tabs { BrowserTab, css, open_tab }
 import server/scenarios {
   Checkpoint, Reply, TestClient, anonymous, as_user, becomes_true, checkpoint, consistently,
-  last_as_reply, served_routes,
+  last_as_reply, served_routes, wait,
 }
 import ./classes
 import ./main { play }
 import ./people { invited }
 import ./roles { Role }
+import ./reset
 
 // `Server.FILE.NAME(…)` makes the call that the page would. A client's `send` sends it and returns
 // the result, or fails as it would on the page. `post_call` returns the whole reply.
@@ -19,6 +20,17 @@ pub fn mailed_code(name: Str, since: Checkpoint) -> Text {
   expect becomes_true(20s, () => not since.outgoing_calls(to_them).is_empty())
   line = copy last_as_reply(since.outgoing_calls(to_them)).body.lines()[0]
   Text(line.cut('#').1 else panic("the mail has no link"))
+}
+
+// Returns where the one mail since then went, and the code in its link.
+pub fn only_link(since: Checkpoint) -> (Text, Text) {
+  wait(2s)
+  [sent] = since.outgoing_calls("MAIL") else panic("not just one mail")
+  (sent.header("to"), Text(sent.body.lines()[0].cut('#').1 else panic("the mail has no link")))
+}
+
+pub fn follow_link(since: Checkpoint, password: Str = "a-password") {
+  anonymous().send(Server.reset.set_password(only_link(since).1, password))
 }
 
 // The settings in `play` add an admin, who is `signed_in("admin")`.

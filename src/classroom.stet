@@ -25,7 +25,6 @@ pub data Trainee {
 
 pub Trainee is fields.Fields
 
-// Reading the accounts needs a port, so this can't take the State.
 export query trainees(user: User, series_id: Text) -> List<Trainee> {
   db = database.state()
   access.trainee_ids(db, user, series_id).map(id => {
@@ -48,17 +47,20 @@ export query trainees(user: User, series_id: Text) -> List<Trainee> {
   })
 }
 
+// Names needn't be unique. This needs a port, so the queries that call it can't take the State.
 fn email_of(trainee_id: Str) -> Text {
   database.members().get(trainee_id)?.name else panic("an account stays once it has been accepted")
 }
 
-pub data Review { name: Text, series_title: Text, story: Story, note: Note }
+pub data Review { name: Text, email: Text, series_title: Text, story: Story, note: Note }
 
-export query review(user: User, db: State, series_id: Text, trainee_id: Text) -> Review {
+export query review(user: User, series_id: Text, trainee_id: Text) -> Review {
+  db = database.state()
   series = access.own_series(db, user, series_id)
   story = access.story_of(db, user, series_id, trainee_id)
   note = access.note(db, user, series_id, trainee_id)
-  Review { name: account.name_of(db, trainee_id), series_title: series.heading.title, story, note }
+  (name, email) = (account.name_of(db, trainee_id), email_of(trainee_id))
+  Review { name, email, series_title: series.heading.title, story, note }
 }
 
 export mutation write_note(
@@ -68,7 +70,8 @@ export mutation write_note(
   trainee_id: Text,
   change: Edit<Note>,
 ) -> Note {
-  note = change.over(review(user, db, series_id, trainee_id).note)
+  _ = (access.own_series(db, user, series_id), access.story_of(db, user, series_id, trainee_id))
+  note = change.over(access.note(db, user, series_id, trainee_id))
   db.notes.put((series_id, trainee_id), Private(trainee_id, note))
   note
 }

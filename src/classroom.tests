@@ -125,13 +125,15 @@ test "a mentor tells two Anns apart by their addresses, which neither Ann is sen
     for width in [1_280, 390] {
       tab.resize(width, 800)
       expect tab.texts(css("tbody .row-link")) == ["Ann", "Ann"]
-      expect tab.is_visible(in_row("$11,408", "ann@example.com"))
+      expect tab.has_text(css("tbody tr", showing: "ann@example.com"), "$11,408")
       expect tab.texts(css("tbody .email")) == ["ann@example.com", "bo@example.com"]
       tab.click(in_row("bo@example.com", "Ann"))
       expect tab.is_visible("bo@example.com") and not tab.screen().contains("ann@")
       tab.back()
     }
 
+    tab.type(css("input[type=search]"), "bo@")
+    expect becomes_true(5s, () => tab.texts(css("tbody .email")) == ["bo@example.com"])
     for (trainee, other) in [(ann, "bo@"), (bo, "ann@")] {
       own = trainee.open_tab("/careers/{id}")
       expect own.texts(css("td")).count(cell => cell.starts_with("Ann")) == 2

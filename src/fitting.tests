@@ -1,20 +1,21 @@
 // Whether what people type fits on the screen. These need a layout, so they run in Chromium.
-import calls { Edit }
+import calls { Edit, Seen }
 import test_tabs { BrowserTab, css }
-import server/scenarios { TestClient }
+import server/scenarios { TestClient, anonymous, as_user, checkpoint, set_peer, wait }
 import ../share/career { Move }
 import ../share/offers { max_offers }
 import ../share/rights { Region, Use }
-import ./account { change_name, joined, signed_in, UserName }
+import ./account { change_name, follow_link, joined, signed_in, UserName }
 import ./careers { make_moves, mixed_career, new_trainee }
 import ./enrolling { class_of }
-import ./giving { change_audience }
+import ./giving { change_audience, sample_for }
 import ./main { play }
 import ./portfolio { add_picture }
 import ./scripting { book_deal, draft_with_picture }
 import ./state { Heading, Note }
 import ./studio { change_status, new_mentor, open_sample }
 import ./classroom
+import ./mailing
 
 with scenarios
 
@@ -254,6 +255,36 @@ test "nothing spills out of a class's screens either" with test_tabs {
     tab.click("Yes, release")
     make_moves(ann, id, [:decline])
     check_fits(ann.open_tab("/careers/{id}"))
+  })
+}
+
+test "the longest address can be read whole, in the table, on a career and as not emailed"
+    with test_tabs {
+  set_time_limit(2m)
+  play(() => {
+    mia = new_mentor()
+    address = "{word(64)}@{word(63)}.{word(63)}.{word(57)}.com"
+    (class_id, since) = (class_of(mia, "Tuesday", []), checkpoint())
+    mia.send(Server.enrolling.paste(class_id, "{word(100)}, {address}"))
+    follow_link(since)
+    signing_in = Server.account.sign_in(address, "a-password")
+    id = sample_for(mia, [copy class_id])
+    as_user("ann").with_login(anonymous().post_call(signing_in)).send(Server.careers.begin(id))
+    set_peer("smtp", :status(550))
+    _ = mia.send(Server.mailing.release(id, class_id, Seen.of(1), 2))
+    wait(5s)
+
+    tab = mia.open_tab("/studio/{id}?part=trainees&class_id={class_id}")
+    for is_career in [false, true] {
+      if is_career { tab.click(css(".row-link")) }
+      check_fits(tab)
+      for width in [360, 1_280] {
+        tab.resize(width, 800)
+        expect tab.texts(css(".email")) == [copy address]
+        parts: List<Text> = if is_career { [".email"] } else { [".email", "td", ".unmailed ul"] }
+        for part in parts { expect not tab.overflows_horizontally(css(part)) }
+      }
+    }
   })
 }
 

@@ -4,7 +4,7 @@ import server/scenarios {
   Checkpoint, TestClient, anonymous, as_user, checkpoint, run_command, start, wait,
 }
 import /test/support/earlier_release
-import ./account { signed_in, UserName }
+import ./account { follow_link, only_link, signed_in, UserName }
 import ./enrolling { class_of }
 import ./main { play, usual_settings }
 import ./people
@@ -13,17 +13,6 @@ import ./studio { new_mentor }
 import ./classes
 
 with scenarios
-
-// Returns where the one mail since then went, and the code in its link.
-fn only_link(since: Checkpoint) -> (Text, Text) {
-  wait(2s)
-  [sent] = since.outgoing_calls("MAIL") else panic("not just one mail")
-  (sent.header("to"), Text(sent.body.lines()[0].cut('#').1 else panic("the mail has no link")))
-}
-
-fn follow_link(since: Checkpoint, password: Str = "a-password") {
-  anonymous().send(Server.reset.set_password(only_link(since).1, password))
-}
 
 // Returns the name of the account that the sign-in form lets them into.
 fn name_after_typing(address: Str, password: Str = "a-password") -> Text? {

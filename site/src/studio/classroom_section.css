@@ -6,3 +6,7 @@
 .tally > span { align-content: center; background: var(--verdict); color: var(--background); font-size: 0.8rem; font-weight: 600; text-align: center }
 
 .class-choice { grid-template-columns: minmax(0, 1fr); max-width: 22rem }
+
+/* Two addresses may differ only at their ends, so one is never cut short. */
+.who { white-space: normal; overflow-wrap: anywhere }
+.email { display: block }

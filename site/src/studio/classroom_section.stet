@@ -67,7 +67,7 @@ view Results(script: Script, trainees: List<Trainee>, class_id: Str) {
 
 view Roster(script: Script, trainees: List<Trainee>, class_id: Str) {
   live columns = [
-    data_table.column("name", "Trainee", width: 220),
+    data_table.column("name", "Trainee", width: 220, also_shows: ["email"]),
     data_table.column("progress", "Offers", has_data: false),
     data_table.column("income", "Income"),
     data_table.column("percent_held", "Rights held"),
@@ -79,12 +79,12 @@ view Roster(script: Script, trainees: List<Trainee>, class_id: Str) {
   <data_table.DataTable table={@table} label="Trainees">
     view cell(trainee, field) {
       match field {
-        "name" => <a
-          class="row-link"
-          href="/studio/{script.id}/trainees/{trainee.id}?class_id={class_id}"
-        >
-          {trainee.name}
-        </a>
+        "name" => <div class="who">
+          <a class="row-link" href="/studio/{script.id}/trainees/{trainee.id}?class_id={class_id}">
+            {trainee.name}
+          </a>
+          <small class="email muted">{trainee.email}</small>
+        </div>
         "progress" => <Marks verdicts={trainee.verdicts} offer_count={script.entries.size}/>
         "income" => "{dollars(trainee.income)}"
         "percent_held" => "{trainee.percent_held}%"

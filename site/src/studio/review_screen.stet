@@ -26,6 +26,7 @@ view ReviewScreen(
         </BackLink>
       </p>
       <h1>"{@review.name}'s career"</h1>
+      <p class="email">{@review.email}</p>
     </Scoreboard>
     <Considering story={@review.story}/>
     <NoteForm series_id={series_id} trainee_id={trainee_id} review={@review}/>
