@@ -2,7 +2,7 @@ import calls { Edit }
 import tasks
 import test_tabs { BrowserTab, css }
 import server/scenarios { Checkpoint, TestClient, anonymous, checkpoint, wait }
-import ./account { joined, mailed_code, signed_in }
+import ./account { change_name, joined, mailed_code, signed_in }
 import ./classes
 import ./main { play }
 import ./people { invited }
@@ -139,6 +139,33 @@ test "a bad line refuses the whole paste, and the text stays" with test_tabs {
     expect tab.is_visible("Line 2 has your own address. Nobody was added.")
     expect emails(mia, id).is_empty() and mail_count(since) == 0
     expect mia.send(Server.people.list()).size == 2
+  })
+}
+
+test "a line with two people is bad, and a name may still have a comma" with test_tabs {
+  play(() => {
+    mia = new_mentor()
+    (id, since) = (class_of(mia, "Tuesday", []), checkpoint())
+    tab = mia.open_tab("/studio/classes/{id}")
+    lines = "Cy, cy@example.com\nAnn Lee, ann@example.com, Bo Li, bo@example.com"
+    paste_into(tab, lines)
+    expect tab.is_visible("Line 2 has more than one @. Nobody was added.")
+    expect tab.value("Names and addresses") == lines
+    expect mia.send(Server.people.list()).size == 2 and mail_count(since) == 0
+
+    paste_into(tab, "O'Neil, Pat, o'neil+art@example.com")
+    expect tab.texts(css(".list .name")) == ["O'Neil, Pat"]
+    expect mail_count(since, "o'neil+art@example.com") == 1
+  })
+}
+
+test "a name that's entered elsewhere may have an @, and a paste leaves it so" {
+  play(() => {
+    mia = new_mentor()
+    change_name(joined("ann"), "Ann @ Studio")
+    mia.send(Server.people.invite("@bo", "bo@example.com", :trainee))
+    id = class_of(mia, "Tuesday", ["ann", "bo"])
+    expect mia.send(Server.classes.members(id)).map(it => it.name) == ["Ann @ Studio", "@bo"]
   })
 }
 
