@@ -57,6 +57,9 @@ data BadLine { reason: Text }
 
 // Splits at the last comma or tab, since a name may have those too.
 fn parse(line: Str) -> Entry {
+  // Classmates see the name, so it never has anyone's address in it.
+  claim if succeeds { not result.name.has('@') }
+
   text = unicode.trim(line)
   at = text.bytes.find_last_where(byte => byte is ',' | '\t')
     else fail BadLine { reason: "needs a name, then a comma or a tab, and then an address." }
