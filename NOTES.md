@@ -67,8 +67,9 @@
 ### Classes
 - A class has a name of up to 60 characters, which needn't be unique, and up to 100 members. Someone may be in several.
 - Members are added by pasting lines, each a name and then an address, split at the last comma or tab. Spaces and tabs at the ends of a line don't count. Blank lines and repeated addresses are skipped, however they're spelled.
+- A name that's already saved, or is entered anywhere else, may have an @.
 - An existing account is added as it is, with no mail, even if it's a mentor's, is disabled or is still only invited. A new address is invited as a trainee. To send a new link, invite them again under People.
-- A line is bad unless it has a name of up to 100 characters and an address, even if that address is repeated or has an account. A bad line, the mentor's own address or a 101st member refuses the whole paste, naming the first such line. Blank lines count in that number. Nothing is saved or mailed, and the text stays.
+- A line is bad unless it has a name of up to 100 characters, an address and no other @, even if that address is repeated or has an account. A bad line, the mentor's own address or a 101st member refuses the whole paste, naming the first such line. Blank lines count in that number. Nothing is saved or mailed, and the text stays.
 - Removing a member stops them beginning anything through that class. Their careers stay in it, at its pace.
 - A class can be deleted, after a question, until it has a career in any series. Its members keep their accounts.
 

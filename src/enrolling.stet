@@ -65,8 +65,9 @@ fn parse(line: Str) -> Entry {
     else fail BadLine { reason: "needs a name, then a comma or a tab, and then an address." }
   address = addresses.parse(text[at + 1..])
     else fail BadLine { reason: "doesn't end in an email address." }
-  name = UserName.of(unicode.trim(text[..at]))
-    else fail BadLine { reason: "needs a name of up to 100 characters." }
+  before = unicode.trim(text[..at])
+  if before.has('@') { fail BadLine { reason: "has more than one @." } }
+  name = UserName.of(before) else fail BadLine { reason: "needs a name of up to 100 characters." }
   Entry { name, address }
 }
 
