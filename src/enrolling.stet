@@ -23,10 +23,13 @@ Paste is backend.Change {
 
     // The store's rules go by `tx.user_id`, and their proof can't see that it's this user's id.
     if class.mentor_id != tx.user_id { panic("a change is made for its caller") }
-    var member_ids = copy class.member_ids
+    var member_ids = copy class.member_ids, pasted = Set<Text>()
     for i, line in @lines.lines() {
       if unicode.trim(line).is_empty() { continue }
       entry = parse(line) catch BadLine(bad) { fail refusal(i, bad.reason) }
+
+      // Finding an international address goes through every account, so a repeat isn't looked up.
+      if not pasted.add(entry.address.text) { continue }
 
       // This also finds those that the lines above have just invited.
       known_id = addresses.find(tx.members, entry.address.text)?.id
