@@ -1,20 +1,20 @@
 // Which account an email address belongs to. One address has many spellings, such as jo@müller.de
 // and JO@xn--mller-kva.de, and the library's accounts only know about case. So whatever someone
 // types or pastes comes through here first.
-import charset
 import smtp
 import unicode
 import server/account as accounts
 import server/members { Member, Members }
+import ./punycode
+
+const max_address_bytes = 254
 
 // An address that mail can be sent to. Only `parse` makes one.
 pub type Address { pub readonly text: Text }
 
 pub fn parse(typed: Str) -> Address? {
   text = unicode.trim(typed)
-  if not is_mailable(text) { return none }
-  converted = with_ascii_domain(text)
-  if is_mailable(converted) and is_ascii(parts(converted).1) { Address { text } } else { none }
+  if is_mailable(text) and is_mailable(with_ascii_domain(text)) { Address { text } } else { none }
 }
 
 fn is_mailable(address: Str) -> Bool {
@@ -63,9 +63,22 @@ fn with_ascii_domain(address: Str) -> Text {
   if is_ascii(domain) { address } else { "{local_part}@{ascii_domain(domain)}" }
 }
 
-// Gives the name that DNS knows a domain by, if it has one. straße.de isn't strasse.de.
+// Gives the name that DNS knows a domain by. straße.de isn't strasse.de.
 fn ascii_domain(domain: Str) -> Text {
-  if charset.url_host_to_ascii(domain) is :ascii(name) { name } else { domain.lower_ascii() }
+  if domain.size > max_address_bytes { return domain }  // A visitor can send megabytes.
+  unicode.nfkc(domain).split('.').list().map(label => ascii_label(label)).join(".")
+}
+
+fn ascii_label(label: Str) -> Text {
+  if is_ascii(label) { return label.lower_ascii() }
+  if smtp.Address.parse_international("a@{label}")?.with_ascii_domain() is some(converted)
+      and is_ascii(converted.as_str()) {
+    return parts(converted.as_str()).1
+  }
+
+  // A keyboard may put an invisible character after an emoji.
+  visible = label.chars.list().filter(char => not unicode.is_default_ignorable(char))
+  "xn--{punycode.encode(unicode.lower_simple(visible.map(char => "{char}").join("")))}"
 }
 
 // An é may be pasted as two characters, and typed as one.

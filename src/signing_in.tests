@@ -94,6 +94,10 @@ test "so does someone whom an earlier release invited" with test_tabs {
   play_on_old_accounts(() => check_gets_in(address, saved))
 }
 
+test "an emoji in a domain may be typed as a phone's keyboard has it" with test_tabs {
+  play_on_old_accounts(() => check_gets_in("al@I❤\u{fe0f}.ws", "al@xn--i-7iq.ws"))
+}
+
 test "an earlier release's account isn't made again under another spelling" {
   play_on_old_accounts(() => {
     admin = signed_in("admin")
