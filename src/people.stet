@@ -56,8 +56,8 @@ export query list(staff: Staff) -> List<Person> {
 // and Invitation's `save` is the transaction.
 export mutation invite(_: Staff, name: UserName, email: Text, role: Role) -> After<Invitation, ()> {
   account_mail.check_can_send()
-  address = addresses.parse(email)
-    else fail calls.invalid("That isn't an email address.", field: "email")
+  address =
+    addresses.parse(email) else fail calls.invalid("That isn't an email address.", field: "email")
   After(Invitation { name, address, role })
 }
 
@@ -72,7 +72,13 @@ Invitation is backend.Change {
 }
 
 // Queues their mail, and returns their id. A new account is a trainee's.
-pub fn add_invitee(staff: Staff, edit db: State, edit tx: Tx, name: UserName, address: Address) -> Text {
+pub fn add_invitee(
+  staff: Staff,
+  edit db: State,
+  edit tx: Tx,
+  name: UserName,
+  address: Address,
+) -> Text {
   email = addresses.account_name(tx.members, address.text)
   member = password_reset.invite(edit tx, email, members.as_staff(staff), database)
   db.names.put(member.id, name)

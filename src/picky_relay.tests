@@ -30,7 +30,12 @@ pub fn Answers.taken(self, name: Str) -> Int { @recipients.count(it => it.contai
 
 pub fn serve() {
   listener = net.listen("127.0.0.1", 2525) catch e { panic("{e}") }
-  tasks.workers(() => listener.next_client(), client => { converse(client) catch _ {} })
+  tasks.workers(
+    () => listener.next_client(),
+    client => {
+      converse(client) catch _ {}
+    },
+  )
 }
 
 fn converse(client: net.Conn) {

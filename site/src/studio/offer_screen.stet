@@ -37,6 +37,7 @@ view OfferForm(script: Script, entry: Entry?) {
     new.offer.license.scope.period.set(rights.Period { first: 1, last: 3 })
     new.offer.patience.set(2)
   })
+
   var regions_aside = List<Region>()
   var uses_aside = List<Use>()
 
@@ -45,7 +46,8 @@ view OfferForm(script: Script, entry: Entry?) {
     restart on @draft
 
     (needs, asked) = (@draft.needs, @draft.offer.license.scope)
-    regions = sort_needs(needs.regions.value() else [], asked.regions.value() else [], edit @regions_aside)
+    regions =
+      sort_needs(needs.regions.value() else [], asked.regions.value() else [], edit @regions_aside)
     uses = sort_needs(needs.uses.value() else [], asked.uses.value() else [], edit @uses_aside)
     if regions is some(shown) { @draft.needs.regions.set(shown) }
     if uses is some(shown) { @draft.needs.uses.set(shown) }
@@ -56,8 +58,13 @@ view OfferForm(script: Script, entry: Entry?) {
     key={entry?.id else "new"}
     on.submit={
       if entry is some(saved) and @draft.value() == saved.scripted {
-        // `form` would stop to point out another tab's change, though there's no edit left to weigh.
-        _ = await Server.scripting.update(script.id, saved.id, Edit.of(saved.scripted, saved.scripted))
+        // `form` would stop to point out another tab's change, though there's no edit left to
+        // weigh.
+        _ = await Server.scripting.update(
+          script.id,
+          saved.id,
+          Edit.of(saved.scripted, saved.scripted),
+        )
       } else if entry is some(saved) {
         await Server.scripting.update(script.id, saved.id, form)
       } else {
