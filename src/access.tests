@@ -2,20 +2,22 @@ import calls { Edit, Seen }
 import server/access_test { Customer }
 import server/scenarios { PeerResponse, Reply, TestClient, anonymous, set_peer, wait }
 import server/two_worlds
-import ./account { joined, signed_in }
 import ../share/offers { Needs, offer_of }
 import ../share/rights { non_exclusive, Period, Region, scope, Use }
-import ./careers { answer_call, make_moves, new_trainee }
-import ./enrolling { class_of, enroll }
-import ./giving { change_audience }
-import ./main { play }
-import ./pacing { release }
-import ./people { invited }
-import ./scripting { book_deal, draft_with_picture }
-import ./studio { change_status, new_mentor, open_sample, seen_script }
+import ./careers
 import ./classes
 import ./classroom
+import ./enrolling
+import ./giving
+import ./helpers {
+  answer_call, book_deal, change_audience, change_status, class_of, draft_with_picture, enroll,
+  invited, joined, make_moves, new_mentor, new_trainee, release, seen_script, signed_in,
+}
 import ./mailing
+import ./main { play }
+import ./people
+import ./scripting
+import ./studio
 
 // This fails if a user can see or change what's another's, or use what's only for staff. It finds
 // each export by itself, so keep it when you replace the example. If the app is meant to share

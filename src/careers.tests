@@ -1,44 +1,16 @@
 // These call the server directly, as anyone could, and play the sample series.
-import calls { ExportCall }
 import tasks
-import server/scenarios { TestClient, kill, start }
+import server/scenarios { kill, start }
 import ../share/rights { scope }
-import ./account { joined }
 import ./catalog
+import ./helpers {
+  answer_call, change_status, joined, make_moves, new_mentor, new_trainee, open_sample, seen_script,
+  story_for,
+}
 import ./main { play }
-import ./studio { change_status, new_mentor, open_sample, seen_script }
+import ./studio
 
 with scenarios
-
-pub fn new_trainee(name: Str, series_id: Str) -> TestClient {
-  trainee = joined(name)
-  trainee.send(Server.careers.begin(series_id))
-  trainee
-}
-
-pub fn story_for(trainee: TestClient, series_id: Str) -> Story {
-  trainee.send(Server.careers.mine(series_id))
-}
-
-// The call that the trainee's page would make now.
-pub fn answer_call(trainee: TestClient, series_id: Str, move: Move) -> ExportCall<()> {
-  Server.careers.answer(series_id, Seen.of(story_for(trainee, series_id).career.place()), move)
-}
-
-pub fn make_moves(trainee: TestClient, series_id: Str, moves: [Move]) {
-  for move in moves { trainee.send(answer_call(trainee, series_id, move)) }
-}
-
-// A whole career that earns $11,408, loses four offers to its contracts, and saves one by a
-// counter.
-pub fn mixed_career() -> List<Move> {
-  saving_the_sixth: List<Move> = [
-    :counter(scope([:asia], [:packaging], 9, 9)),
-    :counter(scope([:asia], [:packaging], 8, 9)),
-  ]
-  first_five: List<Move> = [:accept, :accept, :accept, :decline, :accept]
-  first_five + saving_the_sixth + [:decline, :decline, :accept, :decline]
-}
 
 test "a trainee meets the offers one at a time, and can't answer once they run out" {
   play(() => {

@@ -2,13 +2,16 @@ import calls { Seen }
 import tasks
 import test_tabs { BrowserTab, css, open_tab }
 import server/scenarios { anonymous }
-import ./account { joined, sign_in_by_form, signed_in }
-import ./careers { make_moves, mixed_career, new_trainee, story_for }
+import ./careers
 import ./classroom
+import ./helpers {
+  change_status, invited, joined, make_moves, mixed_career, new_mentor, new_trainee, open_sample,
+  seen_script, sign_in_by_form, signed_in, story_for,
+}
 import ./main { play }
-import ./people { invited }
+import ./people
 import ./roles { Role }
-import ./studio { change_status, new_mentor, open_sample, Script, seen_script }
+import ./studio { Script }
 
 test "a newcomer is told that nothing is open, and a sign-out clears every tab"
     with scenarios, test_tabs {

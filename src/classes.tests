@@ -1,14 +1,9 @@
 import test_tabs { css }
-import server/scenarios { TestClient }
-import ./account { joined, signed_in }
+import server/scenarios
+import ./helpers { deleting, joined, new_mentor, signed_in }
 import ./main { play }
-import ./studio { new_mentor }
 
 with scenarios
-
-pub fn deleting(mentor: TestClient, id: Str) -> calls.ExportCall<()> {
-  Server.classes.delete(Seen.of(mentor.send(Server.classes.one(id))))
-}
 
 test "a mentor makes, renames and deletes a class" with test_tabs {
   play(() => {

@@ -1,14 +1,15 @@
 import test_tabs { css, in_row }
 import server/scenarios { becomes_true, wait }
 import ../share/career { Move }
-import ./account { change_name, joined, signed_in, UserName }
-import ./careers { make_moves, mixed_career, new_trainee, story_for }
-import ./enrolling { class_of, enroll, unenroll }
+import ./account { UserName }
+import ./careers
 import ./giving
+import ./helpers {
+  change_name, change_status, class_of, enroll, invited, joined, lesson, make_moves, mixed_career,
+  new_mentor, new_trainee, open_sample, release, sample_for, signed_in, story_for, unenroll,
+}
 import ./main { play }
-import ./pacing { lesson, release }
-import ./people { invited }
-import ./studio { change_status, new_mentor, open_sample }
+import ./people
 
 with scenarios
 
@@ -292,7 +293,7 @@ test "a draft has no release control" with test_tabs {
   play(() => {
     mia = new_mentor()
     tuesday = class_of(mia, "Tuesday", [])
-    id = giving.sample_for(mia, [copy tuesday])
+    id = sample_for(mia, [copy tuesday])
     change_status(mia, id, :draft)
     tab = mia.open_tab("/studio/{id}?part=trainees&class_id={tuesday}")
     expect tab.is_visible("You can release more once this series is open.")

@@ -2,32 +2,16 @@ import calls { Edit }
 import tasks
 import test_tabs { BrowserTab, css }
 import server/scenarios { Checkpoint, TestClient, anonymous, checkpoint, wait }
-import ./account { change_name, joined, mailed_code, signed_in }
+import ./account
 import ./classes
+import ./helpers {
+  change_name, class_of, enroll, invited, joined, mailed_code, new_mentor, signed_in,
+}
 import ./main { play }
-import ./people { invited }
+import ./people
 import ./reset
-import ./studio { new_mentor }
 
 with scenarios
-
-// Returns a new class of these people, each at their address from `joined`.
-pub fn class_of(mentor: TestClient, name: state.ClassName, people: [Str]) -> Text {
-  id = mentor.send(Server.classes.create(name))
-  enroll(mentor, id, people)
-  id
-}
-
-pub fn enroll(mentor: TestClient, class_id: Str, people: [Str]) {
-  lines = people.map(it => "{it}, {it}@example.com").join("\n")
-  mentor.send(Server.enrolling.paste(class_id, lines))
-}
-
-pub fn unenroll(mentor: TestClient, class_id: Str, person: Str) {
-  members = mentor.send(Server.classes.members(class_id))
-  member = members.first_where(it => it.email == "{person}@example.com") else panic("not listed")
-  mentor.send(Server.enrolling.remove(class_id, member.id))
-}
 
 fn emails(mentor: TestClient, class_id: Str) -> List<Text> {
   mentor.send(Server.classes.members(class_id)).map(member => member.email)

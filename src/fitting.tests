@@ -5,17 +5,21 @@ import server/scenarios { TestClient, anonymous, as_user, checkpoint, set_peer, 
 import ../share/career { Move }
 import ../share/offers { max_offers }
 import ../share/rights { Region, Use }
-import ./account { change_name, follow_link, joined, signed_in, UserName }
-import ./careers { make_moves, mixed_career, new_trainee }
-import ./enrolling { class_of }
-import ./giving { change_audience, sample_for }
-import ./main { play }
-import ./portfolio { add_picture }
-import ./scripting { book_deal, draft_with_picture }
-import ./state { Heading, Note }
-import ./studio { change_status, new_mentor, open_sample }
+import ./account { UserName }
+import ./careers
 import ./classroom
+import ./enrolling
+import ./giving
+import ./helpers {
+  add_picture, book_deal, change_audience, change_name, change_status, class_of, draft_with_picture,
+  follow_link, joined, make_moves, mixed_career, new_mentor, new_trainee, open_sample, sample_for,
+  signed_in,
+}
 import ./mailing
+import ./main { play }
+import ./scripting
+import ./state { Heading, Note }
+import ./studio
 
 with scenarios
 

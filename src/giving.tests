@@ -1,47 +1,20 @@
 import tasks
 import test_tabs { css }
 import server/scenarios { TestClient, kill, start }
-import ./account { joined, signed_in }
-import ./careers { make_moves }
+import ./account
+import ./careers
 import ./catalog
-import ./classes { deleting }
-import ./enrolling { class_of, enroll, unenroll }
+import ./helpers {
+  change_audience, change_status, class_of, deleting, is_hidden_from, joined, make_moves,
+  new_mentor, open_sample, sample_for, seen_script, signed_in, unenroll,
+}
 import ./main { play }
-import ./standings
-import ./studio { change_status, new_mentor, open_sample, seen_script }
+import ./studio
 
 with scenarios
 
-pub fn change_audience(mentor: TestClient, id: Str, audience: Audience) {
-  mentor.send(Server.giving.set_audience(seen_script(mentor, id), audience))
-}
-
-// Returns the sample, which is given to these classes in this order, and then opened.
-pub fn sample_for(mentor: TestClient, class_ids: [Text]) -> Text {
-  id = mentor.send(Server.studio.add_sample())
-  change_audience(mentor, id, :classes)
-  for class_id in class_ids { mentor.send(Server.giving.give(id, class_id)) }
-  change_status(mentor, id, :open)
-  id
-}
-
 fn given_names(mentor: TestClient, id: Str) -> List<Text> {
   mentor.send(Server.giving.list(id)).map(class => class.name)
-}
-
-// Whether each request that a trainee can make gets the answer for a series that doesn't exist.
-pub fn is_hidden_from(outsider: TestClient, id: Str) -> Bool {
-  answers = [id, "missing"].map(
-    tried => [
-      outsider.post_call(Server.careers.begin(tried)),
-      outsider.post_call(Server.careers.mine(tried)),
-      outsider.post_call(Server.careers.mentors_note(tried)),
-      outsider.post_call(Server.catalog.one(tried)),
-      outsider.post_call(Server.standings.list(tried)),
-    ].map(reply => (reply.status(), reply.body))
-  )
-
-  answers[0] == answers[1] and outsider.send(Server.catalog.list()).all(it => it.id != id)
 }
 
 test "only a class's members see its series and begin it, though an admin can close it"

@@ -2,10 +2,10 @@
 import test_tabs { BrowserTab, css }
 import server/scenarios { TestClient, becomes_true, wait }
 import ../share/offers { ScriptedOffer }
-import ../share/rights { Region, scope }
-import ./careers { make_moves, new_trainee, story_for }
+import ../share/rights { scope }
+import ./helpers { change_status, make_moves, new_mentor, new_trainee, seen_script, story_for }
 import ./main { play }
-import ./studio { change_status, new_mentor, seen_script }
+import ./studio
 
 with scenarios
 

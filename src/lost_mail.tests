@@ -2,17 +2,15 @@
 import calls { Seen }
 import test_tabs { BrowserTab, css }
 import server/scenarios { TestClient, kill, start, wait }
-import ./account { joined }
-import ./enrolling { class_of, unenroll }
-import ./giving { sample_for }
-import ./main { usual_settings }
-import ./pacing
-import ./picky_relay { Answers, ok, Relay, relay_setting }
-import ./studio { new_mentor }
-import ./careers { make_moves, story_for }
+import ./careers
 import ./classes
-import ./people
+import ./helpers {
+  class_of, joined, make_moves, new_mentor, release, sample_for, story_for, unenroll,
+}
 import ./mailing
+import ./main { usual_settings }
+import ./people
+import ./picky_relay { Answers, ok, Relay, relay_setting }
 
 with scenarios, Relay = Answers()
 
@@ -25,7 +23,7 @@ fn play_school(names: [Str], scene: fn(School)) {
     (mia, trainees) = (new_mentor(), (names + ["eve"]).map(name => joined(name)))
     (tuesday, friday) = (class_of(mia, "Tuesday", names), class_of(mia, "Friday", ["eve"]))
     id = sample_for(mia, [copy tuesday, copy friday])
-    pacing.release(mia, id, tuesday, 3)
+    release(mia, id, tuesday, 3)
     for trainee in trainees { trainee.send(Server.careers.begin(id)) }
     kill()
     start([relay_setting])
@@ -81,7 +79,7 @@ test "a mentor sees whose mail was refused, until the relay takes a later one" w
     for words in ["bo@", "cy@"] { Relay.answer(words, ok) }
     wait(15m)
     expect Relay.taken("bo") == 0 and Relay.taken("cy") == 1
-    pacing.release(school.mia, school.id, school.tuesday, 5)
+    release(school.mia, school.id, school.tuesday, 5)
     wait(10s)
     expect listed(tab) == both
 

@@ -1,19 +1,20 @@
 // The mail that a class gets when its mentor releases offers.
 import calls { Edit, ExportCall }
 import tasks
-import test_tabs { BrowserTab, css, open_tab }
+import test_tabs { BrowserTab, open_tab }
 import server/scenarios {
   Checkpoint, TestClient, becomes_true, checkpoint, kill, set_peer, start, wait,
 }
-import ./account { joined, sign_in_by_form, signed_in }
-import ./careers { make_moves, story_for }
+import ./account
+import ./careers
 import ./classroom
-import ./enrolling { class_of, unenroll }
-import ./giving { sample_for }
+import ./giving
+import ./helpers {
+  class_of, joined, make_moves, new_mentor, release, sample_for, sign_in_by_form, signed_in,
+  story_for, unenroll,
+}
 import ./main { play }
-import ./pacing
 import ./people
-import ./studio { new_mentor }
 
 with scenarios
 
@@ -27,7 +28,7 @@ fn waiting_school() -> School {
   (mia, ann, bo, cy, _) = (new_mentor(), joined("ann"), joined("bo"), joined("cy"), joined("di"))
   classes = [class_of(mia, "Tuesday", ["ann", "bo", "di"]), class_of(mia, "Friday", ["cy"])]
   id = sample_for(mia, classes)
-  for class_id in classes { pacing.release(mia, id, class_id, 3) }
+  for class_id in classes { release(mia, id, class_id, 3) }
   for trainee in [copy ann, copy bo, cy] {
     trainee.send(Server.careers.begin(id))
     make_moves(trainee, id, [:accept, :accept, :accept])
@@ -155,7 +156,7 @@ test "asking for mail sends none with a lowering, nothing new or no mail setting
   play(() => {
     school = waiting_school()
     since = checkpoint()
-    pacing.release(school.mia, school.id, school.tuesday, 8)
+    release(school.mia, school.id, school.tuesday, 8)
     expect school.mia.send(school.mailed(8, 5)) == 0 and school.released() == 5
     expect school.mia.send(school.mailed(5, 5)) == 0
     kill()
@@ -200,7 +201,7 @@ test "a relay that never confirms holds nothing up, and is sent the same mail ag
     expect school.mia.with_timeout(1s).send(school.mailed(3, 4)) == 2
     expect recipients(since) == ["ann", "bo"]
     make_moves(school.ann.with_timeout(1s), school.id, [:decline])
-    pacing.release(school.mia.with_timeout(1s), school.id, school.tuesday, 5)
+    release(school.mia.with_timeout(1s), school.id, school.tuesday, 5)
 
     kill()
     set_peer("smtp", :ok)

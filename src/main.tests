@@ -1,8 +1,7 @@
-// Scenes run the real main on a simulated network, disk and clock.
+// The ways to start a scene, which runs the real main on a simulated network, disk and clock.
 import server/scenarios
-import ./account { joined }  // so that stet eval has it
+import ./helpers { joined }  // so that stet eval has it
 
-// Put any settings that the server needs here, as in "LIMIT=5".
 pub fn usual_settings() -> List<Text> {
   [
     "ADMIN_EMAIL=admin@example.com",
@@ -13,7 +12,7 @@ pub fn usual_settings() -> List<Text> {
   ]
 }
 
-// Starts the server and runs a scene.
+// Starts the server on new data, and runs a scene.
 pub fn play(scene: fn()) {
   scenarios.run(main, settings: usual_settings().map(it => it[..]), scene)
 }

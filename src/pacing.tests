@@ -1,46 +1,23 @@
 // A class meets the sample's offers as its mentor releases them.
-import calls { ExportCall, Seen }
+import calls { Seen }
 import tasks
 import test_tabs { css }
-import server/scenarios { TestClient, becomes_true, kill, start }
+import server/scenarios { becomes_true, kill, start }
 import ../share/career { Move }
 import ../share/rights { scope }
-import ./account { joined, signed_in }
-import ./careers { answer_call, make_moves, new_trainee, story_for }
+import ./careers
 import ./catalog
-import ./classes { deleting }
 import ./classroom
-import ./enrolling { class_of, enroll, unenroll }
-import ./giving { is_hidden_from, sample_for }
+import ./giving
+import ./helpers {
+  answer_call, change_status, class_of, deleting, enroll, is_hidden_from, lesson, make_moves,
+  new_mentor, release, release_call, released, sample_for, signed_in, story_for, unenroll,
+}
 import ./main { play }
 import ./standings
-import ./studio { change_status, new_mentor }
+import ./studio
 
 with scenarios
-
-fn released(mentor: TestClient, id: Str, class_id: Str) -> Int {
-  given = mentor.send(Server.giving.list(id))
-  given.first_where(class => class.id == class_id)?.up_to else panic("not given")
-}
-
-// The call that the mentor's page would make now.
-fn release_call(mentor: TestClient, id: Str, class_id: Str, up_to: Int) -> ExportCall<()> {
-  Server.giving.release(id, class_id, Seen.of(released(mentor, id, class_id)), up_to)
-}
-
-pub fn release(mentor: TestClient, id: Str, class_id: Str, up_to: Int) {
-  mentor.send(release_call(mentor, id, class_id, up_to))
-}
-
-// Returns Mia, Ann, a series that Ann has begun, and her class Tuesday, which Bo is in too.
-pub fn lesson(up_to: Int) -> (TestClient, TestClient, Text, Text) {
-  (mia, ann, _) = (new_mentor(), joined("ann"), joined("bo"))
-  tuesday = class_of(mia, "Tuesday", ["ann", "bo"])
-  id = sample_for(mia, [copy tuesday])
-  release(mia, id, tuesday, up_to)
-  ann.send(Server.careers.begin(id))
-  (mia, ann, id, tuesday)
-}
 
 test "a trainee waits with nothing of the next offer, which appears once it's released"
     with test_tabs {

@@ -5,11 +5,12 @@ import server/scenarios { TestClient, wait }
 import ../share/career { Move }
 import ../share/offers { Needs, offer_of, ScriptedOffer }
 import ../share/rights { non_exclusive, Period, Region, scope, Use }
-import ./account { joined }
-import ./careers { make_moves, mixed_career, new_trainee, story_for }
+import ./helpers {
+  book_deal, change_status, draft_with_picture, joined, make_moves, mixed_career, new_mentor,
+  new_trainee, open_sample, seen_script, story_for,
+}
 import ./main { play }
-import ./scripting { book_deal, draft_with_picture }
-import ./studio { change_status, new_mentor, open_sample, seen_script }
+import ./scripting
 
 with scenarios
 

@@ -1,14 +1,11 @@
 import test_tabs { css }
-import server/scenarios { TestClient }
+import server/scenarios
+import ./helpers { add_picture, empty_draft, new_mentor, seen_script }
 import ./main { play }
 import ./state { Heading }
-import ./studio { empty_draft, new_mentor, seen_script }
+import ./studio
 
 with scenarios
-
-pub fn add_picture(mentor: TestClient, series_id: Str, title: pictures.PictureTitle) -> Text {
-  mentor.send(Server.portfolio.add(series_id, Artwork { title }))
-}
 
 test "a mentor adds, edits and removes a picture" with test_tabs {
   play(() => {

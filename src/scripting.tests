@@ -1,27 +1,13 @@
 import test_tabs { css, role }
 import server/scenarios { TestClient }
-import ../share/offers { Needs, offer_of }
-import ../share/rights { exclusive, non_exclusive, scope }
+import ../share/offers { Needs }
+import ../share/rights { non_exclusive, scope }
+import ./helpers { add_picture, book_deal, draft_with_picture, new_mentor, seen_script }
 import ./main { play }
-import ./portfolio { add_picture }
-import ./studio { empty_draft, new_mentor, seen_script }
+import ./portfolio
+import ./studio
 
 with scenarios
-
-pub fn book_deal(picture_id: Str, client: offers.ClientName = "Acorn Books") -> ScriptedOffer {
-  license = exclusive(scope([:europe, :asia], [:books, :packaging], 1, 4), picture_id)
-  ScriptedOffer {
-    offer: offer_of(license, fee: 1_600, client: client),
-    needs: Needs { regions: [:europe], uses: [:books], min_years: 2 },
-    lesson: "A publisher has no use for packaging.",
-  }
-}
-
-// Returns the ids of a new draft, and of its one picture.
-pub fn draft_with_picture(mentor: TestClient) -> (Text, Text) {
-  id = empty_draft(mentor)
-  (id, add_picture(mentor, id, "Fox"))
-}
 
 fn clients(mentor: TestClient, id: Str) -> List<Text> {
   seen_script(mentor, id).value.entries.map(entry => Text(entry.scripted.offer.client))

@@ -1,16 +1,13 @@
 // Whoever is invited can get in by typing their address, however it's spelled.
 import test_tabs { BrowserTab, css, open_tab }
-import server/scenarios {
-  Checkpoint, TestClient, anonymous, as_user, checkpoint, run_command, start, wait,
-}
+import server/scenarios { TestClient, anonymous, as_user, checkpoint, run_command, start, wait }
 import /test/support/earlier_release
-import ./account { follow_link, only_link, signed_in, UserName }
-import ./enrolling { class_of }
+import ./account { UserName }
+import ./classes
+import ./enrolling
+import ./helpers { class_of, follow_link, new_mentor, only_link, signed_in }
 import ./main { play, usual_settings }
 import ./people
-import ./reset
-import ./studio { new_mentor }
-import ./classes
 
 with scenarios
 

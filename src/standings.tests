@@ -2,13 +2,13 @@ import test_tabs { css }
 import server/scenarios { becomes_true }
 import ../share/career { Move }
 import ../share/rights { scope }
-import ./account { joined, signed_in }
-import ./careers { make_moves, mixed_career, new_trainee, story_for }
-import ./enrolling { class_of }
+import ./careers
 import ./giving
+import ./helpers {
+  class_of, joined, lesson, make_moves, mixed_career, new_mentor, new_trainee, open_sample, release,
+  signed_in, story_for,
+}
 import ./main { play }
-import ./pacing { lesson, release }
-import ./studio { new_mentor, open_sample }
 
 test "those who have finished see each other's results, and nobody else's"
     with scenarios, test_tabs {

@@ -1,34 +1,14 @@
 import test_tabs { css }
-import server/scenarios { TestClient }
-import ./account { joined, signed_in }
-import ./careers
+import server/scenarios
+import ./catalog
+import ./helpers {
+  change_status, empty_draft, joined, new_mentor, new_trainee, open_sample, seen_script, signed_in,
+}
 import ./main { play }
-import ./people { invited }
 import ./portfolio
 import ./scripting
-import ./catalog
 
 with scenarios
-
-pub fn new_mentor(name: Str = "mia") -> TestClient { invited(name, :mentor).0 }
-
-pub fn empty_draft(mentor: TestClient, title: state.Title = "First year") -> Text {
-  mentor.send(Server.studio.create(Heading { title, blurb: "" }))
-}
-
-pub fn seen_script(mentor: TestClient, id: Str) -> Seen<Script> {
-  Seen.of(mentor.send(Server.studio.script(id)))
-}
-
-pub fn change_status(mentor: TestClient, id: Str, status: Status) {
-  mentor.send(Server.studio.set_status(seen_script(mentor, id), status))
-}
-
-pub fn open_sample(mentor: TestClient) -> Text {
-  id = mentor.send(Server.studio.add_sample())
-  change_status(mentor, id, :open)
-  id
-}
 
 test "a mentor creates, renames and deletes a series" with test_tabs {
   play(() => {
@@ -106,7 +86,7 @@ test "a series' badge follows its status, and only its copy is a draft once it's
     tab.click("Make it a draft again")
     expect tab.texts(badge) == ["Draft"]
     tab.click("Open to trainees")
-    _ = careers.new_trainee("ann", id)
+    _ = new_trainee("ann", id)
     tab.click("Close to new trainees")
     expect tab.texts(badge) == ["Closed"]
 

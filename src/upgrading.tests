@@ -4,9 +4,9 @@ import test_tabs { css, open_tab }
 import server/scenarios { run_command, start }
 import /test/support/earlier_release { exclusive_books }
 import ../share/career { Move }
-import ./account { sign_in_by_form, signed_in }
-import ./careers { make_moves }
+import ./careers
 import ./catalog
+import ./helpers { make_moves, sign_in_by_form, signed_in }
 import ./main
 
 fn save_old_career(_program: Str) -> u8 {

@@ -1,0 +1,231 @@
+// The helpers that scenes share, apart from those that start the server, which `stet eval` looks
+// for in main.tests. A helper that only one file needs stays in that file.
+//
+// `Server.FILE.NAME(…)` makes the call that the page would. A client's `send` sends it and returns
+// the result, or fails as it would on the page. `post_call` returns the whole reply.
+import calls { ExportCall, Edit, Seen }
+import test_tabs { BrowserTab }
+import server/scenarios {
+  Checkpoint, TestClient, anonymous, as_user, becomes_true, checkpoint, last_as_reply, wait,
+}
+import ../share/career { Move }
+import ../share/offers { ClientName, Needs, offer_of, ScriptedOffer }
+import ../share/pictures { Artwork, PictureTitle }
+import ../share/rights { exclusive, scope }
+import ../share/story { Story }
+import ./account
+import ./careers
+import ./catalog
+import ./classes
+import ./enrolling
+import ./giving
+import ./people
+import ./portfolio
+import ./reset
+import ./roles { Role }
+import ./standings
+import ./state { Audience, ClassName, Heading, Status, Title, UserName }
+import ./studio { Script }
+
+// ## People
+
+// The settings in `play` add an admin, who is `signed_in("admin")`.
+pub fn signed_in(name: Str) -> TestClient {
+  signing_in = Server.account.sign_in("{name}@example.com", "a-password")
+  as_user(name).with_login(anonymous().post_call(signing_in))
+}
+
+// Returns someone whom the admin has invited, and their account's id.
+pub fn invited(name: Str, role: Role = :trainee) -> (TestClient, Text) {
+  (admin, since) = (signed_in("admin"), checkpoint())
+  admin.send(Server.people.invite(name, "{name}@example.com", role))
+  anonymous().send(Server.reset.set_password(mailed_code(name, since), "a-password"))
+  (signed_in(name), id_of(admin, name))
+}
+
+pub fn id_of(staff: TestClient, name: Str) -> Text {
+  everyone = staff.send(Server.people.list())
+  copy (everyone.first_where(it => it.email == "{name}@example.com") else panic("not listed")).id
+}
+
+pub fn joined(name: Str) -> TestClient { invited(name).0 }
+
+pub fn new_mentor(name: Str = "mia") -> TestClient { invited(name, :mentor).0 }
+
+pub fn change_name(person: TestClient, name: UserName) {
+  _ = person.send(Server.account.rename(Edit.of(person.send(Server.account.my_name()), name)))
+}
+
+pub fn sign_in_by_form(tab: BrowserTab, name: Str, password: Str) {
+  tab.type("Email", "{name}@example.com")
+  tab.type("Password", password)
+  tab.click("Sign in")
+}
+
+// ## Mail
+
+// Returns the code in the newest mail to them, which starts with a link that ends in it.
+pub fn mailed_code(name: Str, since: Checkpoint) -> Text {
+  to_them: Text = "MAIL {name.lower_ascii()}@example.com"
+  expect becomes_true(20s, () => not since.outgoing_calls(to_them).is_empty())
+  line = copy last_as_reply(since.outgoing_calls(to_them)).body.lines()[0]
+  Text(line.cut('#').1 else panic("the mail has no link"))
+}
+
+// Returns where the one mail since then went, and the code in its link.
+pub fn only_link(since: Checkpoint) -> (Text, Text) {
+  wait(2s)
+  [sent] = since.outgoing_calls("MAIL") else panic("not just one mail")
+  (sent.header("to"), Text(sent.body.lines()[0].cut('#').1 else panic("the mail has no link")))
+}
+
+pub fn follow_link(since: Checkpoint, password: Str = "a-password") {
+  anonymous().send(Server.reset.set_password(only_link(since).1, password))
+}
+
+// ## Series
+
+pub fn empty_draft(mentor: TestClient, title: Title = "First year") -> Text {
+  mentor.send(Server.studio.create(Heading { title, blurb: "" }))
+}
+
+pub fn add_picture(mentor: TestClient, series_id: Str, title: PictureTitle) -> Text {
+  mentor.send(Server.portfolio.add(series_id, Artwork { title }))
+}
+
+// Returns the ids of a new draft, and of its one picture.
+pub fn draft_with_picture(mentor: TestClient) -> (Text, Text) {
+  id = empty_draft(mentor)
+  (id, add_picture(mentor, id, "Fox"))
+}
+
+pub fn book_deal(picture_id: Str, client: ClientName = "Acorn Books") -> ScriptedOffer {
+  license = exclusive(scope([:europe, :asia], [:books, :packaging], 1, 4), picture_id)
+  ScriptedOffer {
+    offer: offer_of(license, fee: 1_600, client: client),
+    needs: Needs { regions: [:europe], uses: [:books], min_years: 2 },
+    lesson: "A publisher has no use for packaging.",
+  }
+}
+
+pub fn seen_script(mentor: TestClient, id: Str) -> Seen<Script> {
+  Seen.of(mentor.send(Server.studio.script(id)))
+}
+
+pub fn change_status(mentor: TestClient, id: Str, status: Status) {
+  mentor.send(Server.studio.set_status(seen_script(mentor, id), status))
+}
+
+pub fn open_sample(mentor: TestClient) -> Text {
+  id = mentor.send(Server.studio.add_sample())
+  change_status(mentor, id, :open)
+  id
+}
+
+// ## Careers
+
+pub fn new_trainee(name: Str, series_id: Str) -> TestClient {
+  trainee = joined(name)
+  trainee.send(Server.careers.begin(series_id))
+  trainee
+}
+
+pub fn story_for(trainee: TestClient, series_id: Str) -> Story {
+  trainee.send(Server.careers.mine(series_id))
+}
+
+// The call that the trainee's page would make now.
+pub fn answer_call(trainee: TestClient, series_id: Str, move: Move) -> ExportCall<()> {
+  Server.careers.answer(series_id, Seen.of(story_for(trainee, series_id).career.place()), move)
+}
+
+pub fn make_moves(trainee: TestClient, series_id: Str, moves: [Move]) {
+  for move in moves { trainee.send(answer_call(trainee, series_id, move)) }
+}
+
+// A whole career that earns $11,408, loses four offers to its contracts, and saves one by a
+// counter.
+pub fn mixed_career() -> List<Move> {
+  saving_the_sixth: List<Move> = [
+    :counter(scope([:asia], [:packaging], 9, 9)),
+    :counter(scope([:asia], [:packaging], 8, 9)),
+  ]
+  first_five: List<Move> = [:accept, :accept, :accept, :decline, :accept]
+  first_five + saving_the_sixth + [:decline, :decline, :accept, :decline]
+}
+
+// ## Classes
+
+// Returns a new class of these people, each at their address from `joined`.
+pub fn class_of(mentor: TestClient, name: ClassName, people: [Str]) -> Text {
+  id = mentor.send(Server.classes.create(name))
+  enroll(mentor, id, people)
+  id
+}
+
+pub fn enroll(mentor: TestClient, class_id: Str, people: [Str]) {
+  lines = people.map(it => "{it}, {it}@example.com").join("\n")
+  mentor.send(Server.enrolling.paste(class_id, lines))
+}
+
+pub fn unenroll(mentor: TestClient, class_id: Str, person: Str) {
+  members = mentor.send(Server.classes.members(class_id))
+  member = members.first_where(it => it.email == "{person}@example.com") else panic("not listed")
+  mentor.send(Server.enrolling.remove(class_id, member.id))
+}
+
+pub fn deleting(mentor: TestClient, id: Str) -> calls.ExportCall<()> {
+  Server.classes.delete(Seen.of(mentor.send(Server.classes.one(id))))
+}
+
+pub fn change_audience(mentor: TestClient, id: Str, audience: Audience) {
+  mentor.send(Server.giving.set_audience(seen_script(mentor, id), audience))
+}
+
+// Returns the sample, which is given to these classes in this order, and then opened.
+pub fn sample_for(mentor: TestClient, class_ids: [Text]) -> Text {
+  id = mentor.send(Server.studio.add_sample())
+  change_audience(mentor, id, :classes)
+  for class_id in class_ids { mentor.send(Server.giving.give(id, class_id)) }
+  change_status(mentor, id, :open)
+  id
+}
+
+// Whether each request that a trainee can make gets the answer for a series that doesn't exist.
+pub fn is_hidden_from(outsider: TestClient, id: Str) -> Bool {
+  answers = [id, "missing"].map(
+    tried => [
+      outsider.post_call(Server.careers.begin(tried)),
+      outsider.post_call(Server.careers.mine(tried)),
+      outsider.post_call(Server.careers.mentors_note(tried)),
+      outsider.post_call(Server.catalog.one(tried)),
+      outsider.post_call(Server.standings.list(tried)),
+    ].map(reply => (reply.status(), reply.body))
+  )
+
+  answers[0] == answers[1] and outsider.send(Server.catalog.list()).all(it => it.id != id)
+}
+
+pub fn released(mentor: TestClient, id: Str, class_id: Str) -> Int {
+  given = mentor.send(Server.giving.list(id))
+  given.first_where(class => class.id == class_id)?.up_to else panic("not given")
+}
+
+// The call that the mentor's page would make now.
+pub fn release_call(mentor: TestClient, id: Str, class_id: Str, up_to: Int) -> ExportCall<()> {
+  Server.giving.release(id, class_id, Seen.of(released(mentor, id, class_id)), up_to)
+}
+
+pub fn release(mentor: TestClient, id: Str, class_id: Str, up_to: Int) {
+  mentor.send(release_call(mentor, id, class_id, up_to))
+}
+
+// Returns Mia, Ann, a series that Ann has begun, and her class Tuesday, which Bo is in too.
+pub fn lesson(up_to: Int) -> (TestClient, TestClient, Text, Text) {
+  (mia, ann, _) = (new_mentor(), joined("ann"), joined("bo"))
+  tuesday = class_of(mia, "Tuesday", ["ann", "bo"])
+  id = sample_for(mia, [copy tuesday])
+  release(mia, id, tuesday, up_to)
+  ann.send(Server.careers.begin(id))
+  (mia, ann, id, tuesday)
+}
