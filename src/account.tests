@@ -1,9 +1,7 @@
 import test_tabs { css, open_tab }
-import server/scenarios {
-  TestClient, anonymous, becomes_true, checkpoint, consistently, served_routes,
-}
+import server/scenarios { TestClient, anonymous, checkpoint, served_routes }
 import ./classes
-import ./helpers { invited, joined, sign_in_by_form, signed_in }
+import ./helpers { invited, joined, mail_since, sign_in_by_form, signed_in }
 import ./main { play }
 import ./people
 import ./roles { Role }
@@ -28,7 +26,7 @@ test "a trainee can't join again under another address" with scenarios {
     (_, since) = (joined("ann"), checkpoint())
     joining = Server.account.join("Ann", "ann+2@example.com", "a-password", code)
     expect anonymous().send(joining) fails e and e.message == "You need an invitation to join."
-    expect consistently(30s, () => since.outgoing_calls("MAIL").is_empty())
+    expect mail_since(since).count() == 0
     expect signed_in("admin").send(Server.people.list()).map(person => person.email)
       == ["admin@example.com", "ann@example.com"]
     expect anonymous().send(Server.account.sign_in("ann+2@example.com", "a-password")) fails _
@@ -51,7 +49,7 @@ fn lets_someone_in(caller: TestClient) -> Bool {
     for body in details { _ = caller.post(path, body) }
   }
 
-  becomes_true(30s, () => not since.outgoing_calls("MAIL bo@example.com").is_empty())
+  mail_since(since, to: "bo").count() > 0
     or signed_in("admin").send(Server.people.list()).any(person => person.email == "bo@example.com")
 }
 

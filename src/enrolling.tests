@@ -1,25 +1,19 @@
 import calls { Edit }
 import tasks
 import test_tabs { BrowserTab, css }
-import server/scenarios { Checkpoint, TestClient, anonymous, checkpoint, wait }
+import server/scenarios { TestClient, checkpoint, wait }
 import ./account
 import ./classes
 import ./helpers {
-  change_name, class_of, enroll, invited, joined, mailed_code, new_mentor, signed_in,
+  change_name, class_of, enroll, follow_link, invited, joined, mail_since, new_mentor, signed_in,
 }
 import ./main { play }
 import ./people
-import ./reset
 
 with scenarios
 
 fn emails(mentor: TestClient, class_id: Str) -> List<Text> {
   mentor.send(Server.classes.members(class_id)).map(member => member.email)
-}
-
-fn mail_count(since: Checkpoint, to: Str = "") -> Int {
-  wait(30s)
-  since.outgoing_calls("MAIL {to}".trim()).size
 }
 
 fn paste_into(tab: BrowserTab, lines: Str) {
@@ -65,11 +59,11 @@ test "an account is added as it is, a new address is invited, and a repeat is sk
       expect tab.texts(css(".list .name")) == ["Ann", "Bo"] and tab.is_visible("2 members")
       expect tab.texts(css(".list small")) == ["ann@example.com", "bo@example.com, invited"]
       expect tab.value("Names and addresses") == ""
-      expect mail_count(since) == 1 and mail_count(since, "bo@example.com") == 1
+      expect mail_since(since).count() == 1 and mail_since(since, to: "bo").count() == 1
     }
 
     expect ann.send(Server.account.my_name()) == "Ann"
-    anonymous().send(Server.reset.set_password(mailed_code("bo", since), "a-password"))
+    follow_link(since, to: "bo")
     expect not signed_in("bo").send(Server.account.is_mentor())
     wait(5s)
     expect tab.texts(css(".list small"))[1] == "bo@example.com"
@@ -88,7 +82,7 @@ test "staff, a disabled account and an invitee are added unchanged, with no mail
     (everyone, since) = (admin.send(Server.people.list()), checkpoint())
     id = class_of(mia, "Tuesday", ["ADMIN", "MAX", "DI", "EVE"])
     expect emails(mia, id).size == 4
-    expect admin.send(Server.people.list()) == everyone and mail_count(since) == 0
+    expect admin.send(Server.people.list()) == everyone and mail_since(since).count() == 0
   })
 }
 
@@ -105,7 +99,8 @@ test "a new address that's repeated is invited once, however it's written" {
     ]
     mia.send(Server.enrolling.paste(id, lines.join("\r\n")))
     expect mia.send(Server.classes.members(id)).map(it => it.name) == ["Bo", "Jo"]
-    expect emails(mia, id) == ["bo@example.com", "jo@xn--mller-kva.de"] and mail_count(since) == 2
+    expect emails(mia, id) == ["bo@example.com", "jo@xn--mller-kva.de"]
+      and mail_since(since).count() == 2
   })
 }
 
@@ -121,7 +116,7 @@ test "a bad line refuses the whole paste, and the text stays" with test_tabs {
 
     paste_into(tab, "Cy, cy@example.com\nMe, MIA@example.com\nDi")
     expect tab.is_visible("Line 2 has your own address. Nobody was added.")
-    expect emails(mia, id).is_empty() and mail_count(since) == 0
+    expect emails(mia, id).is_empty() and mail_since(since).count() == 0
     expect mia.send(Server.people.list()).size == 2
   })
 }
@@ -135,11 +130,11 @@ test "a line with two people is bad, and a name may still have a comma" with tes
     paste_into(tab, lines)
     expect tab.is_visible("Line 2 has more than one @. Nobody was added.")
     expect tab.value("Names and addresses") == lines
-    expect mia.send(Server.people.list()).size == 2 and mail_count(since) == 0
+    expect mia.send(Server.people.list()).size == 2 and mail_since(since).count() == 0
 
     paste_into(tab, "O'Neil, Pat, o'neil+art@example.com")
     expect tab.texts(css(".list .name")) == ["O'Neil, Pat"]
-    expect mail_count(since, "o'neil+art@example.com") == 1
+    expect mail_since(since, to: "o'neil+art").count() == 1
   })
 }
 
@@ -161,10 +156,10 @@ test "a class takes 100 members and no more, and loses an invitation that's with
     (id, since) = (class_of(mia, "Tuesday", []), checkpoint())
     expect mia.send(Server.enrolling.paste(id, numbered(1, 101) + "\nbad")) fails e
       and e.message == "Line 101 would give the class more than 100 members. Nobody was added."
-    expect emails(mia, id).is_empty() and mail_count(since) == 0
+    expect emails(mia, id).is_empty() and mail_since(since).count() == 0
 
     mia.send(Server.enrolling.paste(id, numbered(1, 100)))
-    expect emails(mia, id).size == 100 and mail_count(since) == 100
+    expect emails(mia, id).size == 100 and mail_since(since).count() == 100
 
     // Those who are already in a full class are still skipped.
     expect mia.send(Server.enrolling.paste(id, numbered(99, 101))) fails e
@@ -197,7 +192,7 @@ test "nobody else reads or changes a class's list, or invites anyone through it"
         other.post_call(Server.enrolling.paste(id, "Bo, bo@example.com")),
         other.post_call(Server.enrolling.remove(id, ann_id)),
       ]
-      expect replies.all(reply => reply.status() == status) and mail_count(since) == 0
+      expect replies.all(reply => reply.status() == status) and mail_since(since).count() == 0
     }
 
     expect emails(mia, id) == ["ann@example.com"]
@@ -219,7 +214,7 @@ test "of two pastes at once that don't both fit, just one counts" {
       expect replies.count(reply => reply.contains("more than 100 members")) == 1
     })
 
-    expect emails(mia, id).size == 100 and mail_count(since) == 2
+    expect emails(mia, id).size == 100 and mail_since(since).count() == 2
   })
 }
 

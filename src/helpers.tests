@@ -6,7 +6,7 @@
 import calls { ExportCall, Edit, Seen }
 import test_tabs { BrowserTab }
 import server/scenarios {
-  Checkpoint, TestClient, anonymous, as_user, becomes_true, checkpoint, last_as_reply, wait,
+  Checkpoint, OutgoingCall, TestClient, anonymous, as_user, checkpoint, wait,
 }
 import ../share/career { Move }
 import ../share/offers { ClientName, Needs, offer_of, ScriptedOffer }
@@ -39,7 +39,7 @@ pub fn signed_in(name: Str) -> TestClient {
 pub fn invited(name: Str, role: Role = :trainee) -> (TestClient, Text) {
   (admin, since) = (signed_in("admin"), checkpoint())
   admin.send(Server.people.invite(name, "{name}@example.com", role))
-  anonymous().send(Server.reset.set_password(mailed_code(name, since), "a-password"))
+  follow_link(since, to: name)
   (signed_in(name), id_of(admin, name))
 }
 
@@ -64,23 +64,37 @@ pub fn sign_in_by_form(tab: BrowserTab, name: Str, password: Str) {
 
 // ## Mail
 
-// Returns the code in the newest mail to them, which starts with a link that ends in it.
-pub fn mailed_code(name: Str, since: Checkpoint) -> Text {
-  to_them: Text = "MAIL {name.lower_ascii()}@example.com"
-  expect becomes_true(20s, () => not since.outgoing_calls(to_them).is_empty())
-  line = copy last_as_reply(since.outgoing_calls(to_them)).body.lines()[0]
-  Text(line.cut('#').1 else panic("the mail has no link"))
+pub data Outbox { mails: List<OutgoingCall> }
+
+// Waits for the queues, and returns what the relay has been sent since then. `to` picks one
+// person's, by the name in their address.
+pub fn mail_since(since: Checkpoint, to: Str? = none, after: Duration = 30s) -> Outbox {
+  wait(after)
+  prefix: Text = if to is some(name) { "MAIL {name}@example.com" } else { "MAIL" }
+  Outbox { mails: since.outgoing_calls(prefix) }
 }
 
-// Returns where the one mail since then went, and the code in its link.
-pub fn only_link(since: Checkpoint) -> (Text, Text) {
-  wait(2s)
-  [sent] = since.outgoing_calls("MAIL") else panic("not just one mail")
-  (sent.header("to"), Text(sent.body.lines()[0].cut('#').1 else panic("the mail has no link")))
+pub fn Outbox.count(self) -> Int { @mails.size }
+
+// Returns each mail's To header, without any @example.com.
+pub fn Outbox.recipients(self) -> List<Text> {
+  @mails.map(mail => mail.header("to").replace("@example.com", "")).sorted()
 }
 
-pub fn follow_link(since: Checkpoint, password: Str = "a-password") {
-  anonymous().send(Server.reset.set_password(only_link(since).1, password))
+pub fn Outbox.only_text(self) -> Text {
+  [mail] = @mails else panic("not just one mail")
+  mail.body.replace("\r\n", "\n")
+}
+
+// An invitation or a reset starts with a link, which ends in its code.
+pub fn Outbox.only_code(self) -> Text {
+  Text(@only_text().lines()[0].cut('#').1 else panic("the mail has no link"))
+}
+
+// Chooses a password by the link in the one mail since then.
+pub fn follow_link(since: Checkpoint, password: Str = "a-password", to: Str? = none) {
+  code = mail_since(since, to: to, after: 2s).only_code()
+  anonymous().send(Server.reset.set_password(code, password))
 }
 
 // ## Series

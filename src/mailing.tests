@@ -2,16 +2,14 @@
 import calls { Edit, ExportCall }
 import tasks
 import test_tabs { BrowserTab, open_tab }
-import server/scenarios {
-  Checkpoint, TestClient, becomes_true, checkpoint, kill, set_peer, start, wait,
-}
+import server/scenarios { TestClient, becomes_true, checkpoint, kill, set_peer, start, wait }
 import ./account
 import ./careers
 import ./classroom
 import ./giving
 import ./helpers {
-  class_of, joined, make_moves, new_mentor, release, sample_for, sign_in_by_form, signed_in,
-  story_for, unenroll,
+  class_of, joined, mail_since, make_moves, new_mentor, release, sample_for, sign_in_by_form,
+  signed_in, story_for, unenroll,
 }
 import ./main { play }
 import ./people
@@ -50,18 +48,6 @@ fn School.set_disabled(self, name: Str, is_disabled: Bool) {
   @mia.send(Server.people.set_disabled(trainee.id, is_disabled))
 }
 
-// Waits for the queue, and returns the name in each mail's To header.
-fn recipients(since: Checkpoint) -> List<Text> {
-  wait(30s)
-  since.outgoing_calls("MAIL").map(it => it.header("to").replace("@example.com", "")).sorted()
-}
-
-fn only_mail(since: Checkpoint, name: Str) -> Text {
-  wait(30s)
-  [sent] = since.outgoing_calls("MAIL {name}@example.com") else panic("not just one mail")
-  sent.body.replace("\r\n", "\n")
-}
-
 test "each trainee with a career in the class gets a mail of their own, which links to it"
     with test_tabs {
   play(() => {
@@ -71,9 +57,9 @@ test "each trainee with a career in the class gets a mail of their own, which li
     signed_in("di").send(Server.careers.begin(sample_for(school.mia, [copy school.tuesday])))
     since = checkpoint()
     expect school.mia.send(school.mailed(3, 4)) == 2
-    expect recipients(since) == ["ann", "bo"]
+    expect mail_since(since).recipients() == ["ann", "bo"]
     for name in ["ann", "bo"] {
-      expect only_mail(since, name) == """
+      expect mail_since(since, to: name).only_text() == """
         mia has released offer 4 of “Your first ten years” to Tuesday.
 
         You're on offer 4. Pixel Burrow offers $1,800 for “Night Fox”.
@@ -84,8 +70,8 @@ test "each trainee with a career in the class gets a mail of their own, which li
         """
     }
 
-    expect not since.outgoing_calls("MAIL ann@example.com")[0].contains("bo@")
-    link = copy only_mail(since, "ann").lines()[5]
+    expect not mail_since(since, to: "ann").mails[0].contains("bo@")
+    link = copy mail_since(since, to: "ann").only_text().lines()[5]
     tab = open_tab(link.replace("https://app.example", ""))
     sign_in_by_form(tab, "ann", "a-password")
     expect tab.is_visible("Offer 4 of 10, for “Night Fox”") and tab.is_visible("Pixel Burrow")
@@ -99,12 +85,12 @@ test "a mail tells of no offer but the one that its trainee is on, however many 
     make_moves(di, school.id, [:accept])
     since = checkpoint()
     expect school.mia.send(school.mailed(3, 10)) == 3
-    expect recipients(since) == ["ann", "bo", "di"]
+    expect mail_since(since).recipients() == ["ann", "bo", "di"]
     for (name, on_offer) in [
       ("ann", "You're on offer 4. {pixel_burrow}"),
       ("di", "You're on offer 2. Tidewater Magazine offers $600 for “The Long Swim”."),
     ] {
-      expect only_mail(since, name).lines() == [
+      expect mail_since(since, to: name).only_text().lines() == [
         "mia has released offers 4–10 of “Your first ten years” to Tuesday.",
         "",
         on_offer,
@@ -124,7 +110,7 @@ test "someone who was removed from the class is emailed, but a disabled account 
     since = checkpoint()
     expect school.mia.send(school.mailed(3, 4)) == 1
     school.set_disabled("bo", false)
-    expect recipients(since) == ["ann"]
+    expect mail_since(since).recipients() == ["ann"]
   })
 }
 
@@ -141,13 +127,13 @@ test "a release that's refused sends nothing, and of two at once only one sends"
       expect school.mia.send(school.mailed(3, up_to)) fails e and e.kind is :invalid
     }
 
-    expect recipients(since).is_empty() and school.released() == 3
+    expect mail_since(since).count() == 0 and school.released() == 3
     (mia, call) = (copy school.mia, school.mailed(3, 4))
     simulate(only: [], () => {
       replies = tasks.map_index(2, _ => mia.post_call(call))
       expect replies.count(reply => reply.status() == 200) == 1
       expect replies.count(reply => reply.contains("this has changed since you saw it")) == 1
-      expect recipients(since) == ["ann", "bo"]
+      expect mail_since(since).recipients() == ["ann", "bo"]
     })
   })
 }
@@ -165,7 +151,7 @@ test "asking for mail sends none with a lowering, nothing new or no mail setting
     kill()
     start(["MAIL_FROM=app@example.com"])
     expect school.mia.send(school.mailed(6, 7)) == 2
-    expect recipients(since) == ["ann", "bo"]
+    expect mail_since(since).recipients() == ["ann", "bo"]
   })
 }
 
@@ -180,14 +166,17 @@ test "a release doesn't wait for the relay, and its mail follows after a restart
     expect becomes_true(5s, () => tab.is_visible("Pixel Burrow"))
     make_moves(school.bo, school.id, [:decline])
     stories = [story_for(school.ann, school.id), story_for(school.bo, school.id)]
-    expect recipients(since).is_empty()
+    expect mail_since(since).count() == 0
 
     kill()
     start([])
     set_peer("smtp", :ok)
     wait(15m)
-    expect recipients(since) == ["ann", "bo"]
-    for name in ["ann", "bo"] { expect only_mail(since, name).contains(pixel_burrow) }
+    expect mail_since(since).recipients() == ["ann", "bo"]
+    for name in ["ann", "bo"] {
+      expect mail_since(since, to: name).only_text().contains(pixel_burrow)
+    }
+
     expect stories == [story_for(school.ann, school.id), story_for(school.bo, school.id)]
     expect school.released() == 4
   })
@@ -199,15 +188,14 @@ test "a relay that never confirms holds nothing up, and is sent the same mail ag
     since = checkpoint()
     set_peer("smtp", :stall)
     expect school.mia.with_timeout(1s).send(school.mailed(3, 4)) == 2
-    expect recipients(since) == ["ann", "bo"]
+    expect mail_since(since).recipients() == ["ann", "bo"]
     make_moves(school.ann.with_timeout(1s), school.id, [:decline])
     release(school.mia.with_timeout(1s), school.id, school.tuesday, 5)
 
     kill()
     set_peer("smtp", :ok)
     start([])
-    wait(15m)
-    [first, second] = since.outgoing_calls("MAIL ann@example.com") else panic("not two tries")
+    [first, second] = mail_since(since, to: "ann", after: 15m).mails else panic("not two tries")
     expect first.body == second.body and first.header("message-id") == second.header("message-id")
   })
 }
@@ -222,7 +210,7 @@ test "mail outlasts a long outage, but doesn't go to someone who was disabled me
     wait(100h)
     set_peer("smtp", :ok)
     wait(15m)
-    expect recipients(since) == ["ann"]
+    expect mail_since(since).recipients() == ["ann"]
   })
 }
 
@@ -236,8 +224,8 @@ test "a mail that the relay refuses for good isn't tried again" {
     set_peer("smtp", :ok)
     wait(1h)
     expect school.mia.send(school.mailed(4, 5)) == 2
-    expect recipients(since) == ["ann", "bo"]
-    expect only_mail(since, "ann").contains("released offer 5")
+    expect mail_since(since).recipients() == ["ann", "bo"]
+    expect mail_since(since, to: "ann").only_text().contains("released offer 5")
   })
 }
 
@@ -250,13 +238,11 @@ test "whatever fails, the class is emailed just if the release was saved" {
       wait(5s)
     })
 
-    wait(30m)
-
     // A mail whose confirmation was lost is sent again, with an id that lets a mailbox hide it.
-    mails =
-      Set.of(since.outgoing_calls("MAIL").map(it => (it.header("to"), it.header("message-id"))))
+    tries = mail_since(since, after: 30m).mails
+    mails = Set.of(tries.map(it => (it.header("to"), it.header("message-id"))))
     expect mails.size == if school.released() == 4 { 2 } else { 0 }
-    expect Set.of(recipients(since)).size == mails.size
+    expect Set.of(mail_since(since).recipients()).size == mails.size
   })
 }
 
@@ -267,8 +253,8 @@ test "no name can keep a mail from being sent, or add to its headers" {
     _ = school.mia.send(Server.account.rename(Edit<state.UserName>.of("mia", odd)))
     since = checkpoint()
     expect school.mia.send(school.mailed(3, 4)) == 2
-    expect recipients(since) == ["ann", "bo"]
-    expect only_mail(since, "ann").contains(pixel_burrow)
+    expect mail_since(since).recipients() == ["ann", "bo"]
+    expect mail_since(since, to: "ann").only_text().contains(pixel_burrow)
   })
 }
 
@@ -291,7 +277,8 @@ test "a mentor ticks the box for one release, and it's unticked for the next" wi
     ask_and_tick(tab, "Release offer 4")
     tab.click("Yes, release")
     expect tab.is_visible("2 trainees are being emailed.")
-    expect recipients(since) == ["ann", "bo"] and only_mail(since, "ann").contains(pixel_burrow)
+    expect mail_since(since).recipients() == ["ann", "bo"]
+      and mail_since(since, to: "ann").only_text().contains(pixel_burrow)
 
     trainees = [copy school.ann, copy school.bo]
     for trainee in trainees { make_moves(trainee, school.id, [:decline]) }
@@ -301,7 +288,7 @@ test "a mentor ticks the box for one release, and it's unticked for the next" wi
     tab.click("Yes, release")
     expect not tab.screen().contains("emailed")
     expect becomes_true(5s, () => pages.all(page => page.is_visible("Stockpile Images")))
-    expect recipients(since) == ["ann", "bo"]
+    expect mail_since(since).recipients() == ["ann", "bo"]
 
     school.set_disabled("bo", true)
     ask_and_tick(tab, "Release all")
@@ -322,13 +309,13 @@ test "a tick does nothing and is forgotten, if the question is declined or left"
     wait(5s)
     tab.reload()
     ask_and_tick(tab, "Release offer 4")
-    expect recipients(since).is_empty() and school.released() == 3
+    expect mail_since(since).count() == 0 and school.released() == 3
 
     // The page sends it again, which mustn't mail twice or change the count.
     tab.set_network(:lost_reply(1))
     tab.click("Yes, release")
     expect becomes_true(30s, () => tab.is_visible("2 trainees are being emailed."))
-    expect recipients(since) == ["ann", "bo"]
+    expect mail_since(since).recipients() == ["ann", "bo"]
   })
 }
 
@@ -341,7 +328,7 @@ test "a question that another tab has overtaken releases and mails nothing" with
     wait(each(0s, 5s))
     tab.click("Yes, release")
     expect tab.screen().contains("changed") and not tab.screen().contains("emailed")
-    expect recipients(since) == ["ann", "bo"] and school.released() == up_to
+    expect mail_since(since).recipients() == ["ann", "bo"] and school.released() == up_to
   })
 }
 
@@ -360,7 +347,7 @@ test "a mentor is told when nobody is emailed, and a lowering has no box" with t
     tab.click("Lower")
     expect tab.is_visible("Lower Monday to offer 2?") and not tab.is_visible("Email the class")
     tab.click("Yes, lower it")
-    expect tab.is_visible("Released up to offer 2 of 10") and recipients(since).is_empty()
+    expect tab.is_visible("Released up to offer 2 of 10") and mail_since(since).count() == 0
   })
 }
 

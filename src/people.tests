@@ -1,12 +1,11 @@
 import test_tabs { open_tab }
-import server/scenarios { anonymous, checkpoint }
+import server/scenarios { checkpoint }
 import ./account
 import ./helpers {
-  id_of, invited, mailed_code, new_mentor, open_sample, sign_in_by_form, signed_in,
+  follow_link, id_of, invited, mail_since, new_mentor, open_sample, sign_in_by_form, signed_in,
 }
 import ./main { play }
 import ./people
-import ./reset
 
 test "an admin invites someone as a mentor, demotes them, and disables them"
     with scenarios, test_tabs {
@@ -17,7 +16,7 @@ test "an admin invites someone as a mentor, demotes them, and disables them"
     office.type("Their email", "ann@example.com")
     office.type("Their role", "mentor")
     office.click("Invite")
-    anonymous().send(Server.reset.set_password(mailed_code("ann", since), "a-password"))
+    follow_link(since, to: "ann")
 
     ann = signed_in("ann")
     expect ann.send(Server.people.list()).size == 2
@@ -37,7 +36,7 @@ test "a mentor invites a trainee, who follows the link and signs a deal" with sc
     office.type("Their email", "bo@example.com")
     office.click("Invite")
 
-    tab = open_tab("/reset#{mailed_code("bo", since)}")
+    tab = open_tab("/reset#{mail_since(since, to: "bo", after: 2s).only_code()}")
     tab.type("Password", "a-password")
     tab.click("Set password")
     tab.click("Sign in with it")

@@ -1,7 +1,7 @@
 import test_tabs { open_tab }
-import server/scenarios { anonymous, checkpoint, consistently }
+import server/scenarios { anonymous, checkpoint }
 import ./account
-import ./helpers { joined, mailed_code, sign_in_by_form, signed_in }
+import ./helpers { joined, mail_since, sign_in_by_form, signed_in }
 import ./main { play }
 import ./people
 
@@ -11,7 +11,7 @@ test "a mailed link replaces a forgotten password, and works once" with scenario
     tab.click("Forgot your password?")
     tab.type("Email", "ann@example.com")
     tab.click("Send a link")
-    code = mailed_code("ann", since)
+    code = mail_since(since, to: "ann", after: 2s).only_code()
 
     tab.visit("/reset#{code}")
     tab.type("Password", "another-password")
@@ -28,7 +28,7 @@ test "asking to reset a password makes no account" with scenarios {
   play(() => {
     since = checkpoint()
     anonymous().send(Server.reset.send_link("cy@example.com"))
-    expect consistently(30s, () => since.outgoing_calls("MAIL").is_empty())
+    expect mail_since(since).count() == 0
     expect signed_in("admin").send(Server.people.list()).size == 1
   })
 }

@@ -5,7 +5,7 @@ import /test/support/earlier_release
 import ./account { UserName }
 import ./classes
 import ./enrolling
-import ./helpers { class_of, follow_link, new_mentor, only_link, signed_in }
+import ./helpers { class_of, follow_link, mail_since, new_mentor, signed_in }
 import ./main { play, usual_settings }
 import ./people
 
@@ -130,12 +130,14 @@ test "inviting someone again under People makes no account at another domain" wi
     wait(30s)
     (office, again) = (mia.open_tab("/people"), checkpoint())
     invite_by_form(office, "Jo", "jo@straße.de")
-    expect only_link(again).0 == "jo@xn--strae-oqa.de" and mia.send(Server.people.list()).size == 3
+    expect mail_since(again, after: 2s).recipients() == ["jo@xn--strae-oqa.de"]
+    expect mia.send(Server.people.list()).size == 3
     follow_link(again, "jo's-password")
 
     other = checkpoint()
     invite_by_form(office, "Joe", "jo@strasse.de")
-    expect only_link(other).0 == "jo@strasse.de" and mia.send(Server.people.list()).size == 4
+    expect mail_since(other, after: 2s).recipients() == ["jo@strasse.de"]
+    expect mia.send(Server.people.list()).size == 4
     follow_link(other, "joe's-password")
     expect name_after_typing("jo@straße.de", "jo's-password") == "Jo"
     expect name_after_typing("jo@strasse.de", "joe's-password") == "Joe"
@@ -159,8 +161,7 @@ test "an address that could never be mailed is refused, pasted or under People" 
     invite_by_form(office, "U", address)
     expect office.texts(css(".field-error")) == ["That isn't an email address."]
     expect office.value("Their email") == address
-    wait(30s)
-    expect mia.send(Server.people.list()).size == 2 and since.outgoing_calls("MAIL").is_empty()
+    expect mail_since(since).count() == 0 and mia.send(Server.people.list()).size == 2
   })
 }
 
