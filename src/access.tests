@@ -10,8 +10,8 @@ import ./classroom
 import ./enrolling
 import ./giving
 import ./helpers {
-  answer_call, book_deal, change_audience, change_status, class_of, draft_with_picture, enroll,
-  invited, joined, make_moves, new_mentor, new_trainee, release, seen_script, signed_in,
+  answer_call, book_deal, change_status, class_of, draft_with_picture, invited, joined, make_moves,
+  new_mentor, new_trainee, open_to_classes, release, seen_script, signed_in,
 }
 import ./mailing
 import ./main { play }
@@ -151,20 +151,11 @@ test "a trainee who is waiting can't tell what the next offer is, even by answer
       () => mia.post_call(changing),
     )
 
-    _ = give_to_class(mia, id, "ann")
+    open_to_classes(mia, id, [class_of(mia, "Tuesday", ["ann"])])
     ann.send(Server.careers.begin(id))
     moves: [Move] = [:accept, :accept, :counter(scope([:europe], [:books], 1, 2)), :decline]
     for move in moves { _ = ann.post_call(answer_call(ann, id, move)) }
   })
-}
-
-// Opens a draft to a new class of one, and returns that class's id.
-fn give_to_class(mentor: TestClient, id: Str, member: Str) -> Text {
-  class_id = class_of(mentor, "Tuesday", [member])
-  change_audience(mentor, id, :classes)
-  mentor.send(Server.giving.give(id, class_id))
-  change_status(mentor, id, :open)
-  class_id
 }
 
 test "only its mentor can tell who is in a class" with scenarios {
@@ -172,8 +163,8 @@ test "only its mentor can tell who is in a class" with scenarios {
   two_worlds.run(play, worlds => {
     (mia, admin, ann, _, _) =
       (new_mentor(), signed_in("admin"), joined("ann"), joined("bo"), joined("cy"))
-    id = short_draft(mia)
-    class_id = give_to_class(mia, id, "ann")
+    (id, class_id) = (short_draft(mia), class_of(mia, "Tuesday", ["ann"]))
+    open_to_classes(mia, id, [copy class_id])
     _ = worlds.secretly_either(
       owner: mia,
       outsiders: [ann, admin],
@@ -199,9 +190,8 @@ test "only its mentor can tell whose mail was lost" with scenarios {
   set_time_limit(5m)
   two_worlds.run(play, worlds => {
     (mia, admin, ann, bo) = (new_mentor(), signed_in("admin"), joined("ann"), joined("bo"))
-    id = short_draft(mia)
-    class_id = give_to_class(mia, id, "ann")
-    enroll(mia, class_id, ["bo"])
+    (id, class_id) = (short_draft(mia), class_of(mia, "Tuesday", ["ann", "bo"]))
+    open_to_classes(mia, id, [copy class_id])
     for trainee in [copy ann, copy bo] { trainee.send(Server.careers.begin(id)) }
     _ = worlds.secretly_either(
       owner: mia,
@@ -331,6 +321,7 @@ fn write_and_play(mentor: TestClient, trainee: TestClient) {
 }
 
 fn teach(mentor: TestClient, name: Str) {
-  id = short_draft(mentor)
-  release(mentor, id, give_to_class(mentor, id, name), 2)
+  (id, class_id) = (short_draft(mentor), class_of(mentor, "Tuesday", [name]))
+  open_to_classes(mentor, id, [copy class_id])
+  release(mentor, id, class_id, 2)
 }

@@ -3,10 +3,10 @@ import server/scenarios { becomes_true, wait }
 import ../share/career { Move }
 import ./account { UserName }
 import ./careers
-import ./giving
 import ./helpers {
-  change_name, change_status, class_of, enroll, invited, joined, lesson, make_moves, mixed_career,
-  new_mentor, new_trainee, open_sample, release, sample_for, signed_in, story_for, unenroll,
+  add_class, change_name, change_status, class_of, enroll, invited, joined, make_moves,
+  mixed_career, new_mentor, new_school, new_trainee, open_sample, release, sample_for, School,
+  signed_in, story_for, unenroll,
 }
 import ./main { play }
 import ./people
@@ -169,7 +169,7 @@ test "whatever trainees call themselves, a note reaches the address that it's wr
 test "a mentor sees who is waiting and who hasn't begun, and is asked before each release"
     with test_tabs {
   play(() => {
-    (mia, ann, id, tuesday) = lesson(3)
+    School { mia, ann, id, tuesday } = new_school(3)
     enroll(mia, tuesday, ["di"])
     tab = mia.open_tab("/studio/{id}?part=audience")
     tab.click("Set the pace for Tuesday")
@@ -215,9 +215,9 @@ test "a mentor sees who is waiting and who hasn't begun, and is asked before eac
 
 test "a mentor sees the results of one class, or of all" with test_tabs {
   play(() => {
-    ((mia, ann, id, tuesday), cy) = (lesson(1), joined("cy"))
-    friday = class_of(mia, "Friday", ["ann", "cy"])
-    mia.send(Server.giving.give(id, friday))
+    School { mia, ann, id, tuesday } = new_school(1)
+    cy = joined("cy")
+    friday = add_class(mia, id, "Friday", ["ann", "cy"])
     (tab, names) = (mia.open_tab("/studio/{id}?part=trainees"), css("tbody .row-link"))
     tab.type("Class", "Friday")
     expect tab.texts(css(".not-begun li")) == ["cy"] and tab.count(names) == 0
@@ -247,12 +247,9 @@ test "a mentor sees the results of one class, or of all" with test_tabs {
 
 test "a mentor is told when every member has begun, and when a class has none" with test_tabs {
   play(() => {
-    ((mia, _, id, _), cy) = (lesson(3), joined("cy"))
-    friday = class_of(mia, "Friday", ["cy"])
-    for class_id in [copy friday, class_of(mia, "Monday", [])] {
-      mia.send(Server.giving.give(id, class_id))
-    }
-
+    School { mia, id, .. } = new_school(3)
+    cy = joined("cy")
+    (friday, _) = (add_class(mia, id, "Friday", ["cy"]), add_class(mia, id, "Monday", []))
     cy.send(Server.careers.begin(id))
     (tab, remarks) = (mia.open_tab("/studio/{id}?part=trainees"), css(".pace p"))
     tab.type("Class", "Tuesday")
@@ -270,9 +267,9 @@ test "a mentor is told when every member has begun, and when a class has none" w
 
 test "the back link from a career returns to the class that was chosen, or to all" with test_tabs {
   play(() => {
-    ((mia, _, id, _), cy) = (lesson(3), joined("cy"))
-    friday = class_of(mia, "Friday", ["cy"])
-    mia.send(Server.giving.give(id, friday))
+    School { mia, id, .. } = new_school(3)
+    cy = joined("cy")
+    friday = add_class(mia, id, "Friday", ["cy"])
     cy.send(Server.careers.begin(id))
     (tab, names) = (mia.open_tab("/studio/{id}?part=trainees"), css("tbody .row-link"))
     tab.click("cy")

@@ -19,6 +19,7 @@ import ./catalog
 import ./classes
 import ./enrolling
 import ./giving
+import ./mailing
 import ./people
 import ./portfolio
 import ./reset
@@ -144,6 +145,13 @@ pub fn new_trainee(name: Str, series_id: Str) -> TestClient {
   trainee
 }
 
+// The same, for someone who already has an account.
+pub fn begin_as(name: Str, series_id: Str) -> TestClient {
+  trainee = signed_in(name)
+  trainee.send(Server.careers.begin(series_id))
+  trainee
+}
+
 pub fn story_for(trainee: TestClient, series_id: Str) -> Story {
   trainee.send(Server.careers.mine(series_id))
 }
@@ -196,13 +204,24 @@ pub fn change_audience(mentor: TestClient, id: Str, audience: Audience) {
   mentor.send(Server.giving.set_audience(seen_script(mentor, id), audience))
 }
 
-// Returns the sample, which is given to these classes in this order, and then opened.
-pub fn sample_for(mentor: TestClient, class_ids: [Text]) -> Text {
-  id = mentor.send(Server.studio.add_sample())
+// Gives a draft to these classes in this order, and then opens it.
+pub fn open_to_classes(mentor: TestClient, id: Str, class_ids: [Text]) {
   change_audience(mentor, id, :classes)
   for class_id in class_ids { mentor.send(Server.giving.give(id, class_id)) }
   change_status(mentor, id, :open)
+}
+
+pub fn sample_for(mentor: TestClient, class_ids: [Text]) -> Text {
+  id = mentor.send(Server.studio.add_sample())
+  open_to_classes(mentor, id, class_ids)
   id
+}
+
+// Returns a new class of these people, which has been given the series.
+pub fn add_class(mentor: TestClient, id: Str, name: ClassName, people: [Str]) -> Text {
+  class_id = class_of(mentor, name, people)
+  mentor.send(Server.giving.give(id, class_id))
+  class_id
 }
 
 // Whether each request that a trainee can make gets the answer for a series that doesn't exist.
@@ -234,12 +253,27 @@ pub fn release(mentor: TestClient, id: Str, class_id: Str, up_to: Int) {
   mentor.send(release_call(mentor, id, class_id, up_to))
 }
 
-// Returns Mia, Ann, a series that Ann has begun, and her class Tuesday, which Bo is in too.
-pub fn lesson(up_to: Int) -> (TestClient, TestClient, Text, Text) {
-  (mia, ann, _) = (new_mentor(), joined("ann"), joined("bo"))
-  tuesday = class_of(mia, "Tuesday", ["ann", "bo"])
+// ## A lesson that's under way
+
+// Mia has given the series `id` to her class Tuesday, in which Ann has begun it.
+pub data School { mia: TestClient, ann: TestClient, id: Text, tuesday: Text }
+
+// The series is the sample, released up to this offer. Ann's classmates haven't begun it.
+pub fn new_school(up_to: Int, classmates: [Str] = ["bo"]) -> School {
+  (mia, ann) = (new_mentor(), joined("ann"))
+  for name in classmates { _ = joined(name) }
+  tuesday = class_of(mia, "Tuesday", ["ann"] + classmates)
   id = sample_for(mia, [copy tuesday])
   release(mia, id, tuesday, up_to)
   ann.send(Server.careers.begin(id))
-  (mia, ann, id, tuesday)
+  School { mia, ann, id, tuesday }
+}
+
+// A release to Tuesday with the box ticked, from a screen that shows it released up to `seen`.
+pub fn School.mailed(self, seen: Int, up_to: Int) -> ExportCall<Int> {
+  Server.mailing.release(@id, @tuesday, Seen.of(seen), up_to)
+}
+
+pub fn School.open_pace(self) -> BrowserTab {
+  @mia.open_tab("/studio/{@id}?part=trainees&class_id={@tuesday}")
 }

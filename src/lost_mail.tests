@@ -1,43 +1,35 @@
 // What a mentor is told of the mail that the relay wouldn't take.
-import calls { Seen }
 import test_tabs { BrowserTab, css }
-import server/scenarios { TestClient, kill, start, wait }
+import server/scenarios { kill, start, wait }
 import ./careers
 import ./classes
 import ./helpers {
-  class_of, joined, make_moves, new_mentor, release, sample_for, story_for, unenroll,
+  add_class, begin_as, joined, make_moves, new_school, release, sample_for, School, signed_in,
+  story_for, unenroll,
 }
-import ./mailing
 import ./main { usual_settings }
 import ./people
 import ./picky_relay { Answers, ok, Relay, relay_setting }
 
 with scenarios, Relay = Answers()
 
-data School { mia: TestClient, trainees: List<TestClient>, id: Text, tuesday: Text, friday: Text }
-
-// These trainees have careers in Tuesday, which is released up to offer 3. Eve has one in Friday.
-fn play_school(names: [Str], scene: fn(School)) {
+// Ann and these classmates have careers in Tuesday, which is released up to offer 3. Eve has one in
+// Friday.
+fn play_school(classmates: [Str], scene: fn(School)) {
   settings = usual_settings()
   scenarios.run(main.main, settings: settings.map(it => it[..]), beside: picky_relay.serve, () => {
-    (mia, trainees) = (new_mentor(), (names + ["eve"]).map(name => joined(name)))
-    (tuesday, friday) = (class_of(mia, "Tuesday", names), class_of(mia, "Friday", ["eve"]))
-    id = sample_for(mia, [copy tuesday, copy friday])
-    release(mia, id, tuesday, 3)
-    for trainee in trainees { trainee.send(Server.careers.begin(id)) }
+    (school, _) = (new_school(3, classmates: classmates), joined("eve"))
+    _ = add_class(school.mia, school.id, "Friday", ["eve"])
+    for name in classmates + ["eve"] { _ = begin_as(name, school.id) }
     kill()
     start([relay_setting])
-    scene(School { mia, trainees, id, tuesday, friday })
+    scene(school)
   })
 }
 
 fn School.release_with_mail(self, up_to: Int) {
-  _ = @mia.send(Server.mailing.release(@id, @tuesday, Seen.of(up_to - 1), up_to))
+  _ = @mia.send(@mailed(up_to - 1, up_to))
   wait(10s)
-}
-
-fn School.open_pace(self) -> BrowserTab {
-  @mia.open_tab("/studio/{@id}?part=trainees&class_id={@tuesday}")
 }
 
 fn listed(tab: BrowserTab) -> List<Text> {
@@ -51,7 +43,7 @@ const try_later = "451 4.3.0 try later"
 const only_ann: List<Text> = ["ann (ann@example.com)"]
 
 test "a mentor sees whose mail was refused, until the relay takes a later one" with test_tabs {
-  play_school(["ann", "bo", "cy", "di"], school => {
+  play_school(["bo", "cy", "di"], school => {
     tab = school.open_pace()
     Relay.answer("ann@", mailbox_full)
     Relay.answer("bo@", "550 Sending limit exceeded, try again tomorrow")
@@ -70,7 +62,7 @@ test "a mentor sees whose mail was refused, until the relay takes a later one" w
       expect listed(tab).is_empty()
     }
 
-    for trainee in school.trainees[..4] {
+    for trainee in ["ann", "bo", "cy", "di"].map(name => signed_in(name)) {
       make_moves(trainee, school.id, [:decline, :decline, :decline])
       expect story_for(trainee, school.id).on_the_table()?.client == "Pixel Burrow"
     }
@@ -89,9 +81,9 @@ test "a mentor sees whose mail was refused, until the relay takes a later one" w
 }
 
 test "mail about another series neither lists a trainee nor takes them off" with test_tabs {
-  play_school(["ann"], school => {
+  play_school([], school => {
     other = School { ..school, id: sample_for(school.mia, [copy school.tuesday]) }
-    school.trainees[0].send(Server.careers.begin(other.id))
+    school.ann.send(Server.careers.begin(other.id))
     Relay.answer("ann@", "550 relay not permitted")
     school.release_with_mail(4)
     expect listed(other.open_pace()).is_empty()
@@ -104,7 +96,7 @@ test "mail about another series neither lists a trainee nor takes them off" with
 }
 
 test "mail for a disabled account lists nobody, and takes nobody off" with test_tabs {
-  play_school(["ann", "bo", "cy"], school => {
+  play_school(["bo", "cy"], school => {
     ids = school.mia.send(Server.classes.members(school.tuesday)).map(it => copy it.id)
     Relay.answer("ann@", mailbox_full)
     school.release_with_mail(4)
@@ -124,7 +116,7 @@ test "mail for a disabled account lists nobody, and takes nobody off" with test_
 test "a refusal that the queue goes on trying lists nobody, and its mail comes" with test_tabs {
   (words, reply): (Str, Str) =
     each(("ann@", "554 5.7.1 relay access denied"), ("released offer", mailbox_full))
-  play_school(["ann"], school => {
+  play_school([], school => {
     Relay.answer(words, reply)
     school.release_with_mail(4)
     expect listed(school.open_pace()).is_empty()
@@ -145,7 +137,7 @@ test "a trainee is listed just while a mail to them is lost, and no later one ha
   fates: [Fate; 3],
 ) with test_tabs {
   set_time_limit(2m)
-  play_school(["ann"], school => {
+  play_school([], school => {
     tab = school.open_pace()
     for round in 0..=2 {
       for i, fate in fates {

@@ -1,15 +1,13 @@
 // The mail that a class gets when its mentor releases offers.
-import calls { Edit, ExportCall }
+import calls { Edit }
 import tasks
 import test_tabs { BrowserTab, open_tab }
-import server/scenarios { TestClient, becomes_true, checkpoint, kill, set_peer, start, wait }
+import server/scenarios { becomes_true, checkpoint, kill, set_peer, start, wait }
 import ./account
-import ./careers
 import ./classroom
-import ./giving
 import ./helpers {
-  class_of, joined, mail_since, make_moves, new_mentor, release, sample_for, sign_in_by_form,
-  signed_in, story_for, unenroll,
+  add_class, begin_as, joined, mail_since, make_moves, new_mentor, new_school, release, released,
+  sample_for, School, sign_in_by_form, signed_in, story_for, unenroll,
 }
 import ./main { play }
 import ./people
@@ -18,29 +16,20 @@ with scenarios
 
 const pixel_burrow = "Pixel Burrow offers $1,800 for “Night Fox”."
 
-data School { mia: TestClient, ann: TestClient, bo: TestClient, id: Text, tuesday: Text }
-
 // Ann and Bo in Tuesday, and Cy in Friday, are waiting for offer 4. Di is in Tuesday, and hasn't
 // begun.
 fn waiting_school() -> School {
-  (mia, ann, bo, cy, _) = (new_mentor(), joined("ann"), joined("bo"), joined("cy"), joined("di"))
-  classes = [class_of(mia, "Tuesday", ["ann", "bo", "di"]), class_of(mia, "Friday", ["cy"])]
-  id = sample_for(mia, classes)
-  for class_id in classes { release(mia, id, class_id, 3) }
-  for trainee in [copy ann, copy bo, cy] {
-    trainee.send(Server.careers.begin(id))
+  school = new_school(3, classmates: ["bo", "di"])
+  (id, _) = (school.id, joined("cy"))
+  release(school.mia, id, add_class(school.mia, id, "Friday", ["cy"]), 3)
+  for trainee in [copy school.ann, begin_as("bo", id), begin_as("cy", id)] {
     make_moves(trainee, id, [:accept, :accept, :accept])
   }
 
-  School { mia, ann, bo, id, tuesday: classes[0] }
+  school
 }
 
-// A release to Tuesday with the box ticked, from a screen that shows it released up to `seen`.
-fn School.mailed(self, seen: Int, up_to: Int) -> ExportCall<Int> {
-  Server.mailing.release(@id, @tuesday, Seen.of(seen), up_to)
-}
-
-fn School.released(self) -> Int { @mia.send(Server.giving.list(@id))[0].up_to }
+fn School.released(self) -> Int { released(@mia, @id, @tuesday) }
 
 fn School.set_disabled(self, name: Str, is_disabled: Bool) {
   trainees = @mia.send(Server.classroom.trainees(@id))
@@ -54,7 +43,7 @@ test "each trainee with a career in the class gets a mail of their own, which li
     school = waiting_school()
 
     // Di has a career in this class, but in another series.
-    signed_in("di").send(Server.careers.begin(sample_for(school.mia, [copy school.tuesday])))
+    _ = begin_as("di", sample_for(school.mia, [copy school.tuesday]))
     since = checkpoint()
     expect school.mia.send(school.mailed(3, 4)) == 2
     expect mail_since(since).recipients() == ["ann", "bo"]
@@ -80,9 +69,8 @@ test "each trainee with a career in the class gets a mail of their own, which li
 
 test "a mail tells of no offer but the one that its trainee is on, however many are released" {
   play(() => {
-    (school, di) = (waiting_school(), signed_in("di"))
-    di.send(Server.careers.begin(school.id))
-    make_moves(di, school.id, [:accept])
+    school = waiting_school()
+    make_moves(begin_as("di", school.id), school.id, [:accept])
     since = checkpoint()
     expect school.mia.send(school.mailed(3, 10)) == 3
     expect mail_since(since).recipients() == ["ann", "bo", "di"]
@@ -159,13 +147,13 @@ test "asking for mail sends none with a lowering, nothing new or no mail setting
 
 test "a release doesn't wait for the relay, and its mail follows after a restart" with test_tabs {
   play(() => {
-    school = waiting_school()
+    (school, bo) = (waiting_school(), signed_in("bo"))
     (tab, since) = (school.ann.open_tab("/careers/{school.id}"), checkpoint())
     set_peer("smtp", :down)
     expect school.mia.with_timeout(1s).send(school.mailed(3, 4)) == 2
     expect becomes_true(5s, () => tab.is_visible("Pixel Burrow"))
-    make_moves(school.bo, school.id, [:decline])
-    stories = [story_for(school.ann, school.id), story_for(school.bo, school.id)]
+    make_moves(bo, school.id, [:decline])
+    stories = [story_for(school.ann, school.id), story_for(bo, school.id)]
     expect mail_since(since).count() == 0
 
     kill()
@@ -177,7 +165,7 @@ test "a release doesn't wait for the relay, and its mail follows after a restart
       expect mail_since(since, to: name).only_text().contains(pixel_burrow)
     }
 
-    expect stories == [story_for(school.ann, school.id), story_for(school.bo, school.id)]
+    expect stories == [story_for(school.ann, school.id), story_for(bo, school.id)]
     expect school.released() == 4
   })
 }
@@ -260,10 +248,6 @@ test "no name can keep a mail from being sent, or add to its headers" {
 
 // ## The question before a release
 
-fn School.open_pace(self) -> BrowserTab {
-  @mia.open_tab("/studio/{@id}?part=trainees&class_id={@tuesday}")
-}
-
 fn ask_and_tick(tab: BrowserTab, button: Str) {
   tab.click(button)
   expect not tab.is_checked("Email the class") and tab.is_focused("Not yet")
@@ -280,7 +264,7 @@ test "a mentor ticks the box for one release, and it's unticked for the next" wi
     expect mail_since(since).recipients() == ["ann", "bo"]
       and mail_since(since, to: "ann").only_text().contains(pixel_burrow)
 
-    trainees = [copy school.ann, copy school.bo]
+    trainees = [copy school.ann, signed_in("bo")]
     for trainee in trainees { make_moves(trainee, school.id, [:decline]) }
     pages = trainees.map(trainee => trainee.open_tab("/careers/{school.id}"))
     tab.click("Release offer 5")
@@ -335,7 +319,7 @@ test "a question that another tab has overtaken releases and mails nothing" with
 test "a mentor is told when nobody is emailed, and a lowering has no box" with test_tabs {
   play(() => {
     school = waiting_school()
-    school.mia.send(Server.giving.give(school.id, class_of(school.mia, "Monday", ["ann", "di"])))
+    _ = add_class(school.mia, school.id, "Monday", ["ann", "di"])
     (tab, since) = (school.open_pace(), checkpoint())
     tab.type("Class", "Monday")
     ask_and_tick(tab, "Release all")

@@ -10,8 +10,9 @@ import ./catalog
 import ./classroom
 import ./giving
 import ./helpers {
-  answer_call, change_status, class_of, deleting, enroll, is_hidden_from, lesson, make_moves,
-  new_mentor, release, release_call, released, sample_for, signed_in, story_for, unenroll,
+  add_class, answer_call, begin_as, change_status, class_of, deleting, enroll, is_hidden_from,
+  make_moves, new_mentor, new_school, release, release_call, released, sample_for, School,
+  signed_in, story_for, unenroll,
 }
 import ./main { play }
 import ./standings
@@ -22,7 +23,7 @@ with scenarios
 test "a trainee waits with nothing of the next offer, which appears once it's released"
     with test_tabs {
   play(() => {
-    (mia, ann, id, tuesday) = lesson(3)
+    School { mia, ann, id, tuesday } = new_school(3)
     make_moves(ann, id, [:accept, :accept, :accept])
     so_far = story_for(ann, id)
 
@@ -73,8 +74,8 @@ test "a trainee waits with nothing of the next offer, which appears once it's re
 
 test "a release is lowered no further than the offer that its furthest trainee has reached" {
   play(() => {
-    (mia, ann, id, tuesday) = lesson(8)
-    signed_in("bo").send(Server.careers.begin(id))
+    School { mia, ann, id, tuesday } = new_school(8)
+    _ = begin_as("bo", id)
     make_moves(ann, id, [:accept, :accept])
     too_low = "Someone in this class has reached offer 3, so it stays released."
     expect release(mia, id, tuesday, 2) fails e and e.message == too_low
@@ -94,7 +95,7 @@ test "a release is lowered no further than the offer that its furthest trainee h
 
 test "an answer that races a lowering either waits, or has the next offer and keeps it" {
   play(() => {
-    (mia, ann, id, tuesday) = lesson(8)
+    School { mia, ann, id, tuesday } = new_school(8)
     make_moves(ann, id, [:accept, :accept])
     racers = [
       (copy ann, answer_call(ann, id, :accept)),
@@ -112,7 +113,7 @@ test "an answer that races a lowering either waits, or has the next offer and ke
 
 test "a release that arrives late doesn't lower a later one" {
   play(() => {
-    (mia, _, id, tuesday) = lesson(3)
+    School { mia, id, tuesday, .. } = new_school(3)
     late = release_call(mia, id, tuesday, 4)
     release(mia, id, tuesday, 10)
     expect mia.send(late) fails e and e.message.contains("this has changed since you saw it")
@@ -148,10 +149,9 @@ test "only its mentor releases a series' offers, and a draft puts every class ba
 
 test "a career keeps its class's pace when its trainee moves, and when its series is closed" {
   play(() => {
-    (mia, ann, id, tuesday) = lesson(3)
+    School { mia, ann, id, tuesday } = new_school(3)
     make_moves(ann, id, [:accept, :accept, :accept])
-    (so_far, friday) = (story_for(ann, id), class_of(mia, "Friday", []))
-    mia.send(Server.giving.give(id, friday))
+    (so_far, friday) = (story_for(ann, id), add_class(mia, id, "Friday", []))
     release(mia, id, friday, 10)
     for name in ["ann", "bo"] { unenroll(mia, tuesday, name) }
     enroll(mia, friday, ["ann"])
@@ -172,7 +172,7 @@ test "a career keeps its class's pace when its trainee moves, and when its serie
 
 test "a copy starts at offer 1 once it's given, and its rehearsal never waits" with test_tabs {
   play(() => {
-    (mia, ann, id, tuesday) = lesson(10)
+    School { mia, ann, id, tuesday } = new_school(10)
     copy_id = mia.send(Server.studio.duplicate(id))
     change_status(mia, copy_id, :open)
     expect is_hidden_from(ann, copy_id)

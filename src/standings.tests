@@ -3,10 +3,9 @@ import server/scenarios { becomes_true }
 import ../share/career { Move }
 import ../share/rights { scope }
 import ./careers
-import ./giving
 import ./helpers {
-  class_of, joined, lesson, make_moves, mixed_career, new_mentor, new_trainee, open_sample, release,
-  signed_in, story_for,
+  add_class, begin_as, joined, make_moves, mixed_career, new_mentor, new_school, new_trainee,
+  open_sample, release, School, story_for,
 }
 import ./main { play }
 
@@ -60,9 +59,9 @@ test "the costliest signature may be a later contract, and paid what its counter
 
 test "each class goes at its own pace, and has its own standings" with scenarios, test_tabs {
   play(() => {
-    ((mia, ann, id, tuesday), cy) = (lesson(1), joined("cy"))
-    friday = class_of(mia, "Friday", ["ann", "cy"])
-    mia.send(Server.giving.give(id, friday))
+    School { mia, ann, id, tuesday } = new_school(1)
+    cy = joined("cy")
+    friday = add_class(mia, id, "Friday", ["ann", "cy"])
     make_moves(ann, id, [:accept])
     release(mia, id, friday, 10)
     cy.send(Server.careers.begin(id))
@@ -79,9 +78,7 @@ test "each class goes at its own pace, and has its own standings" with scenarios
     expect tab.texts(css("td")) == ["ann (you)", "$8,200", "79%"]
     expect cy.open_tab("/careers/{id}").texts(css("td")) == ["cy (you)", "$0", "100%"]
 
-    bo = signed_in("bo")
-    bo.send(Server.careers.begin(id))
-    make_moves(bo, id, List.filled(10, Move.decline))
+    make_moves(begin_as("bo", id), id, List.filled(10, Move.decline))
     expect becomes_true(5s, () => tab.is_visible("bo"))
     expect cy.send(Server.standings.list(id)).size == 1
   })
