@@ -82,9 +82,20 @@ fn try_editing(outsider: TestClient, seen: Seen<studio.Script>, entry: studio.En
   _ = outsider.post_call(Server.scripting.move(id, entry.id, none))
 }
 
-// Mia edits one of her offers in just one world. Ann then makes `moves`, and neither she
-// nor another mentor may be able to tell which world they're in.
-fn check_edit_is_hidden(position: Int, moves: [Move], rewrite: concurrent fn(edit ScriptedOffer)) {
+fn try_renaming(outsider: TestClient, class_id: Str) {
+  _ = outsider.post_call(
+    Server.classes.rename(class_id, Edit<state.ClassName>.of("Tuesday", "Mine"))
+  )
+}
+
+// Mia edits one of her offers in just one world. Ann and another mentor then make `moves`, and
+// neither may be able to tell which world they're in. In a class, only offer 1 is released to them.
+fn check_edit_is_hidden(
+  position: Int,
+  moves: [Move],
+  is_in_class: Bool = false,
+  rewrite: concurrent fn(edit ScriptedOffer),
+) {
   two_worlds.run(play, worlds => {
     (mia, max, ann) = (new_mentor(), new_mentor("max"), joined("ann"))
     id = short_draft(mia)
@@ -102,7 +113,14 @@ fn check_edit_is_hidden(position: Int, moves: [Move], rewrite: concurrent fn(edi
     )
 
     for outsider in [copy ann, copy max] { try_editing(outsider, seen, entry) }
-    change_status(mia, id, :open)
+    if is_in_class {
+      class_id = class_of(mia, "Tuesday", ["ann", "max"])
+      open_to_classes(mia, id, [copy class_id])
+      for outsider in [copy ann, copy max] { try_renaming(outsider, class_id) }
+    } else {
+      change_status(mia, id, :open)
+    }
+
     for outsider in [ann, max] {
       outsider.send(Server.careers.begin(id))
       for move in moves { _ = outsider.post_call(answer_call(outsider, id, move)) }
@@ -136,25 +154,10 @@ test "a trainee can't tell what a lesson says until their career is over" with s
 test "a trainee who is waiting can't tell what the next offer is, even by answering it"
     with scenarios {
   set_time_limit(5m)
-  two_worlds.run(play, worlds => {
-    (mia, ann) = (new_mentor(), joined("ann"))
-    id = short_draft(mia)
-    entry = copy seen_script(mia, id).value.entries[1]
-    var rewritten = book_deal(entry.scripted.offer.license.picture_id, "Cedar")
-    rewritten.offer.license.scope.period = Period { first: 6, last: 9 }
-    keeping = Server.scripting.update(id, entry.id, Edit.of(entry.scripted, entry.scripted))
-    changing = Server.scripting.update(id, entry.id, Edit.of(entry.scripted, rewritten))
-    _ = worlds.secretly_either(
-      owner: mia,
-      outsiders: [ann],
-      () => mia.post_call(keeping),
-      () => mia.post_call(changing),
-    )
-
-    open_to_classes(mia, id, [class_of(mia, "Tuesday", ["ann"])])
-    ann.send(Server.careers.begin(id))
-    moves: [Move] = [:accept, :accept, :counter(scope([:europe], [:books], 1, 2)), :decline]
-    for move in moves { _ = ann.post_call(answer_call(ann, id, move)) }
+  moves: [Move] = [:accept, :accept, :counter(scope([:europe], [:books], 1, 2)), :decline]
+  check_edit_is_hidden(1, moves, is_in_class: true, scripted => {
+    scripted = book_deal(scripted.offer.license.picture_id, "Cedar")
+    scripted.offer.license.scope.period = Period { first: 6, last: 9 }
   })
 }
 
@@ -176,9 +179,7 @@ test "only its mentor can tell who is in a class" with scenarios {
     for outsider in [copy ann, admin] {
       try_editing(outsider, seen, seen.value.entries[0])
       _ = outsider.post_call(Server.enrolling.paste(class_id, "Bo, bo@example.com"))
-      _ = outsider.post_call(
-        Server.classes.rename(class_id, Edit<state.ClassName>.of("Tuesday", "Mine"))
-      )
+      try_renaming(outsider, class_id)
     }
 
     ann.send(Server.careers.begin(id))
@@ -201,10 +202,9 @@ test "only its mentor can tell whose mail was lost" with scenarios {
     )
 
     seen = seen_script(mia, id)
-    renaming = Server.classes.rename(class_id, Edit<state.ClassName>.of("Tuesday", "Mine"))
     for outsider in [copy ann, bo, admin] {
       try_editing(outsider, seen, seen.value.entries[0])
-      _ = outsider.post_call(renaming)
+      try_renaming(outsider, class_id)
     }
 
     make_moves(ann, id, [:accept, :decline])

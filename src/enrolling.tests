@@ -1,11 +1,11 @@
-import calls { Edit }
 import tasks
-import test_tabs { BrowserTab, css }
+import test_tabs { css }
 import server/scenarios { TestClient, checkpoint, wait }
 import ./account
 import ./classes
 import ./helpers {
-  change_name, class_of, enroll, follow_link, invited, joined, mail_since, new_mentor, signed_in,
+  change_name, class_of, enroll, follow_link, invited, joined, mail_since, new_mentor, paste_into,
+  signed_in,
 }
 import ./main { play }
 import ./people
@@ -14,11 +14,6 @@ with scenarios
 
 fn emails(mentor: TestClient, class_id: Str) -> List<Text> {
   mentor.send(Server.classes.members(class_id)).map(member => member.email)
-}
-
-fn paste_into(tab: BrowserTab, lines: Str) {
-  tab.type("Names and addresses", lines)
-  tab.click("Add them")
 }
 
 fn numbered(from: Int, to: Int) -> Text {
@@ -51,7 +46,7 @@ test "an account is added as it is, a new address is invited, and a repeat is sk
     with test_tabs {
   play(() => {
     (mia, ann) = (new_mentor(), joined("ann"))
-    _ = ann.send(Server.account.rename(Edit<UserName>.of("ann", "Ann")))
+    change_name(ann, "Ann")
     (id, since) = (class_of(mia, "Tuesday", []), checkpoint())
     tab = mia.open_tab("/studio/classes/{id}")
     for _ in 0..2 {

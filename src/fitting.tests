@@ -5,16 +5,12 @@ import server/scenarios { TestClient, anonymous, as_user, checkpoint, set_peer, 
 import ../share/career { Move }
 import ../share/offers { max_offers }
 import ../share/rights { Region, Use }
-import ./account { UserName }
+import ./account
 import ./careers
 import ./classroom
 import ./enrolling
 import ./giving
-import ./helpers {
-  add_picture, book_deal, change_audience, change_name, change_status, class_of, draft_with_picture,
-  follow_link, joined, make_moves, mixed_career, new_mentor, new_trainee, open_sample, sample_for,
-  signed_in,
-}
+import ./helpers { add_picture, book_deal, change_audience, change_name, change_status, class_of, draft_with_picture, follow_link, joined, make_moves, mixed_career, new_mentor, new_trainee, open_sample, sample_for, signed_in }
 import ./mailing
 import ./main { play }
 import ./scripting
@@ -199,8 +195,7 @@ test "nothing spills out of any screen, however long its names and texts are" wi
     mia = new_mentor()
     id = widest_series(mia)
     ann = new_trainee("ann", id)
-    _ = mia.send(Server.account.rename(Edit<UserName>.of("mia", word(100))))
-    _ = ann.send(Server.account.rename(Edit<UserName>.of("ann", word(100))))
+    for person in [copy mia, copy ann] { change_name(person, word(100)) }
     ann_id = mia.send(Server.classroom.trainees(id))[0].id
     _ = mia.send(Server.classroom.write_note(id, ann_id, Edit<Note>.of("", word(2_000))))
 

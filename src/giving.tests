@@ -4,10 +4,7 @@ import server/scenarios { TestClient, kill, start }
 import ./account
 import ./careers
 import ./catalog
-import ./helpers {
-  change_audience, change_status, class_of, deleting, is_hidden_from, joined, make_moves,
-  new_mentor, open_sample, sample_for, seen_script, signed_in, unenroll,
-}
+import ./helpers { change_audience, change_status, class_of, deleting, is_hidden_from, joined, make_moves, new_mentor, open_sample, sample_for, seen_script, signed_in, unenroll }
 import ./main { play }
 import ./studio
 

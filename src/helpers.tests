@@ -5,9 +5,7 @@
 // the result, or fails as it would on the page. `post_call` returns the whole reply.
 import calls { ExportCall, Edit, Seen }
 import test_tabs { BrowserTab }
-import server/scenarios {
-  Checkpoint, OutgoingCall, TestClient, anonymous, as_user, checkpoint, wait,
-}
+import server/scenarios { Checkpoint, OutgoingCall, TestClient, anonymous, as_user, checkpoint, wait }
 import ../share/career { Move }
 import ../share/offers { ClientName, Needs, offer_of, ScriptedOffer }
 import ../share/pictures { Artwork, PictureTitle }
@@ -61,6 +59,12 @@ pub fn sign_in_by_form(tab: BrowserTab, name: Str, password: Str) {
   tab.type("Email", "{name}@example.com")
   tab.type("Password", password)
   tab.click("Sign in")
+}
+
+pub fn invite_by_form(office: BrowserTab, name: Str, address: Str) {
+  office.type("Their name", name)
+  office.type("Their email", address)
+  office.click("Invite")
 }
 
 // ## Mail
@@ -176,6 +180,22 @@ pub fn mixed_career() -> List<Move> {
   first_five + saving_the_sixth + [:decline, :decline, :accept, :decline]
 }
 
+pub fn accept(tab: BrowserTab) {
+  tab.click("Accept")
+  tab.click("Sign the deal")
+}
+
+pub fn decline(tab: BrowserTab) {
+  tab.click("Decline")
+  tab.click("Turn it down")
+}
+
+pub fn send_counter(tab: BrowserTab, fee: Str) {
+  tab.click("Counter for {fee}")
+  expect tab.is_visible("Counter for {fee}?")
+  tab.click("Send the counter")
+}
+
 // ## Classes
 
 // Returns a new class of these people, each at their address from `joined`.
@@ -194,6 +214,11 @@ pub fn unenroll(mentor: TestClient, class_id: Str, person: Str) {
   members = mentor.send(Server.classes.members(class_id))
   member = members.first_where(it => it.email == "{person}@example.com") else panic("not listed")
   mentor.send(Server.enrolling.remove(class_id, member.id))
+}
+
+pub fn paste_into(tab: BrowserTab, lines: Str) {
+  tab.type("Names and addresses", lines)
+  tab.click("Add them")
 }
 
 pub fn deleting(mentor: TestClient, id: Str) -> calls.ExportCall<()> {

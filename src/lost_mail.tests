@@ -3,10 +3,7 @@ import test_tabs { BrowserTab, css }
 import server/scenarios { kill, start, wait }
 import ./careers
 import ./classes
-import ./helpers {
-  add_class, begin_as, joined, make_moves, new_school, release, sample_for, School, signed_in,
-  story_for, unenroll,
-}
+import ./helpers { add_class, begin_as, joined, make_moves, new_school, release, sample_for, School, signed_in, story_for, unenroll }
 import ./main { usual_settings }
 import ./people
 import ./picky_relay { Answers, ok, Relay, relay_setting }

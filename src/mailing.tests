@@ -1,13 +1,11 @@
 // The mail that a class gets when its mentor releases offers.
-import calls { Edit }
 import tasks
 import test_tabs { BrowserTab, open_tab }
 import server/scenarios { becomes_true, checkpoint, kill, set_peer, start, wait }
-import ./account
 import ./classroom
 import ./helpers {
-  add_class, begin_as, joined, mail_since, make_moves, new_mentor, new_school, release, released,
-  sample_for, School, sign_in_by_form, signed_in, story_for, unenroll,
+  add_class, begin_as, change_name, joined, mail_since, make_moves, new_mentor, new_school, release,
+  released, sample_for, School, sign_in_by_form, signed_in, story_for, unenroll,
 }
 import ./main { play }
 import ./people
@@ -237,8 +235,7 @@ test "whatever fails, the class is emailed just if the release was saved" {
 test "no name can keep a mail from being sent, or add to its headers" {
   play(() => {
     school = waiting_school()
-    odd: state.UserName = "Mía\r\nBcc: eve@example.com\r\n.\r\n\u{0}\r🦊"
-    _ = school.mia.send(Server.account.rename(Edit<state.UserName>.of("mia", odd)))
+    change_name(school.mia, "Mía\r\nBcc: eve@example.com\r\n.\r\n\u{0}\r🦊")
     since = checkpoint()
     expect school.mia.send(school.mailed(3, 4)) == 2
     expect mail_since(since).recipients() == ["ann", "bo"]

@@ -1,5 +1,6 @@
 // The ways to start a scene, which runs the real main on a simulated network, disk and clock.
-import server/scenarios
+import error
+import server/scenarios { run_command, start }
 import ./helpers { joined }  // so that stet eval has it
 
 pub fn usual_settings() -> List<Text> {
@@ -15,4 +16,22 @@ pub fn usual_settings() -> List<Text> {
 // Starts the server on new data, and runs a scene.
 pub fn play(scene: fn()) {
   scenarios.run(main, settings: usual_settings().map(it => it[..]), scene)
+}
+
+// The same, on what `save` has written to the data folder, as an earlier release would have.
+pub fn play_on_old_data(save: concurrent fn(Path) fails error.Error, settings: [Text] = [], scene: fn()) {
+  scenarios.run(
+    main,
+    autostart: false,
+    settings: settings.map(it => it[..]),
+    other_programs: _ => {
+      save("data") catch e { panic("{e}") }
+      0
+    },
+    () => {
+      expect run_command("", program: "earlier").exit_code == 0
+      start([])
+      scene()
+    },
+  )
 }

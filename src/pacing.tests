@@ -10,9 +10,9 @@ import ./catalog
 import ./classroom
 import ./giving
 import ./helpers {
-  add_class, answer_call, begin_as, change_status, class_of, deleting, enroll, is_hidden_from,
-  make_moves, new_mentor, new_school, release, release_call, released, sample_for, School,
-  signed_in, story_for, unenroll,
+  add_class, answer_call, begin_as, change_status, class_of, decline, deleting, enroll,
+  is_hidden_from, make_moves, new_mentor, new_school, release, release_call, released, sample_for,
+  School, signed_in, story_for, unenroll,
 }
 import ./main { play }
 import ./standings
@@ -66,8 +66,7 @@ test "a trainee waits with nothing of the next offer, which appears once it's re
     expect becomes_true(5s, () => tab.is_visible("Pixel Burrow"))
     expect tab.has_text(css(".desk .blockers"), "Contract 1 with Hollow Oak Press")
     expect not tab.screen().contains("Waiting")
-    tab.click("Decline")
-    tab.click("Turn it down")
+    decline(tab)
     expect tab.is_visible("Waiting for your mentor to release offer 5.")
   })
 }
@@ -182,11 +181,7 @@ test "a copy starts at offer 1 once it's given, and its rehearsal never waits" w
     expect ann.send(Server.catalog.one(copy_id)).stage is :waiting(2)
 
     tab = mia.open_tab("/studio/{copy_id}/rehearsal")
-    for _ in 0..10 {
-      tab.click("Decline")
-      tab.click("Turn it down")
-    }
-
+    for _ in 0..10 { decline(tab) }
     expect tab.is_visible("You signed 0 of 10 offers, and earned $0.")
   })
 }

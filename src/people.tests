@@ -2,7 +2,8 @@ import test_tabs { open_tab }
 import server/scenarios { checkpoint }
 import ./account
 import ./helpers {
-  follow_link, id_of, invited, mail_since, new_mentor, open_sample, sign_in_by_form, signed_in,
+  follow_link, id_of, invite_by_form, invited, mail_since, new_mentor, open_sample, send_counter,
+  sign_in_by_form, signed_in,
 }
 import ./main { play }
 import ./people
@@ -12,10 +13,8 @@ test "an admin invites someone as a mentor, demotes them, and disables them"
   play(() => {
     (office, since) = (signed_in("admin").open_tab("/account"), checkpoint())
     office.click("People")
-    office.type("Their name", "ann")
-    office.type("Their email", "ann@example.com")
     office.type("Their role", "mentor")
-    office.click("Invite")
+    invite_by_form(office, "ann", "ann@example.com")
     follow_link(since, to: "ann")
 
     ann = signed_in("ann")
@@ -32,9 +31,7 @@ test "a mentor invites a trainee, who follows the link and signs a deal" with sc
     mia = new_mentor()
     _ = open_sample(mia)
     (office, since) = (mia.open_tab("/people"), checkpoint())
-    office.type("Their name", "Bo")
-    office.type("Their email", "bo@example.com")
-    office.click("Invite")
+    invite_by_form(office, "Bo", "bo@example.com")
 
     tab = open_tab("/reset#{mail_since(since, to: "bo", after: 2s).only_code()}")
     tab.type("Password", "a-password")
@@ -46,8 +43,7 @@ test "a mentor invites a trainee, who follows the link and signs a deal" with sc
     for box in ["North America", "Latin America", "Africa", "Asia", "Oceania"] { tab.click(box) }
     for box in ["Products", "Digital"] { tab.click(box) }
     tab.type("Last year", "3")
-    tab.click("Counter for $1,220")
-    tab.click("Send the counter")
+    send_counter(tab, "$1,220")
     expect tab.is_visible("You signed with Hollow Oak Press for $1,220.")
   })
 }

@@ -6,29 +6,13 @@ import ../share/career { Move }
 import ../share/offers { Needs, offer_of, ScriptedOffer }
 import ../share/rights { non_exclusive, Period, Region, scope, Use }
 import ./helpers {
-  book_deal, change_status, draft_with_picture, joined, make_moves, mixed_career, new_mentor,
-  new_trainee, open_sample, seen_script, story_for,
+  accept, book_deal, change_status, decline, draft_with_picture, joined, make_moves, mixed_career,
+  new_mentor, new_trainee, open_sample, seen_script, send_counter, story_for,
 }
 import ./main { play }
 import ./scripting
 
 with scenarios
-
-fn accept(tab: BrowserTab) {
-  tab.click("Accept")
-  tab.click("Sign the deal")
-}
-
-fn decline(tab: BrowserTab) {
-  tab.click("Decline")
-  tab.click("Turn it down")
-}
-
-fn send_counter(tab: BrowserTab, fee: Str) {
-  tab.click("Counter for {fee}")
-  expect tab.is_visible("Counter for {fee}?")
-  tab.click("Send the counter")
-}
 
 fn totals(tab: BrowserTab) -> List<Text> { tab.texts(css(".totals dd")) }
 

@@ -1,12 +1,14 @@
 // Whoever is invited can get in by typing their address, however it's spelled.
-import test_tabs { BrowserTab, css, open_tab }
-import server/scenarios { TestClient, anonymous, as_user, checkpoint, run_command, start, wait }
+import test_tabs { css, open_tab }
+import server/scenarios { TestClient, anonymous, as_user, checkpoint, wait }
 import /test/support/earlier_release
 import ./account { UserName }
 import ./classes
 import ./enrolling
-import ./helpers { class_of, follow_link, mail_since, new_mentor, signed_in }
-import ./main { play, usual_settings }
+import ./helpers {
+  class_of, follow_link, invite_by_form, mail_since, new_mentor, paste_into, signed_in,
+}
+import ./main { play, play_on_old_data, usual_settings }
 import ./people
 
 with scenarios
@@ -31,12 +33,6 @@ fn check_gets_in(address: Str, name: Str) {
   tab.click("Send a link")
   follow_link(since, "another-password")
   expect name_after_typing(address, "another-password") == name
-}
-
-fn invite_by_form(office: BrowserTab, name: Str, address: Str) {
-  office.type("Their name", name)
-  office.type("Their email", address)
-  office.click("Invite")
 }
 
 // Each is an address as it's typed, and as an earlier release saved it. That was as a browser sent
@@ -65,24 +61,12 @@ test "someone who was pasted signs in and resets their password by typing that a
 // Some browsers sent a domain as it was typed, so one address could get both of these accounts.
 const twins: List<UserName> = ["li@bücher.de", "li@xn--bcher-kva.de"]
 
-fn save_old_accounts(_program: Str) -> u8 {
-  saved = spellings.map(it => copy it.1) + twins
-  earlier_release.save_accounts("data", saved) catch e { panic("{e}") }
-  0
-}
-
 fn play_on_old_accounts(scene: fn()) {
-  settings = usual_settings()
-  scenarios.run(
-    main.main,
-    autostart: false,
-    settings: settings.map(it => it[..]),
-    other_programs: save_old_accounts,
-    () => {
-      expect run_command("", program: "earlier").exit_code == 0
-      start([])
-      scene()
-    },
+  saved = spellings.map(it => copy it.1) + twins
+  play_on_old_data(
+    folder => earlier_release.save_accounts(folder, saved),
+    settings: usual_settings(),
+    scene,
   )
 }
 
@@ -152,8 +136,7 @@ test "an address that could never be mailed is refused, pasted or under People" 
     mia = new_mentor()
     (id, since) = (class_of(mia, "Tuesday", []), checkpoint())
     (tab, lines) = (mia.open_tab("/studio/classes/{id}"), "Cy, cy@example.com\nU, {address}")
-    tab.type("Names and addresses", lines)
-    tab.click("Add them")
+    paste_into(tab, lines)
     expect tab.is_visible("Line 2 doesn't end in an email address. Nobody was added.")
     expect tab.value("Names and addresses") == lines
 

@@ -1,9 +1,7 @@
 import test_tabs { css }
 import server/scenarios
 import ./catalog
-import ./helpers {
-  change_status, empty_draft, joined, new_mentor, new_trainee, open_sample, seen_script, signed_in,
-}
+import ./helpers { change_status, empty_draft, joined, new_mentor, new_trainee, open_sample, seen_script, signed_in }
 import ./main { play }
 import ./portfolio
 import ./scripting

@@ -1,24 +1,18 @@
 // The real server goes on from what an earlier release saved. A scene's start doesn't test the
 // rows, so test/damaged_rows.stet tries that on the built server.
 import test_tabs { css, open_tab }
-import server/scenarios { run_command, start }
+import server/scenarios
 import /test/support/earlier_release { exclusive_books }
 import ../share/career { Move }
-import ./careers
 import ./catalog
-import ./helpers { make_moves, sign_in_by_form, signed_in }
-import ./main
+import ./helpers { begin_as, make_moves, sign_in_by_form, signed_in }
+import ./main { play_on_old_data }
 
-fn save_old_career(_program: Str) -> u8 {
-  earlier_release.save("data", [exclusive_books(1, 4)]) catch e { panic("{e}") }
-  0
-}
+fn save_old_career(folder: Path) { earlier_release.save(folder, [exclusive_books(1, 4)]) }
 
 test "someone who joined by themselves finds their career, with its contract for $0, and goes on"
     with scenarios, test_tabs {
-  scenarios.run(main.main, autostart: false, other_programs: save_old_career, () => {
-    expect run_command("", program: "earlier").exit_code == 0
-    start([])
+  play_on_old_data(save_old_career, () => {
     tab = open_tab("/careers/old")
     sign_in_by_form(tab, "ann", "a-password")
     expect tab.is_visible("Offer 2 of 3, for “Fox”")
@@ -32,16 +26,9 @@ test "someone who joined by themselves finds their career, with its contract for
   })
 }
 
-fn save_old_sample(_program: Str) -> u8 {
-  earlier_release.save_sample("data") catch e { panic("{e}") }
-  0
-}
-
 test "a series from before there were classes is for everyone, and never waits"
     with scenarios, test_tabs {
-  scenarios.run(main.main, autostart: false, other_programs: save_old_sample, () => {
-    expect run_command("", program: "earlier").exit_code == 0
-    start([])
+  play_on_old_data(earlier_release.save_sample, () => {
     ann = signed_in("ann")
     listing = ann.send(Server.catalog.one("old"))
     expect listing.stage is :playing(5) and listing.class_name is none
@@ -49,8 +36,6 @@ test "a series from before there were classes is for everyone, and never waits"
     expect ann.open_tab("/careers/old").texts(css("td"))
       == ["Ann (you)", "$6,200", "79%", "Cy", "$0", "100%"]
 
-    zed = signed_in("zed")
-    zed.send(Server.careers.begin("old"))
-    make_moves(zed, "old", [:accept, :accept])
+    make_moves(begin_as("zed", "old"), "old", [:accept, :accept])
   })
 }
