@@ -3,7 +3,10 @@ import tasks
 import server/scenarios { kill, start }
 import ../share/rights { scope }
 import ./catalog
-import ./helpers { answer_call, change_status, joined, make_moves, new_mentor, new_trainee, open_sample, seen_script, story_for }
+import ./helpers {
+  answer_call, change_status, joined, make_moves, new_mentor, new_trainee, open_sample, seen_script,
+  story_for,
+}
 import ./main { play }
 import ./studio
 

@@ -4,7 +4,10 @@ import test_tabs { BrowserTab, css, open_tab }
 import server/scenarios { anonymous }
 import ./careers
 import ./classroom
-import ./helpers { change_status, invited, joined, make_moves, mixed_career, new_mentor, new_trainee, open_sample, seen_script, sign_in_by_form, signed_in, story_for }
+import ./helpers {
+  change_status, invited, joined, make_moves, mixed_career, new_mentor, new_trainee, open_sample,
+  seen_script, sign_in_by_form, signed_in, story_for,
+}
 import ./main { play }
 import ./people
 import ./roles { Role }

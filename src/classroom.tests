@@ -3,7 +3,11 @@ import server/scenarios { becomes_true, wait }
 import ../share/career { Move }
 import ./account { UserName }
 import ./careers
-import ./helpers { add_class, change_name, change_status, class_of, enroll, invited, joined, make_moves, mixed_career, new_mentor, new_school, new_trainee, open_sample, release, sample_for, School, signed_in, story_for, unenroll }
+import ./helpers {
+  add_class, change_name, change_status, class_of, enroll, invited, joined, make_moves,
+  mixed_career, new_mentor, new_school, new_trainee, open_sample, release, sample_for, School,
+  signed_in, story_for, unenroll,
+}
 import ./main { play }
 import ./people
 

@@ -10,7 +10,11 @@ import ./careers
 import ./classroom
 import ./enrolling
 import ./giving
-import ./helpers { add_picture, book_deal, change_audience, change_name, change_status, class_of, draft_with_picture, follow_link, joined, make_moves, mixed_career, new_mentor, new_trainee, open_sample, sample_for, signed_in }
+import ./helpers {
+  add_picture, book_deal, change_audience, change_name, change_status, class_of, draft_with_picture,
+  follow_link, joined, make_moves, mixed_career, new_mentor, new_trainee, open_sample, sample_for,
+  signed_in,
+}
 import ./mailing
 import ./main { play }
 import ./scripting

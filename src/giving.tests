@@ -4,7 +4,11 @@ import server/scenarios { TestClient, kill, start }
 import ./account
 import ./careers
 import ./catalog
-import ./helpers { change_audience, change_status, class_of, deleting, is_hidden_from, joined, make_moves, new_mentor, open_sample, sample_for, seen_script, signed_in, unenroll }
+import ./helpers {
+  change_audience, change_status, class_of, deleting, is_hidden_from, joined, make_moves,
+  new_mentor, open_sample, release, released, sample_for, seen_script, signed_in, unenroll,
+}
+import ./mailing
 import ./main { play }
 import ./studio
 
@@ -121,6 +125,26 @@ test "a career begins in the class that was given its series first" {
     ann.send(Server.careers.begin(id))
     make_moves(ann, id, [:accept])
     expect ann.send(Server.catalog.one(id)).class_name == "Friday"
+  })
+}
+
+test "a release, with mail or without, leaves its class's place in that order" with test_tabs {
+  with_mail = each(false, true)
+  play(() => {
+    (mia, ann) = (new_mentor(), joined("ann"))
+    (friday, tuesday) = (class_of(mia, "Friday", ["ann"]), class_of(mia, "Tuesday", ["ann"]))
+    id = sample_for(mia, [friday, copy tuesday])
+    if with_mail {
+      _ = mia.send(Server.mailing.release(id, tuesday, Seen.of(1), 5))
+    } else {
+      release(mia, id, tuesday, 5)
+    }
+
+    expect released(mia, id, tuesday) == 5 and given_names(mia, id) == ["Friday", "Tuesday"]
+    ann.send(Server.careers.begin(id))
+    expect ann.send(Server.catalog.one(id)).class_name == "Friday"
+    make_moves(ann, id, [:accept])
+    expect ann.open_tab("/").is_visible("Waiting for offer 2, with $2,400")
   })
 }
 

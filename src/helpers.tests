@@ -5,7 +5,9 @@
 // the result, or fails as it would on the page. `post_call` returns the whole reply.
 import calls { ExportCall, Edit, Seen }
 import test_tabs { BrowserTab }
-import server/scenarios { Checkpoint, OutgoingCall, TestClient, anonymous, as_user, checkpoint, wait }
+import server/scenarios {
+  Checkpoint, OutgoingCall, TestClient, anonymous, as_user, checkpoint, wait,
+}
 import ../share/career { Move }
 import ../share/offers { ClientName, Needs, offer_of, ScriptedOffer }
 import ../share/pictures { Artwork, PictureTitle }

@@ -3,19 +3,21 @@ import test_tabs { BrowserTab, css }
 import server/scenarios { kill, start, wait }
 import ./careers
 import ./classes
-import ./helpers { add_class, begin_as, joined, make_moves, new_school, release, sample_for, School, signed_in, story_for, unenroll }
+import ./helpers {
+  add_class, begin_as, joined, make_moves, new_school, release, sample_for, School, signed_in,
+  story_for, unenroll,
+}
 import ./main { usual_settings }
 import ./people
 import ./picky_relay { Answers, ok, Relay, relay_setting }
 
 with scenarios, Relay = Answers()
 
-// Ann and these classmates have careers in Tuesday, which is released up to offer 3. Eve has one in
-// Friday.
-fn play_school(classmates: [Str], scene: fn(School)) {
+// Ann and these classmates have careers in Tuesday, and Eve has one in Friday.
+fn play_school(classmates: [Str], up_to: Int = 3, scene: fn(School)) {
   settings = usual_settings()
   scenarios.run(main.main, settings: settings.map(it => it[..]), beside: picky_relay.serve, () => {
-    (school, _) = (new_school(3, classmates: classmates), joined("eve"))
+    (school, _) = (new_school(up_to, classmates: classmates), joined("eve"))
     _ = add_class(school.mia, school.id, "Friday", ["eve"])
     for name in classmates + ["eve"] { _ = begin_as(name, school.id) }
     kill()
@@ -74,6 +76,27 @@ test "a mentor sees whose mail was refused, until the relay takes a later one" w
 
     school.release_with_mail(6)
     expect listed(tab) == only_ann
+  })
+}
+
+test "releasing the same offers again takes a trainee off the list only if its mail is taken"
+    with test_tabs {
+  play_school([], up_to: 1, school => {
+    School { mia, id, tuesday, .. } = school
+    Relay.answer("ann@", "550 relay not permitted")
+    expect mia.send(school.mailed(1, 4)) == 1
+    wait(10s)
+    expect listed(school.open_pace()) == only_ann
+
+    Relay.answer("ann@", ok)
+    for up_to in [1, 4] { release(mia, id, tuesday, up_to) }
+    wait(10s)
+    expect Relay.taken("ann") == 0 and listed(school.open_pace()) == only_ann
+
+    release(mia, id, tuesday, 1)
+    expect mia.send(school.mailed(1, 4)) == 1
+    wait(10s)
+    expect Relay.taken("ann") == 1 and listed(school.open_pace()).is_empty()
   })
 }
 

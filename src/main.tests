@@ -19,7 +19,11 @@ pub fn play(scene: fn()) {
 }
 
 // The same, on what `save` has written to the data folder, as an earlier release would have.
-pub fn play_on_old_data(save: concurrent fn(Path) fails error.Error, settings: [Text] = [], scene: fn()) {
+pub fn play_on_old_data(
+  save: concurrent fn(Path) fails error.Error,
+  settings: [Text] = [],
+  scene: fn(),
+) {
   scenarios.run(
     main,
     autostart: false,

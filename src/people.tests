@@ -1,5 +1,5 @@
 import test_tabs { open_tab }
-import server/scenarios { checkpoint }
+import server/scenarios { TestClient, checkpoint }
 import ./account
 import ./helpers {
   follow_link, id_of, invite_by_form, invited, mail_since, new_mentor, open_sample, send_counter,
@@ -72,6 +72,25 @@ test "mentors can't give a role, or change their equals or an admin" with scenar
     for person in ann.send(Server.people.list()) {
       expect ann.send(Server.people.set_disabled(person.id, true)) fails e and e.kind is :forbidden
     }
+  })
+}
+
+// Returns the role of each account at this address, all of which have to be still only invited.
+fn invited_roles(staff: TestClient, email: Str) -> List<Role> {
+  accounts = staff.send(Server.people.list()).filter(person => person.email == email)
+  expect accounts.all(person => person.is_invited)
+  accounts.map(person => person.role)
+}
+
+test "only an admin can invite an invited mentor again as a trainee" with scenarios {
+  play(() => {
+    ((mia, _), max) = (invited("mia", :admin), new_mentor("max"))
+    mia.send(Server.people.invite("Pat", "pat@example.com", :mentor))
+    as_trainee = Server.people.invite("Pat", "pat@example.com", :trainee)
+    expect max.send(as_trainee) fails e and e.kind is :forbidden
+    expect invited_roles(mia, "pat@example.com") == [:mentor]
+    mia.send(as_trainee)
+    expect invited_roles(mia, "pat@example.com") == [:trainee]
   })
 }
 

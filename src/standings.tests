@@ -3,7 +3,10 @@ import server/scenarios { becomes_true }
 import ../share/career { Move }
 import ../share/rights { scope }
 import ./careers
-import ./helpers { add_class, begin_as, joined, make_moves, mixed_career, new_mentor, new_school, new_trainee, open_sample, release, School, story_for }
+import ./helpers {
+  add_class, begin_as, joined, make_moves, mixed_career, new_mentor, new_school, new_trainee,
+  open_sample, release, School, story_for,
+}
 import ./main { play }
 
 test "those who have finished see each other's results, and nobody else's"

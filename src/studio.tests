@@ -1,7 +1,11 @@
 import test_tabs { css }
 import server/scenarios
 import ./catalog
-import ./helpers { change_status, empty_draft, joined, new_mentor, new_trainee, open_sample, seen_script, signed_in }
+import ./classes
+import ./helpers {
+  change_status, class_of, empty_draft, joined, new_mentor, new_trainee, open_sample, seen_script,
+  signed_in,
+}
 import ./main { play }
 import ./portfolio
 import ./scripting
@@ -129,5 +133,35 @@ test "nothing in an open series can be changed, but its copy can" {
     expect copied.entries.map(it => it.scripted) == entries.map(it => it.scripted)
     mia.send(Server.scripting.remove(copied.id, Seen.of(copied.entries[0])))
     expect seen_script(mia, id).value == seen.value
+  })
+}
+
+test "a copy's title says that it's one, if there's room" {
+  play(() => {
+    mia = new_mentor()
+    for (length, ending) in [(73, " (copy)"), (74, "")] {
+      title = "é".repeat(length)
+      copy_id = mia.send(Server.studio.duplicate(empty_draft(mia, title)))
+      expect seen_script(mia, copy_id).value.heading.title == "{title}{ending}"
+    }
+  })
+}
+
+test "Cancel closes a dialog, and saves nothing that was typed in it" with test_tabs {
+  play(() => {
+    mia = new_mentor()
+    tuesday = class_of(mia, "Tuesday", [])
+    tab = mia.open_tab("/studio")
+    for (button, field) in [("New series", "Title"), ("New class", "Name"), ("Rename", "Name")] {
+      if button == "Rename" { tab.click("Tuesday") }
+      tab.click(button)
+      tab.type(field, "Dropped")
+      tab.click("Cancel")
+      expect tab.count(css("dialog")) == 0
+    }
+
+    expect tab.address() == "/studio/classes/{tuesday}" and tab.texts(css("h1")) == ["Tuesday"]
+    expect mia.send(Server.studio.list()).is_empty()
+    expect mia.send(Server.classes.list()).map(class => Text(class.name)) == ["Tuesday"]
   })
 }

@@ -1,8 +1,9 @@
-// What becomes of a client's needs while their offer's regions and uses are edited.
+// The offer's form: what becomes of a client's needs while their regions and uses are edited, and
+// of an edit that meets another tab's.
 import test_tabs { BrowserTab, css }
 import server/scenarios { TestClient, becomes_true, wait }
-import ../share/offers { ScriptedOffer }
-import ../share/rights { scope }
+import ../share/offers { Needs, ScriptedOffer }
+import ../share/rights { non_exclusive, scope }
 import ./helpers { change_status, make_moves, new_mentor, new_trainee, seen_script, story_for }
 import ./main { play }
 import ./studio
@@ -31,6 +32,36 @@ test "a need comes back with its region or use, and the client still has it" wit
     ann = new_trainee("ann", id)
     make_moves(ann, id, [:counter(scope([:asia], [:books], 1, 3))])
     expect story_for(ann, id).career.turned_down.size == 1
+  })
+}
+
+test "it comes back in a new offer too" with test_tabs {
+  play(() => {
+    mia = new_mentor()
+    id = mia.send(Server.studio.add_sample())
+    tab = mia.open_tab("/studio/{id}")
+    tab.click("Write an offer")
+    expect tab.texts(css(".toggles small"))
+      == ["Choose the offer's regions first.", "Choose the offer's uses first."]
+    tab.type("Client", "Acorn")
+    tab.type("Fee in dollars", "500")
+    for box in ["Europe", "Asia", "Books", "Must have Asia", "Asia", "Asia"] { tab.click(box) }
+    expect tab.is_checked("Must have Asia") and tab.count(css(".toggles small")) == 0
+    tab.click("Save the offer")
+
+    expect tab.texts(css("h3")).last() == "11. Acorn"
+    ScriptedOffer { offer, needs, .. } = seen_script(mia, id).value.entries[10].scripted
+    expect offer.license == non_exclusive(scope([:europe, :asia], [:books], 1, 3), "fox")
+    expect offer.fee == 500 and needs == Needs { regions: [:asia] }
+  })
+}
+
+test "Cancel leaves a region and its need as they were saved" with test_tabs {
+  play(() => {
+    mia = new_mentor()
+    tab = edit_first_offer(mia, mia.send(Server.studio.add_sample()))
+    for control in ["Europe", "Cancel", "Edit Hollow Oak Press"] { tab.click(control) }
+    expect tab.is_checked("Europe") and tab.is_checked("Must have Europe")
   })
 }
 
@@ -78,6 +109,41 @@ test "a need comes back when another tab's regions are taken in place of one's o
     expect first.is_checked("Must have Europe")
     first.click("Save the offer")
     expect first.address() == "/studio/{id}" and first_offer(mia, id).needs.regions == [:europe]
+  })
+}
+
+test "a form with an edit of its own stops once at another tab's, and then saves both"
+    with test_tabs {
+  play(() => {
+    mia = new_mentor()
+    id = mia.send(Server.studio.add_sample())
+    (first, second) = (edit_first_offer(mia, id), edit_first_offer(mia, id))
+    first.type("Fee in dollars", "2500")
+    second.type("Client", "Oak")
+    second.click("Save the offer")
+    expect becomes_true(5s, () => first.value("Client") == "Oak")
+    first.click("Save the offer")
+    expect first.screen().contains("This changed while you were editing.")
+    expect first_offer(mia, id).offer.fee == 2_400
+
+    first.click("Save the offer")
+    saved = first_offer(mia, id).offer
+    expect first.address() == "/studio/{id}" and saved.client == "Oak" and saved.fee == 2_500
+  })
+}
+
+test "a save with no edit is refused, if the offer changed just before it arrived" with test_tabs {
+  play(() => {
+    mia = new_mentor()
+    id = mia.send(Server.studio.add_sample())
+    (first, second) = (edit_first_offer(mia, id), edit_first_offer(mia, id))
+    first.set_network(:late_request(5s))
+    first.click("Save the offer")
+    second.type("Client", "Oak")
+    second.click("Save the offer")
+    wait(20s)
+    expect first.address() != "/studio/{id}" and first.screen().contains("changed")
+    expect first_offer(mia, id).offer.client == "Oak"
   })
 }
 
