@@ -2,6 +2,7 @@
 import ./career { Blocker, Career, Refusal }
 import ./offers { Offer, ScriptedOffer }
 import ./pictures { art_of, Artwork, Picture }
+import ./progress { Progress }
 import ./wording
 
 // `offers` has one for each turn, and then the one that's on the table, if it has been released.
@@ -24,16 +25,18 @@ pub fn Story.new(
   claim every i in 0..result.offers.size { result.offers[i] == script[i].offer }
   claim if career.turns.size < script.size { result.lessons.is_empty() }
 
-  met = script[..min(career.turns.size + 1, min(released, script.size))]
+  progress = Progress {
+    settled: career.turns.size,
+    released: min(released, script.size),
+    offer_count: script.size,
+  }
+
+  met = script[..progress.reached()]
   Story {
     pictures,
     offer_count: script.size,
     offers: met.map(scripted => scripted.offer),
-    lessons: if career.turns.size < script.size {
-      []
-    } else {
-      met.map(scripted => Text(scripted.lesson))
-    },
+    lessons: if progress.is_over() { met.map(scripted => Text(scripted.lesson)) } else { [] },
     career,
   }
 }
@@ -58,10 +61,10 @@ pub proof fn keeps_secrets(
 // Returns none while the trainee is waiting, and once the career is over.
 pub fn Story.on_the_table(self) -> Offer? { @offers.get(@career.turns.size) }
 
-pub fn Story.is_over(self) -> Bool { @career.turns.size >= @offer_count }
-
-// Whether the next offer has yet to be released.
-pub fn Story.is_waiting(self) -> Bool { @offers.size <= @career.turns.size < @offer_count }
+// A story can't tell that an offer is released until its trainee has reached it.
+pub fn Story.progress(self) -> Progress {
+  Progress { settled: @career.turns.size, released: @offers.size, offer_count: @offer_count }
+}
 
 pub fn Story.art_for(self, offer: Offer) -> Artwork { art_of(@pictures, offer.license.picture_id) }
 

@@ -5,6 +5,7 @@ import server/backend { User }
 import server/private_rows
 import ../share/career { Career, Move }
 import ../share/offers { ScriptedOffer }
+import ../share/progress { Progress }
 import ../share/story { Story }
 import ../share/wording
 import ./audit
@@ -227,11 +228,13 @@ pub fn note(db: State, user: User, series_id: Str, trainee_id: Str) -> Note {
   stored.read(private_rows.read_as(trainee_id)) else ""
 }
 
-// How many of its series' offers a career may meet so far.
-pub fn released_to(db: State, series_id: Str, series: Series, saved: SavedCareer) -> Size {
-  class_id = saved.class_id else return series.offer_ids.size
-  db.releases.get((series_id, class_id))?.up_to
+// A career that has no class may meet all of its series' offers.
+pub fn progress_of(db: State, series_id: Str, series: Series, saved: SavedCareer) -> Progress {
+  (settled, offer_count) = (saved.career.turns.size, series.offer_ids.size)
+  class_id = saved.class_id else return Progress { settled, released: offer_count, offer_count }
+  release = db.releases.get((series_id, class_id))
     else panic("a class keeps a series once it has a career in it")
+  Progress { settled, released: release.up_to, offer_count }
 }
 
 // This is the only way for a trainee to see an offer.
@@ -244,7 +247,7 @@ pub fn story_of(db: State, user: User, series_id: Str, trainee_id: Str) -> Story
   saved = saved_career(db, user, series_id, trainee_id) else fail calls.not_found(no_such_career)
   series = db.series.get(series_id) else panic("a series stays once anyone has begun it")
   script = series.offer_ids.map(id => hidden_offer(db, series_id, id))
-  Story(series.pictures, script, saved.career, released_to(db, series_id, series, saved))
+  Story(series.pictures, script, saved.career, progress_of(db, series_id, series, saved).released)
 }
 
 // Plays the client's side, so that their needs don't leave this module. It saves nothing.
@@ -252,13 +255,14 @@ pub fn after_move(db: State, user: User, series_id: Str, move: Move) -> Career {
   saved = saved_career(db, user, series_id, user.id) else fail calls.not_found(no_such_career)
   played = saved.career
   series = db.series.get(series_id) else panic("a series stays once anyone has begun it")
-  id = series.offer_ids.get(played.turns.size)
-    else fail calls.invalid("This career is over. There are no more offers.")
-  if played.turns.size >= released_to(db, series_id, series, saved) {
-    fail calls.invalid(wording.waiting(played.turns.size + 1))
+  progress = progress_of(db, series_id, series, saved)
+  if progress.is_over() {
+    fail calls.invalid("This career is over. There are no more offers.")
   }
 
-  scripted = hidden_offer(db, series_id, id)
+  if progress.is_waiting() { fail calls.invalid(wording.waiting(progress.next_offer())) }
+
+  scripted = hidden_offer(db, series_id, series.offer_ids[progress.settled])
   proof audit.every_move_is_fair(played, move, scripted)
   played.after(move, scripted.offer, scripted.needs)
 }
@@ -269,7 +273,7 @@ pub fn finished_careers(db: State, user: User, series_id: Str) -> List<(Text, Ca
   claim result.is_empty()
     or (db.series.get(series_id) is some(series)
       and saved_career(db, user, series_id, user.id) is some(own)
-      and series.is_finished_by(own.career))
+      and own.career.turns.size >= series.offer_ids.size)
 
   claim every (id, career) in result {
     db.career_at(series_id, id) == career
@@ -278,11 +282,14 @@ pub fn finished_careers(db: State, user: User, series_id: Str) -> List<(Text, Ca
 
   series = db.series.get(series_id) else return []
   own = saved_career(db, user, series_id, user.id) else return []
-  if not series.is_finished_by(own.career) { return [] }
+  progress = progress_of(db, series_id, series, own)
+  if not progress.is_over() { return [] }
   db.careers.all().under(series_id).keys().filter_map(key => {
     stored = try db.careers.get(key)
     saved = try stored.read(private_rows.read_as(key.1))
-    if saved.class_id != own.class_id or not series.is_finished_by(saved.career) { return none }
+    if saved.class_id != own.class_id { return none }
+    theirs = Progress { ..progress, settled: saved.career.turns.size }
+    if not theirs.is_over() { return none }
     (copy key.1, copy saved.career)
   })
 }

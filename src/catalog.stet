@@ -1,6 +1,7 @@
 // The series that someone can play.
 import server/backend { User }
 import ../share/pictures { Picture }
+import ../share/progress { Progress }
 import ./access
 import ./account
 import ./roles { Role }
@@ -49,20 +50,18 @@ export query one(user: User, db: State, id: Text) -> Listing {
         :former_author
       }
       none => if access.is_in_audience(db, user, id, series) { :new } else { :outsider }
-      some(own) if series.is_finished_by(own.career) => :finished
-      some(own) => {
-        next = own.career.turns.size + 1
-        if next <= access.released_to(db, id, series, own) {
-          :playing(next)
-        } else {
-          :waiting(next)
-        }
-      }
+      some(own) => stage_at(access.progress_of(db, id, series, own))
     },
     class_name: access.career_class_name(db, user, id),
     income: saved?.career.income() else 0,
     may_close: access.may_close(user, series),
   }
+}
+
+fn stage_at(progress: Progress) -> Stage {
+  if progress.is_over() { return :finished }
+  next = progress.next_offer()
+  if progress.is_waiting() { :waiting(next) } else { :playing(next) }
 }
 
 // For an admin, as when a series' mentor has left. Its mentor can reopen it.

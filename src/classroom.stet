@@ -40,7 +40,7 @@ export query trainees(user: User, series_id: Text) -> List<Trainee> {
       percent_held: ledger.percent_held(story.career, story.pictures),
       blocked_fees: ledger.blocked_fees(story),
       last_played: saved.last_played,
-      is_waiting: story.is_waiting(),
+      is_waiting: story.progress().is_waiting(),
       has_lost_mail: access.has_lost_mail(db, user, series_id, id),
       verdicts: ledger.verdicts(story),
     }

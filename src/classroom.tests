@@ -185,7 +185,7 @@ test "a mentor sees who is waiting and who hasn't begun, and is asked before eac
     tab.click("Release offer 4")
     expect tab.is_visible("Release offer 4 to Tuesday?")
     tab.click("Not yet")
-    expect story_for(ann, id).is_waiting()
+    expect story_for(ann, id).progress().is_waiting()
     tab.click("Release offer 4")
     tab.click("Yes, release")
     expect tab.texts(headings) == ["Released up to offer 4 of 10", "0 trainees are waiting"]

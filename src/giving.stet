@@ -1,6 +1,7 @@
 // Who may play a mentor's series, and how far.
 import calls { Seen }
 import server/backend { User }
+import ../share/progress { Progress }
 import ./access
 import ./state { Audience, Release, Series, State }
 import ./studio { Script }
@@ -76,7 +77,8 @@ export mutation release(
   }
 
   if access.most_settled(db, user, series_id, class_id) is some(settled) {
-    reached = min(settled + 1, was.up_to)
+    furthest = Progress { settled, released: was.up_to, offer_count: series.offer_ids.size }
+    reached = furthest.reached()
     if up_to < reached {
       fail calls.invalid("Someone in this class has reached offer {reached}, so it stays released.")
     }

@@ -65,7 +65,7 @@ fn queue(edit tx: Tx, series_id: Text, trainee_id: Text, news: Str, story: Story
   offer = story.on_the_table() else panic("nobody is waiting just after a release")
   (fee, picture) = (wording.dollars(offer.fee), story.art_for(offer).title)
   on_offer = "{offer.client} offers {fee} for “{picture}”."
-  text = "{news}\n\nYou're on offer {story.career.turns.size + 1}. {on_offer}"
+  text = "{news}\n\nYou're on offer {story.progress().next_offer()}. {on_offer}"
   id = tx.new_id()
   Notices {}.add(edit tx, series_id, Notice { id, trainee_id, series_id, text })
 }

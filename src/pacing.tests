@@ -80,7 +80,7 @@ test "a release is lowered no further than the offer that its furthest trainee h
     expect release(mia, id, tuesday, 2) fails e and e.message == too_low
     release(mia, id, tuesday, 3)
     make_moves(ann, id, [:accept])
-    expect story_for(ann, id).is_waiting()
+    expect story_for(ann, id).progress().is_waiting()
     expect release(mia, id, tuesday, 2) fails e and e.message == too_low
     release(mia, id, tuesday, 3)
     for up_to in [0, 11, -1, Int.max_value()] {
@@ -155,7 +155,7 @@ test "a career keeps its class's pace when its trainee moves, and when its serie
     for name in ["ann", "bo"] { unenroll(mia, tuesday, name) }
     enroll(mia, friday, ["ann"])
     expect is_hidden_from(signed_in("bo"), id)
-    expect story_for(ann, id) == so_far and so_far.is_waiting()
+    expect story_for(ann, id) == so_far and so_far.progress().is_waiting()
     expect mia.send(Server.classroom.trainees(id)).map(it => it.class_id) == [some(copy tuesday)]
     expect mia.send(deleting(mia, tuesday)) fails e and e.kind is :invalid
     expect mia.send(Server.giving.take_back(id, tuesday)) fails e and e.kind is :invalid

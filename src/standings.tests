@@ -66,7 +66,8 @@ test "each class goes at its own pace, and has its own standings" with scenarios
     release(mia, id, friday, 10)
     cy.send(Server.careers.begin(id))
     make_moves(cy, id, List.filled(10, Move.decline))
-    expect story_for(ann, id).is_waiting() and ann.send(Server.standings.list(id)).is_empty()
+    expect story_for(ann, id).progress().is_waiting()
+      and ann.send(Server.standings.list(id)).is_empty()
 
     release(mia, id, tuesday, 10)
     for _ in 1..10 {

@@ -45,8 +45,6 @@ pub data Series {
     and offer_ids.size <= max_offers
     and (status is :draft or offer_ids.size > 0)
 
-pub fn Series.is_finished_by(self, career: Career) -> Bool { career.turns.size >= @offer_ids.size }
-
 pub data SeriesIndexes { mentor: store.Index<Text> }
 
 pub SeriesIndexes is store.Indexes<Text, Series> {

@@ -26,7 +26,7 @@ view CareerScreen(id: Text) at "/careers/{id}" in Shell {
     </Scoreboard>
     if not @note.is_blank() { <MentorsNote mentor={@listing.mentor} note={@note}/> }
     <Desk story={@story} on.answer={await Server.careers.answer(id, @decision.seen, value)}/>
-    if @story.is_over() {
+    if @story.progress().is_over() {
       <div class="columns">
         <Summary story={@story}/>
         <Standings standings={@finishers} class_name={@listing.class_name}/>

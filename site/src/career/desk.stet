@@ -13,8 +13,8 @@ import ./rights_map { CompactMap, RightsMap }
 
 pub view Desk(story: Story, on.answer: Move) {
   <div id="news" class="news" role="status" tabindex="-1"><LastOutcome story={story}/></div>
-  if story.is_waiting() {
-    <p class="empty" role="status">{wording.waiting(story.career.turns.size + 1)}</p>
+  if story.progress().is_waiting() {
+    <p class="empty" role="status">{wording.waiting(story.progress().next_offer())}</p>
   }
   if story.on_the_table() is some(offer) {
     <Negotiation

@@ -15,7 +15,7 @@ pub view Letter(story: Story, offer: Offer) {
     <Art art={@art}/>
     <div>
       <small class="muted">
-        "Offer {story.career.turns.size + 1} of {story.offer_count}, for “{@art.title}”"
+        "Offer {story.progress().next_offer()} of {story.offer_count}, for “{@art.title}”"
       </small>
       <h2>{offer.client}</h2>
       <div class="row">

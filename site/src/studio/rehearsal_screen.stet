@@ -50,6 +50,6 @@ view Rehearsal(latest: Script) {
     </button>
   </div>
   <Desk key={@attempt} story={@story} on.answer={answer(value)}/>
-  if @story.is_over() { <Summary story={@story}/> }
+  if @story.progress().is_over() { <Summary story={@story}/> }
   <Records story={@story}/>
 }

@@ -35,16 +35,16 @@ view ReviewScreen(
 }
 
 view Considering(story: Story) {
-  turn = story.career.turns.size
+  progress = story.progress()
 
-  if story.is_waiting() {
-    <p class="muted">"They're waiting for you to release offer {turn + 1}."</p>
+  if progress.is_waiting() {
+    <p class="muted">"They're waiting for you to release offer {progress.next_offer()}."</p>
   }
 
   offer = story.on_the_table() else return
 
-  <p class="muted">"They're on offer {turn + 1}, from {offer.client}."</p>
-  <Blockers story={story} blockers={ledger.blockers_of(story, turn)}/>
+  <p class="muted">"They're on offer {progress.next_offer()}, from {offer.client}."</p>
+  <Blockers story={story} blockers={ledger.blockers_of(story, progress.settled)}/>
 }
 
 view NoteForm(series_id: Str, trainee_id: Str, review: Review) {
