@@ -104,12 +104,6 @@ pub fn trainee_ids(db: State, user: User, series_id: Str) -> List<Text> {
   db.careers.all().under(series_id).keys().map(key => key.1)
 }
 
-// Those whose career in the user's series is in this class, whether or not they're still members.
-pub fn trainee_ids_in(db: State, user: User, series_id: Str, class_id: Str) -> List<Text> {
-  trainee_ids(db, user, series_id)
-    .filter(id => saved_career(db, user, series_id, id)?.class_id == class_id)
-}
-
 // Whether a mail to this trainee about the user's series was given up on, and no later one taken.
 pub fn has_lost_mail(db: State, user: User, series_id: Str, trainee_id: Str) -> Bool {
   claim if succeeds { db.series.get(series_id)?.mentor_id == user.id }
@@ -139,6 +133,38 @@ pub fn own_release(db: State, user: User, series_id: Str, class_id: Str) -> Rele
     else fail calls.not_found("That class doesn't have this series.")
 }
 
+pub data ClassCareer { trainee_id: Text, settled: Size }
+
+// This class's careers in the user's series, whether or not their trainees are still its members.
+pub fn careers_in(db: State, user: User, series_id: Str, class_id: Str) -> List<ClassCareer> {
+  claim if succeeds {
+    every it in result {
+      db.class_at(series_id, it.trainee_id) == class_id
+        and db.career_at(series_id, it.trainee_id)?.turns.size == it.settled
+    }
+  }
+
+  claim if succeeds {
+    every id: Text {
+      if db.class_at(series_id, id) == class_id and db.career_at(series_id, id) is some(career) {
+        result.has(ClassCareer { trainee_id: id, settled: career.turns.size })
+      }
+    }
+  }
+
+  trainee_ids(db, user, series_id).filter_map(id => {
+    saved = saved_career(db, user, series_id, id) else panic("a mentor sees each of their trainees")
+    if saved.class_id != class_id { return none }
+    ClassCareer { trainee_id: id, settled: saved.career.turns.size }
+  })
+}
+
+pub fn has_career_in(db: State, user: User, series_id: Str, class_id: Str) -> Bool {
+  claim if succeeds { result == any id: Text { db.class_at(series_id, id) == class_id } }
+
+  not careers_in(db, user, series_id, class_id).is_empty()
+}
+
 // The most offers that any career of this class has settled, or none if it has no career in the
 // user's series.
 pub fn most_settled(db: State, user: User, series_id: Str, class_id: Str) -> Size? {
@@ -156,13 +182,7 @@ pub fn most_settled(db: State, user: User, series_id: Str, class_id: Str) -> Siz
     }
   }
 
-  trainee_ids(db, user, series_id)
-    .filter_map(id => {
-      saved =
-        saved_career(db, user, series_id, id) else panic("a mentor sees each of their trainees")
-      if saved.class_id == class_id { some(saved.career.turns.size) } else { none }
-    })
-    .max()
+  careers_in(db, user, series_id, class_id).map(it => it.settled).max()
 }
 
 // ## An admin's say in anyone's series

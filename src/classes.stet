@@ -64,7 +64,7 @@ fn check_no_careers(db: State, user: User, id: Text) {
       not keys[..done].has((series_id, id)) or db.class_at(series_id, trainee_id) != id
     }
 
-    if key.1 == id and access.most_settled(db, user, key.0, id) is not none {
+    if key.1 == id and access.has_career_in(db, user, key.0, id) {
       fail calls.invalid("A trainee has begun a series in this class, so it can't be deleted.")
     }
   }

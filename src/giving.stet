@@ -48,7 +48,7 @@ export mutation give(user: User, edit db: State, series_id: Text, class_id: Text
 
 export mutation take_back(user: User, edit db: State, series_id: Text, class_id: Text) {
   _ = access.own_class(db, user, class_id)
-  if access.most_settled(db, user, series_id, class_id) is not none {
+  if access.has_career_in(db, user, series_id, class_id) {
     fail calls.invalid("A trainee has begun this series in that class, so it can't be taken back.")
   }
 

@@ -9,7 +9,7 @@ import server/jobs
 import server/mail
 import ../share/story { Story }
 import ../share/wording
-import ./access
+import ./access { ClassCareer }
 import ./account
 import ./account_mail
 import ./giving
@@ -48,14 +48,14 @@ pub MailedRelease is backend.Change {
     class_name = access.own_class(db, user, @class_id).name
     offers = wording.offer_numbers(@seen.value + 1, @up_to)
     news = "{mentor} has released {offers} of “{title}” to {class_name}."
-    ids = access.trainee_ids_in(db, user, @series_id, @class_id)
-      .filter(id => tx.members.get(id)?.disabled == false)
-    for trainee_id in ids {
+    mailed = access.careers_in(db, user, @series_id, @class_id)
+      .filter(it => tx.members.get(it.trainee_id)?.disabled == false)
+    for ClassCareer { trainee_id, .. } in mailed {
       story = access.story_of(db, user, @series_id, trainee_id)
       queue(edit tx, @series_id, trainee_id, news, story)
     }
 
-    ids.size
+    mailed.size
   }
 }
 
