@@ -160,7 +160,9 @@ pub fn careers_in(db: State, user: User, series_id: Str, class_id: Str) -> List<
 }
 
 pub fn has_career_in(db: State, user: User, series_id: Str, class_id: Str) -> Bool {
-  claim if succeeds { result == any id: Text { db.class_at(series_id, id) == class_id } }
+  claim if succeeds {
+    result == any id: Text { db.class_at(series_id, id) == class_id }
+  }
 
   not careers_in(db, user, series_id, class_id).is_empty()
 }

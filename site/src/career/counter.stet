@@ -2,6 +2,7 @@
 import widgets/range_slider { Range, Slider }
 import /share/rights { Period, Region, Scope, Use }
 import /share/wording
+import ../toggles { Toggles }
 
 // What's ticked so far, which may be too little to make a license.
 pub data Choice { regions: List<Region>, uses: List<Use>, years: Range }
@@ -20,36 +21,16 @@ pub fn Choice.scope(self) -> Scope? {
 }
 
 pub view CounterFields(asked: Scope, edit choice: Choice) {
-  <fieldset>
-    <legend>"Regions you'll give"</legend>
-    <div class="toggles">
-      for region in Region.all if asked.regions.has(region) {
-        <label class="toggle">
-          <input
-            type="checkbox"
-            checked={@choice.regions.has(region)}
-            on.change={tick(edit @choice.regions, region, checked)}
-          />
-          {region.label}
-        </label>
-      }
-    </div>
-  </fieldset>
-  <fieldset>
-    <legend>"Uses you'll give"</legend>
-    <div class="toggles">
-      for use in Use.all if asked.uses.has(use) {
-        <label class="toggle">
-          <input
-            type="checkbox"
-            checked={@choice.uses.has(use)}
-            on.change={tick(edit @choice.uses, use, checked)}
-          />
-          {use.label}
-        </label>
-      }
-    </div>
-  </fieldset>
+  <Toggles legend="Regions you'll give" choices={Region.all.filter(it => asked.regions.has(it))}>
+    view box(region) {
+      <TermBox term={region} label={region.label} chosen={edit @choice.regions}/>
+    }
+  </Toggles>
+  <Toggles legend="Uses you'll give" choices={Use.all.filter(it => asked.uses.has(it))}>
+    view box(use) {
+      <TermBox term={use} label={use.label} chosen={edit @choice.uses}/>
+    }
+  </Toggles>
   <fieldset>
     <legend>
       "For {wording.years(Period { first: @choice.years.low, last: @choice.years.high })}"
@@ -70,7 +51,14 @@ pub view CounterFields(asked: Scope, edit choice: Choice) {
   </fieldset>
 }
 
-fn tick<T: Equal + Copy + Owned>(edit chosen: List<T>, item: T, is_ticked: Bool) {
-  chosen.retain(other => other != item)
-  if is_ticked { chosen.push(item) }
+view TermBox<T: Equal + Copy + Owned>(term: T, label: Str, edit chosen: List<T>) {
+  <input
+    type="checkbox"
+    checked={@chosen.has(term)}
+    on.change={
+      @chosen.retain(other => other != term)
+      if checked { @chosen.push(term) }
+    }
+  />
+  {label}
 }

@@ -9,6 +9,7 @@ import /share/rights { final_year, Region, Scope, Use, Year }
 import /src/scripting
 import /src/studio { Entry, Script }
 import ../layout { BackLink, Field, Shell }
+import ../toggles { Toggles }
 
 view OfferScreen(series_id: Text, id: Text) at "/studio/{series_id}/offers/{id}" in Shell {
   live script = await Server.studio.script(series_id)
@@ -134,26 +135,16 @@ view PublicFields(edit offer: Draft<Offer>, pictures: [Picture]) {
 }
 
 view ScopeFields(edit scope: Draft<Scope>) {
-  <fieldset>
-    <legend>"Regions"</legend>
-    <div class="toggles">
-      for region in Region.all {
-        <label class="toggle">
-          <input type="checkbox" value={region.name} checked={edit @scope.regions}/>{region.label}
-        </label>
-      }
-    </div>
-  </fieldset>
-  <fieldset>
-    <legend>"Uses"</legend>
-    <div class="toggles">
-      for use in Use.all {
-        <label class="toggle">
-          <input type="checkbox" value={use.name} checked={edit @scope.uses}/>{use.label}
-        </label>
-      }
-    </div>
-  </fieldset>
+  <Toggles legend="Regions" choices={Region.all}>
+    view box(region) {
+      <input type="checkbox" value={region.name} checked={edit @scope.regions}/>{region.label}
+    }
+  </Toggles>
+  <Toggles legend="Uses" choices={Use.all}>
+    view box(use) {
+      <input type="checkbox" value={use.name} checked={edit @scope.uses}/>{use.label}
+    }
+  </Toggles>
   <div class="pair">
     <YearSelect label="First year" year={edit @scope.period.first}/>
     <YearSelect label="Last year" year={edit @scope.period.last}/>
@@ -165,44 +156,28 @@ view NeedsFields(edit needs: Draft<Needs>, asked: Draft<Scope>) {
     <YearSelect label="Fewest years" year={edit @needs.min_years}/>
     <YearSelect label="Must start by year" year={edit @needs.latest_start}/>
   </div>
-  <fieldset>
-    <legend>"Regions they must have"</legend>
-    <div class="toggles">
-      if asked.regions.is_empty() {
-        <small class="muted">"Choose the offer's regions first."</small>
-      }
-      for region in Region.all if asked.regions.any(it => it.value() == region) {
-        <label class="toggle">
-          <input
-            type="checkbox"
-            aria-label="Must have {region.label}"
-            value={region.name}
-            checked={edit @needs.regions}
-          />
-          {region.label}
-        </label>
-      }
-    </div>
-  </fieldset>
-  <fieldset>
-    <legend>"Uses they must have"</legend>
-    <div class="toggles">
-      if asked.uses.is_empty() {
-        <small class="muted">"Choose the offer's uses first."</small>
-      }
-      for use in Use.all if asked.uses.any(it => it.value() == use) {
-        <label class="toggle">
-          <input
-            type="checkbox"
-            aria-label="Must have {use.label}"
-            value={use.name}
-            checked={edit @needs.uses}
-          />
-          {use.label}
-        </label>
-      }
-    </div>
-  </fieldset>
+  <Toggles
+    legend="Regions they must have"
+    choices={Region.all.filter(region => asked.regions.any(it => it.value() == region))}
+    if_empty="Choose the offer's regions first."
+  >
+    view box(region) {
+      label = "Must have {region.label}"
+      <input type="checkbox" aria-label={label} value={region.name} checked={edit @needs.regions}/>
+      {region.label}
+    }
+  </Toggles>
+  <Toggles
+    legend="Uses they must have"
+    choices={Use.all.filter(use => asked.uses.any(it => it.value() == use))}
+    if_empty="Choose the offer's uses first."
+  >
+    view box(use) {
+      label = "Must have {use.label}"
+      <input type="checkbox" aria-label={label} value={use.name} checked={edit @needs.uses}/>
+      {use.label}
+    }
+  </Toggles>
 }
 
 view YearSelect(label: Str, edit year: Draft<Year>) {
