@@ -39,6 +39,7 @@ view OfferForm(script: Script, entry: Entry?) {
     new.offer.patience.set(2)
   })
 
+  // A need has no box while the offer doesn't ask for it, so it waits here, and isn't saved.
   var regions_aside = List<Region>()
   var uses_aside = List<Use>()
 
@@ -47,29 +48,24 @@ view OfferForm(script: Script, entry: Entry?) {
     restart on @draft
 
     (needs, asked) = (@draft.needs, @draft.offer.license.scope)
-    regions =
-      sort_needs(needs.regions.value() else [], asked.regions.value() else [], edit @regions_aside)
-    uses = sort_needs(needs.uses.value() else [], asked.uses.value() else [], edit @uses_aside)
-    if regions is some(shown) { @draft.needs.regions.set(shown) }
-    if uses is some(shown) { @draft.needs.uses.set(shown) }
+    (had_regions, had_uses) = (needs.regions.value() else [], needs.uses.value() else [])
+    regions = split_needs(had_regions, @regions_aside, asked.regions.value() else [])
+    uses = split_needs(had_uses, @uses_aside, asked.uses.value() else [])
+    (@regions_aside, @uses_aside) = (regions.aside, uses.aside)
+
+    // Setting the draft runs this task again, so it's only set if it differs.
+    if regions.shown != had_regions { @draft.needs.regions.set(regions.shown) }
+    if uses.shown != had_uses { @draft.needs.uses.set(uses.shown) }
   }
 
   <form
     edits={edit @draft}
     key={entry?.id else "new"}
     on.submit={
-      if entry is some(saved) and @draft.value() == saved.scripted {
-        // `form` would stop to point out another tab's change, though there's no edit left to
-        // weigh.
-        _ = await Server.scripting.update(
-          script.id,
-          saved.id,
-          Edit.of(saved.scripted, saved.scripted),
-        )
-      } else if entry is some(saved) {
-        await Server.scripting.update(script.id, saved.id, form)
-      } else {
-        _ = await Server.scripting.add(script.id, form)
+      match entry {
+        none => _ = await Server.scripting.add(script.id, form)
+        some(saved) if @draft.value() == saved.scripted => await confirm_unedited(script.id, saved)
+        some(saved) => await Server.scripting.update(script.id, saved.id, form)
       }
       router.push("/studio/{script.id}")
     }
@@ -99,13 +95,24 @@ view OfferForm(script: Script, entry: Entry?) {
   </form>
 }
 
-// A need has no box while the offer doesn't ask for it, so it waits in `aside`, which isn't saved.
-// Returns the needs that have a box, or none if the draft already has just those.
-fn sort_needs<T: Equal + Copy + Owned>(drafted: [T], asked: [T], edit aside: List<T>) -> List<T>? {
+// Saves an offer as it already is. It's still sent so that the server can refuse it, if the offer
+// has just been changed or its series opened. The mentor would otherwise leave believing that what
+// they see is what's saved. It's sent without `form`, which would stop to point out another tab's
+// earlier change, though there's no edit left to weigh against it.
+fn confirm_unedited(series_id: Text, saved: Entry) {
+  _ = await Server.scripting.update(series_id, saved.id, Edit.of(saved.scripted, saved.scripted))
+}
+
+data SplitNeeds<T> { shown: List<T>, aside: List<T> }
+
+// Takes the needs that are in the draft and those that were aside, and splits them afresh by
+// whether the offer asks for them.
+fn split_needs<T: Equal + Copy + Owned>(drafted: [T], aside: [T], asked: [T]) -> SplitNeeds<T> {
   wanted = drafted + aside.filter(need => not drafted.has(need))
-  aside = wanted.filter(need => not asked.has(need))
-  shown = wanted.filter(need => asked.has(need))
-  if shown == drafted { none } else { shown }
+  SplitNeeds {
+    shown: wanted.filter(need => asked.has(need)),
+    aside: wanted.filter(need => not asked.has(need)),
+  }
 }
 
 view PublicFields(edit offer: Draft<Offer>, pictures: [Picture]) {
