@@ -21,6 +21,7 @@ import ./account_mail
 import ./answering
 import ./beginning
 import ./careers
+import ./mail_queue
 import ./mailing
 import ./people
 import ./releasing
@@ -61,9 +62,9 @@ claim never uses members.sign_up_as_guest
 claim never uses members.sign_up_with_identity
 
 // Apart from the links to choose a password, only a release that asks for mail can queue any.
-claim never uses mailing.queue except [mailing.MailedRelease.save]
-claim never uses jobs.Queue.add except [mailing.queue, people.add_invitee, reset.send_link]
-claim never uses mail.try_send_smtp except [mailing.send, account_mail.send_links]
+claim never uses mail_queue.add except [mailing.MailedRelease.save]
+claim never uses jobs.Queue.add except [mail_queue.add, people.add_invitee, reset.send_link]
+claim never uses mail.try_send_smtp except [mail_queue.send, account_mail.send_links]
 
 fn main() {
   system.private_file_modes()  // so that this machine's other users can't read what it saves

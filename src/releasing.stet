@@ -3,6 +3,7 @@
 import calls { Seen }
 import server/backend { Tx, User }
 import ./giving
+import ./mail_queue
 import ./mailing { MailedRelease }
 import ./roles { Role }
 import ./secrecy
@@ -36,7 +37,7 @@ pub fn send_mailed_release(user: User, edit db: State, edit tx: Tx, asked: Maile
   claim identical(db, State { ..old db, releases: db.releases })
 
   // A mail is queued only once more has been released, and only for a career in that class.
-  claim before mailing.queue(_, series_id, trainee_id) {
+  claim before mail_queue.add(_, series_id, trainee_id) {
     giving.release returned _
       and asked.up_to > ((old db).releases.row(key)?.up_to else asked.up_to)
       and series_id == asked.series_id
@@ -44,14 +45,14 @@ pub fn send_mailed_release(user: User, edit db: State, edit tx: Tx, asked: Maile
   }
 
   // It's written from no more than its own trainee's screen may show.
-  claim before mailing.queue(_, series_id, trainee_id, _, story) {
+  claim before mail_queue.add(_, series_id, trainee_id, _, story) {
     every giving.release(_, released) returned _ {
       secrecy.is_all_they_may_know(story, released, series_id, trainee_id)
     }
   }
 
   // There's always an offer to tell of, so the lack of one never stops a release.
-  claim before mailing.queue(_, _, _, _, story) {
+  claim before mail_queue.add(_, _, _, _, story) {
     if (old db).is_whole() { story.career.turns.size < story.offers.size }
   }
 

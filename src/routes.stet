@@ -9,6 +9,7 @@ import ./classes
 import ./classroom
 import ./enrolling
 import ./giving
+import ./mail_queue
 import ./mailing
 import ./people
 import ./portfolio
@@ -43,7 +44,7 @@ pub fn add(edit router: backend.Router) {
   studio.add_routes(edit router)
   backend.add_sign_out(edit router, database)
   router.background(() => account_mail.send_links(database))
-  router.background(() => mailing.send_notices())
+  router.background(() => mail_queue.send_notices())
 }
 
 // Says who sent each request.
