@@ -109,7 +109,7 @@ pub fn has_lost_mail(db: State, user: User, series_id: Str, trainee_id: Str) -> 
   claim if succeeds { db.series.get(series_id)?.mentor_id == user.id }
 
   _ = own_series(db, user, series_id)
-  db.last_mails.get((series_id, trainee_id))?.is_lost == true
+  db.last_deliveries.get((series_id, trainee_id))?.is_lost == true
 }
 
 // ## A mentor's own classes

@@ -284,7 +284,7 @@ test "the longest address can be read whole, in the table, on a career and as no
       for width in [360, 1_280] {
         tab.resize(width, 800)
         expect tab.texts(css(".email")) == [copy address]
-        parts: List<Text> = if is_career { [".email"] } else { [".email", "td", ".unmailed ul"] }
+        parts: List<Text> = if is_career { [".email"] } else { [".email", "td", ".lost-mail ul"] }
         for part in parts { expect not tab.overflows_horizontally(css(part)) }
       }
     }

@@ -1,31 +1,31 @@
 // The record of whose mail about a release was lost, which means that the queue gave up on it.
 import server/backend { Tx }
-import ./mail_queue { Notice }
-import ./state { LastMail, State }
+import ./mail_queue { ReleaseMail }
+import ./state { LastDelivery, State }
 
 // A mail is skipped if its trainee's account is disabled.
-pub type Outcome = taken | lost | skipped
+pub type Delivery = taken | lost | skipped
 
-pub fn record(edit db: State, edit _tx: Tx, notice: Notice, outcome: Outcome) {
-  spec key = (notice.series_id, notice.trainee_id)
-  spec was = (old db).last_mails.row(key)
-  spec is_overtaken = was is some(later) and later.notice_id > notice.id
+pub fn record(edit db: State, edit _tx: Tx, mail: ReleaseMail, delivery: Delivery) {
+  spec key = (mail.series_id, mail.trainee_id)
+  spec was = (old db).last_deliveries.row(key)
+  spec is_overtaken = was is some(later) and later.mail_id > mail.id
 
   // Sent or lost, a mail changes no release, no career and nothing about another trainee's mail.
-  claim identical(db, State { ..old db, last_mails: db.last_mails })
-  claim db.last_mails.differs_only_at((old db).last_mails, key)
+  claim identical(db, State { ..old db, last_deliveries: db.last_deliveries })
+  claim db.last_deliveries.differs_only_at((old db).last_deliveries, key)
 
   // A lost mail is listed, unless a later one has already ended. Nothing else lists anyone, and
   // only a mail that's taken, and is no older than the lost one, takes them off.
-  claim if outcome is :skipped or is_overtaken {
-    db.last_mails.row(key) == was
+  claim if delivery is :skipped or is_overtaken {
+    db.last_deliveries.row(key) == was
   } else {
-    db.last_mails.row(key) == LastMail { notice_id: notice.id, is_lost: outcome is :lost }
+    db.last_deliveries.row(key) == LastDelivery { mail_id: mail.id, is_lost: delivery is :lost }
   }
 
-  if outcome is :skipped { return }
+  if delivery is :skipped { return }
 
   // A mail that was delayed can end after a later one, which then has the last word.
-  if db.last_mails.get(notice.key()) is some(last) and last.notice_id > notice.id { return }
-  db.last_mails.put(notice.key(), LastMail { notice_id: notice.id, is_lost: outcome is :lost })
+  if db.last_deliveries.get(mail.key()) is some(last) and last.mail_id > mail.id { return }
+  db.last_deliveries.put(mail.key(), LastDelivery { mail_id: mail.id, is_lost: delivery is :lost })
 }

@@ -32,7 +32,7 @@ fn School.release_with_mail(self, up_to: Int) {
 }
 
 fn listed(tab: BrowserTab) -> List<Text> {
-  entries = tab.texts(css(".unmailed li"))
+  entries = tab.texts(css(".lost-mail li"))
   expect tab.is_visible("Couldn't be emailed:") == not entries.is_empty()
   entries
 }

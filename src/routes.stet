@@ -44,7 +44,7 @@ pub fn add(edit router: backend.Router) {
   studio.add_routes(edit router)
   backend.add_sign_out(edit router, database)
   router.background(() => account_mail.send_links(database))
-  router.background(() => mail_queue.send_notices())
+  router.background(() => mail_queue.send_all())
 }
 
 // Says who sent each request.

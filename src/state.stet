@@ -77,8 +77,11 @@ pub type OfferNumber = Int where 1 <= it <= max_offers
 // has a lower `order`.
 pub data Release { order: Int, up_to: OfferNumber = 1 }
 
-// What became of the latest mail about a release that the relay has taken, or that was given up on.
-pub data LastMail { notice_id: Text, is_lost: Bool }
+// What became of a trainee's latest mail about a release, of those that the relay has taken or that
+// were lost.
+pub data LastDelivery { mail_id: Text, is_lost: Bool }
+
+pub LastDelivery is store.Row { mail_id as "notice_id" }
 
 pub type State {
   // By user id. Show these to others, and not email addresses.
@@ -97,10 +100,12 @@ pub type State {
 
   pub classes: store.Table<Text, Class, store.InMemory, ClassIndexes> = store.Table(),  // by id
   pub releases: store.Table<(Text, Text), Release> = store.Table(),  // by series id and class id
-  pub last_mails: store.Table<(Text, Text), LastMail> = store.Table(),  // with its career's key
+
+  // With the same key as the career that the mail was about.
+  pub last_deliveries: store.Table<(Text, Text), LastDelivery> = store.Table(),
 }
 
-pub State is store.Tables
+pub State is store.Tables { last_deliveries as "last_mails" }
 
 pub const database = saved_state.Database<State>.new()
 
@@ -124,7 +129,7 @@ pub State is saved_state.Stored {
   // nothing is saved. Each `proved require` shows that no mutation can break its rule.
   fn rules(before: State, after: State, edit tx: saved_state.Tx) {
     // A new table won't compile until it's listed here. Give it a rule, or write `name: _`.
-    State { names, series, offers, careers, notes, classes, releases, last_mails } = after
+    State { names, series, offers, careers, notes, classes, releases, last_deliveries } = after
 
     only_own_name = names.all_changes(before.names, (member_id, _, _) => member_id == tx.user_id)
     tx.guard_rule(
@@ -256,7 +261,8 @@ pub State is saved_state.Stored {
       tx.keeps_rule("a trainee keeps every offer that they've reached", takes_nothing_away)
     proved require kept_reached
 
-    only_the_queue = last_mails.all_changes(before.last_mails, (_, _, _) => tx.user_id == "")
+    only_the_queue =
+      last_deliveries.all_changes(before.last_deliveries, (_, _, _) => tx.user_id == "")
     tx.guard_rule("no user changes what became of a mail", only_the_queue)
 
     // No mutation can break a reference, so none is ever refused by the guards in `invariants`.

@@ -408,10 +408,10 @@ test "a career in a series for classes has a class" {
 
 test "no user changes what became of a mail" {
   key: (Text, Text) = ("paced", "ann")
-  row = LastMail { notice_id: "1", is_lost: true }
-  expect refusal("", current => current.last_mails.put(key, row)) is none
+  row = LastDelivery { mail_id: "1", is_lost: true }
+  expect refusal("", current => current.last_deliveries.put(key, row)) is none
   for user_id in ["mia", "ann"] {
-    expect refusal(user_id, Role.admin.rank(), current => current.last_mails.put(key, row))
+    expect refusal(user_id, Role.admin.rank(), current => current.last_deliveries.put(key, row))
       == "no user changes what became of a mail"
   }
 }

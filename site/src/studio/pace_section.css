@@ -9,6 +9,6 @@
 .not-begun li { margin: 0; padding: 0.1rem 0.55rem; border-radius: 0.8rem; background: var(--secondary); font-size: 0.9rem }
 
 /* This one doesn't scroll, so that nobody on it is missed. */
-.unmailed { display: block }
-.unmailed ul { columns: 22rem; column-gap: 2rem; margin: 0.25rem 0 0 }
-.unmailed li { margin: 0; break-inside: avoid }
+.lost-mail { display: block }
+.lost-mail ul { columns: 22rem; column-gap: 2rem; margin: 0.25rem 0 0 }
+.lost-mail li { margin: 0; break-inside: avoid }

@@ -14,7 +14,7 @@ import /src/studio { Script }
 pub view Pace(script: Script, given: GivenClass, trainees: [Trainee]) {
   live members = Server.classes.members(given.id)
   live waiting = trainees.count(it => it.class_id == given.id and it.is_waiting)
-  live unmailed = trainees.filter(it => it.class_id == given.id and it.has_lost_mail)
+  live with_lost_mail = trainees.filter(it => it.class_id == given.id and it.has_lost_mail)
 
   <div class="card columns pace">
     <div class="stack">
@@ -32,11 +32,11 @@ pub view Pace(script: Script, given: GivenClass, trainees: [Trainee]) {
       }
     </div>
   </div>
-  if not @unmailed.is_empty() {
-    <div class="alert warning unmailed" role="status">
+  if not @with_lost_mail.is_empty() {
+    <div class="alert warning lost-mail" role="status">
       <strong>"Couldn't be emailed:"</strong>
       <ul>
-        for trainee in @unmailed { <li>"{trainee.name} ({trainee.email})"</li> }
+        for trainee in @with_lost_mail { <li>"{trainee.name} ({trainee.email})"</li> }
       </ul>
     </div>
   }
