@@ -18,17 +18,19 @@ import server/private_rows
 import server/saved_state
 import ./access
 import ./account_mail
-import ./answering
-import ./beginning
 import ./careers
 import ./mail_queue
 import ./mailing
 import ./people
-import ./releasing
 import ./reset
 import ./routes
-import ./secrecy
 import ./state { database }
+
+// Nothing calls these, which hold only claims. They're imported so that they're proved.
+import ./claims/answers
+import ./claims/new_careers
+import ./claims/releases
+import ./claims/secrecy
 
 // Only these functions can look inside a private row.
 claim never uses private_rows.read_as except [

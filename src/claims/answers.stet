@@ -2,10 +2,10 @@
 // proved.
 import calls { Seen }
 import server/backend { Tx, User }
-import ../share/career { Career, Move, Place }
-import ../share/offers { ScriptedOffer }
-import ./careers
-import ./state { State }
+import ../../share/career { Career, Move, Place }
+import ../../share/offers { ScriptedOffer }
+import ../careers
+import ../state { State }
 
 // The store's rules can't see a request, so they'd allow a server that refused every answer, or
 // saved a different one.

@@ -1,11 +1,11 @@
 // Who can see and begin a series. Nothing calls this code, which is here to be proved.
 import server/backend { Tx, User }
-import ./careers
-import ./catalog { Listing }
-import ./roles { Role }
-import ./state { State }
+import ../careers
+import ../catalog { Listing }
+import ../roles { Role }
+import ../state { State }
 
-spec fn is_open_to(db: State, series_id: Text, user_id: Text) -> Bool {
+spec fn is_open_and_meant_for(db: State, series_id: Text, user_id: Text) -> Bool {
   db.series.row(series_id) is some(series)
     and series.status is :open
     and (series.audience is :everyone
@@ -17,7 +17,7 @@ pub fn begin(user: User, edit db: State, edit tx: Tx, series_id: Text) {
   spec has_begun = (old db).careers.row((series_id, user.id)) is not none
   claim succeeds
     == (has_begun
-      or (is_open_to(old db, series_id, user.id)
+      or (is_open_and_meant_for(old db, series_id, user.id)
         and (old db).series.row(series_id)?.mentor_id != user.id))
   claim if has_begun { identical(db, old db) }
 
@@ -37,7 +37,7 @@ pub fn ask_for_card(user: User, db: State, series_id: Text) -> Listing {
   claim succeeds
     == (db.series.row(series_id) is some(series)
       and (db.careers.row((series_id, user.id)) is not none
-        or is_open_to(db, series_id, user.id)
+        or is_open_and_meant_for(db, series_id, user.id)
         or (series.status is :open
           and (series.mentor_id == user.id or user.role >= Role.admin.rank()))))
 

@@ -1,9 +1,9 @@
 // What a trainee may know of a series, in terms of the saved rows. Nothing calls this code, which
 // is here to be proved.
 import server/backend { User }
-import ../share/story { Story }
-import ./careers
-import ./state { State }
+import ../../share/story { Story }
+import ../careers
+import ../state { State }
 
 // This fixes every field of a story, and reads no need, and no offer that the trainee hasn't met
 // or that hasn't been released to their class.

@@ -2,12 +2,12 @@
 // proved.
 import calls { Seen }
 import server/backend { Tx, User }
-import ./giving
-import ./mail_queue
-import ./mailing { MailedRelease }
-import ./roles { Role }
+import ../giving
+import ../mail_queue
+import ../mailing { MailedRelease }
+import ../roles { Role }
+import ../state { State }
 import ./secrecy
-import ./state { State }
 
 // The store's rules would allow a server that refused every release, or released too much.
 pub fn send_release(
