@@ -2,6 +2,7 @@
 // test the user themselves.
 import calls
 import server/backend { User }
+import server/members { Member }
 import server/private_rows
 import ../share/career { Career, Move }
 import ../share/offers { ScriptedOffer }
@@ -15,6 +16,24 @@ import ./state { Class, Note, Release, SavedCareer, Series, State }
 const no_such_series = "That series doesn't exist, or isn't one that you can see."
 const no_such_class = "That class doesn't exist, or isn't one that you can see."
 const no_such_career = "That career hasn't been begun, or isn't one that you can see."
+
+// ## Roles
+
+pub fn is_mentor(user: User) -> Bool { user.role >= Role.mentor.rank() }
+pub fn is_admin(user: User) -> Bool { user.role >= Role.admin.rank() }
+
+pub fn check_mentor(user: User) {
+  if not is_mentor(user) { fail calls.forbidden("Only a mentor can use the studio.") }
+}
+
+pub fn check_admin(user: User) {
+  if not is_admin(user) { fail calls.forbidden("You aren't allowed to do that.") }
+}
+
+// Whether People offers to change this account. The library refuses the rest by itself.
+pub fn may_change_account(user: User, member: Member) -> Bool {
+  member.role < user.role or (member.role == user.role and is_admin(user) and member.id != user.id)
+}
 
 // ## Series
 
@@ -61,12 +80,6 @@ fn first_class_id(db: State, user: User, series_id: Str) -> Text? {
 }
 
 // ## A mentor's own series
-
-pub fn is_mentor(user: User) -> Bool { user.role >= Role.mentor.rank() }
-
-pub fn check_mentor(user: User) {
-  if not is_mentor(user) { fail calls.forbidden("Only a mentor can use the studio.") }
-}
 
 pub fn own_series_ids(db: State, user: User) -> List<Text> {
   check_mentor(user)
@@ -188,8 +201,6 @@ pub fn most_settled(db: State, user: User, series_id: Str, class_id: Str) -> Siz
 }
 
 // ## An admin's say in anyone's series
-
-fn is_admin(user: User) -> Bool { user.role >= Role.admin.rank() }
 
 pub fn may_close(user: User, series: Series) -> Bool { is_admin(user) and series.status is :open }
 

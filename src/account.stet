@@ -1,8 +1,8 @@
 // Signing in, and a user's own account.
 import calls { Edit }
 import server/backend { Password, Session, User }
+import ./access
 import ./addresses
-import ./roles { Role }
 import ./state { database, State }
 
 pub type UserName = state.UserName
@@ -20,8 +20,8 @@ export mutation rename(user: User, edit db: State, change: Edit<UserName>) -> Us
   name
 }
 
-export query is_mentor(user: User) -> Bool { user.role >= Role.mentor.rank() }
-export query is_admin(user: User) -> Bool { user.role >= Role.admin.rank() }
+export query is_mentor(user: User) -> Bool { access.is_mentor(user) }
+export query is_admin(user: User) -> Bool { access.is_admin(user) }
 
 // A page from before invitations were required may still send this, and is told why it's refused.
 export mutation join(

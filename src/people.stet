@@ -5,14 +5,13 @@
 // Nothing here sets a password or an address, since whoever can do that can sign in as anyone, and
 // read what's private to them. People choose their own passwords, by a link that's mailed to them.
 import calls
-import server/backend { After, Staff, Tx }
+import server/backend { After, Staff, Tx, User }
 import server/members
 import server/password_reset
-import ./account
+import ./access
 import ./account { UserName }
 import ./account_mail
 import ./addresses { Address }
-import ./roles
 import ./roles { Role }
 import ./state { database, State }
 
@@ -39,6 +38,7 @@ pub data Person {
 }
 
 export query list(staff: Staff) -> List<Person> {
+  user = User.of_staff(staff)
   database.members().list().items.map(member => Person {
     id: member.id,
     name: account.name_of(database.state(), member.id),
@@ -46,8 +46,7 @@ export query list(staff: Staff) -> List<Person> {
     role: roles.with_rank(member.role),
     is_invited: member.invited,
     is_disabled: member.disabled,
-    may_change: member.role < staff.role
-      or (member.role == staff.role and staff.role >= Role.admin.rank() and member.id != staff.id),
+    may_change: access.may_change_account(user, member),
   })
 }
 
@@ -65,7 +64,7 @@ data Invitation { name: UserName, address: Address, role: Role }
 
 Invitation is backend.Change {
   fn save(self, staff: Staff, edit db: State, edit tx: Tx) {
-    if @role is not :trainee { roles.check_at_least(staff.role, :admin) }
+    if @role is not :trainee { access.check_admin(User.of_staff(staff)) }
     id = add_invitee(staff, edit db, edit tx, @name, @address)
     members.set_role(edit tx, id, @role.rank(), members.as_staff(staff), database)
   }
@@ -96,7 +95,7 @@ export mutation withdraw(staff: Staff, edit db: State, edit tx: Tx, id: Text) {
 }
 
 export mutation set_role(staff: Staff, edit _db: State, edit tx: Tx, id: Text, role: Role) {
-  roles.check_at_least(staff.role, :admin)
+  access.check_admin(User.of_staff(staff))
   members.set_role(edit tx, id, role.rank(), members.as_staff(staff), database)
 }
 

@@ -1,6 +1,6 @@
 // Each account has one role, which is saved as its rank (`user.role`). An export that takes `Staff`
-// in place of `User` refuses anyone whose rank is below a mentor's.
-import calls
+// in place of `User` refuses anyone whose rank is below a mentor's. Every other test of a role is
+// in access.stet, apart from those in the store's rules and the claims, which check it.
 
 pub type Role = trainee | mentor | admin
 
@@ -13,8 +13,4 @@ pub table Role.rank(self) -> Int {
 
 pub fn with_rank(rank: Int) -> Role {
   Role.all.filter(role => role.rank() <= rank).max_by(role => role.rank()) else :trainee
-}
-
-pub fn check_at_least(rank: Int, least: Role) {
-  if rank < least.rank() { fail calls.forbidden("You aren't allowed to do that.") }
 }
