@@ -7,7 +7,8 @@ import server/account as accounts
 import server/members { Member, Members }
 import ./punycode
 
-const max_address_bytes = 254
+// No address is longer than this, so no domain is.
+const max_domain_bytes = 254
 
 // An address that mail can be sent to. Only `parse` makes one.
 pub type Address { pub readonly text: Text }
@@ -24,6 +25,10 @@ fn is_mailable(address: Str) -> Bool {
 // Returns the account that has this address, in any spelling.
 pub fn find(everyone: Members, typed: Str) -> Member? {
   address = unicode.trim(typed)
+
+  // `account_name` saves an address in ASCII if its local part is. So if this one has an account,
+  // that differs only in case, which the library ignores. An xn-- domain is the exception, since an
+  // earlier release may have saved it in its own alphabet.
   if is_ascii(address) and not address.lower_ascii().contains("xn--") {
     return everyone.by_name(address)
   }
@@ -65,7 +70,7 @@ fn with_ascii_domain(address: Str) -> Text {
 
 // Gives the name that DNS knows a domain by. straße.de isn't strasse.de.
 fn ascii_domain(domain: Str) -> Text {
-  if domain.size > max_address_bytes { return domain }  // A visitor can send megabytes.
+  if domain.size > max_domain_bytes { return domain }  // A visitor can send megabytes.
   unicode.nfkc(domain).split('.').list().map(label => ascii_label(label)).join(".")
 }
 

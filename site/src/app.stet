@@ -16,7 +16,7 @@ import ./studio/series_screen
 import ./studio/studio_screen
 import ./welcome { Welcome }
 
-// The page's settings, which an ordinary app leaves as they are.
+// Stet reads the page's settings from this, and they're all the defaults.
 const config = site.Config {}
 
 // This takes a screen's place if there's no such address, or if a query that the screen awaits is
