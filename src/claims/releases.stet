@@ -21,6 +21,9 @@ pub fn send_release(
   claim succeeds == may_release(user, old db, series_id, class_id, seen.value, up_to)
   claim if succeeds { db.releases.row((series_id, class_id))?.up_to == up_to }
 
+  // The class keeps its place among those that were given the series.
+  claim db.order_at(series_id, class_id) == (old db).order_at(series_id, class_id)
+
   // No other class's pace changes, and nor does any series, career or class.
   claim db.releases.differs_only_at((old db).releases, (series_id, class_id))
   claim identical(db, State { ..old db, releases: db.releases })
@@ -33,6 +36,7 @@ pub fn send_mailed_release(user: User, edit db: State, edit tx: Tx, asked: Maile
   spec key = (asked.series_id, asked.class_id)
   claim succeeds == may_release(user, old db, key.0, key.1, asked.seen.value, asked.up_to)
   claim if succeeds { db.releases.row(key)?.up_to == asked.up_to }
+  claim db.order_at(key.0, key.1) == (old db).order_at(key.0, key.1)
   claim db.releases.differs_only_at((old db).releases, key)
   claim identical(db, State { ..old db, releases: db.releases })
 
